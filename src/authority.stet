@@ -1,0 +1,43 @@
+// A state or a town that taxes lodging: its rates, and its rule for long stays.
+import json { Json }
+import time { Date }
+import ./money { Amount, Percent, Usd }
+
+pub data Authority {
+  name: Text,
+  percent: Percent,
+  per_night: Amount = 0,                // a flat tax on each night, on top of the percentage
+  rate_changes: List<RateChange> = [],  // in any order
+  filing: Frequency,
+  exemption: Exemption? = none,  // With none, every night is taxed.
+}
+
+pub data RateChange { on: Date, percent: Percent, per_night: Amount = 0 }
+
+pub table Frequency | months: Int {
+  monthly           | 1
+  quarterly         | 3
+  yearly            | 12
+}
+
+pub type Threshold = Int where it >= 1, "must be at least 1"
+
+// These are matters of law, so none of them has a default.
+pub data Exemption {
+  after_nights: Threshold,
+  refunds_earlier_nights: Bool,
+  honors_agreements: Bool,
+  counts_company_rooms: Bool,  // whether a company's stay goes on when the occupant changes
+}
+
+pub Authority is Json
+
+// Returns the tax on a night that isn't exempt.
+pub fn Authority.tax_on(self, date: Date, rent: Amount) -> Usd {
+  claim result >= 0
+
+  match @rate_changes.filter(change => change.on <= date).max_by(change => change.on) {
+    some(change) => money.percent_of(rent, change.percent) + change.per_night
+    none => money.percent_of(rent, @percent) + @per_night
+  }
+}

@@ -1,0 +1,39 @@
+// Amounts of money, and the only two places where cents are rounded.
+
+pub type Usd = Decimal(2)
+
+// An amount that the owners enter. The upper bound keeps totals of them within 64 bits.
+pub type Amount = Usd where 0 <= it <= 1_000_000_000
+
+pub type FourPlaces = Decimal(4)
+pub type Percent = FourPlaces where 0 <= it <= 100
+
+// Rounds to the nearest cent, and half a cent up.
+pub fn percent_of(amount: Amount, percent: Percent) -> Amount {
+  spec exact_millionths = amount.units * percent.units
+
+  claim -500_000 < result.units * 1_000_000 - exact_millionths <= 500_000
+
+  Usd.units((amount.units * percent.units + 500_000) / 1_000_000)
+}
+
+// Returns one of `count` shares that add up to `amount`. The first shares take the odd cents.
+pub fn share(amount: Amount, count: Int, index: Int) -> Amount {
+  require 0 <= index < count
+
+  odd_cent = if index < amount.units % count { 1 } else { 0 }
+  Usd.units(amount.units / count + odd_cent)
+}
+
+expect percent_of(50, 6.25) == 3.13
+expect percent_of(49.99, 6.25) == 3.12
+expect percent_of(1_000_000_000, 100) == 1_000_000_000
+expect share(300, 7, 4) == 42.86
+expect share(300, 7, 5) == 42.85
+
+test "the shares add up to the amount" (amount: Amount, others: u8) {
+  count = Int(others) + 1
+  var total: Usd = 0
+  for index in 0..count { total += share(amount, count, index) }
+  expect total == amount
+}

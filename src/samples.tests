@@ -1,7 +1,42 @@
 // Helpers that several modules' tests share.
 import time { Date }
+import ./authority { Authority, Exemption }
+import ./book { Agreement, Booking, Party }
 
 // Counts from the start of 2027, so day(1) is January 1 and day(32) is February 1.
 pub fn day(number: Int) -> Date {
   Date { year: 2027, month: 1, day: 1 }.plus_days(number - 1) else panic("that's a date")
+}
+
+// A booking at $100 a night, from the day `check_in` until the day `check_out`.
+pub fn booking(guest: Str, room: Str, check_in: Int, check_out: Int) -> Booking {
+  Booking { guest, room, check_in: day(check_in), check_out: day(check_out), rent: :nightly(100) }
+}
+
+// The same, paid for by the company Acme.
+pub fn acme(guest: Str, room: Str, check_in: Int, check_out: Int) -> Booking {
+  Booking { ..booking(guest, room, check_in, check_out), paid_by: :company("Acme") }
+}
+
+// An agreement that's signed on arrival.
+pub fn agreement(signed_by: Party, check_in: Int, check_out: Int) -> Agreement {
+  Agreement {
+    signed_by,
+    signed_on: day(check_in),
+    check_in: day(check_in),
+    check_out: day(check_out),
+  }
+}
+
+// Takes 10%, and allows everything once a stay reaches 30 nights.
+pub const state = Authority {
+  name: "State",
+  percent: 10,
+  filing: :monthly,
+  exemption: Exemption {
+    after_nights: 30,
+    refunds_earlier_nights: true,
+    honors_agreements: true,
+    counts_company_rooms: true,
+  },
 }

@@ -1,0 +1,91 @@
+// All that the owners enter: the authorities, the bookings and the written agreements.
+import json { Json }
+import time { Date }
+import unicode
+import ./authority { Authority }
+import ./money { Amount }
+
+pub data Book {
+  authorities: List<Authority>,
+  bookings: List<Booking>,  // in any order
+  agreements: List<Agreement> = [],
+}
+
+pub type Name = Text where not it.is_blank(), "can't be blank"
+
+pub type Party = person(Name) | company(Name)
+
+// One entry at the desk. A renewal is just another booking.
+pub data Booking {
+  guest: Name? = none,     // Only a company's room may be empty.
+  paid_by: Party? = none,  // With none, the guest paid.
+  room: Name,
+  room_changes: List<RoomChange> = [],  // in any order
+  check_in: Date,
+  check_out: Date? = none,  // With none, the guest is still here.
+  rent: Rent,
+
+  // What the desk really took, by the name of each authority. With none, it took what was charged.
+  tax_collected: Map<Text, Amount>? = none,
+}
+
+pub data RoomChange { on: Date, room: Name }
+
+pub type Rent = nightly(Amount) | weekly(Amount) | total(Amount)
+
+pub type RoomCount = u32 where it >= 1, "must be at least 1"
+
+// A written promise to stay from check_in until check_out.
+pub data Agreement {
+  signed_by: Party,
+  signed_on: Date,
+  check_in: Date,
+  check_out: Date,
+  rooms: RoomCount = 1,
+}
+
+pub Book is Json
+
+pub fn Party.name(self) -> Str {
+  match self {
+    :person(name) | :company(name) => name
+  }
+}
+
+pub fn Booking.payer(self) -> Party? { @paid_by else @guest.map(name => Party.person(name)) }
+
+// Returns the parties whose stays a night of this booking adds to.
+pub fn Booking.holders(self) -> List<Party> {
+  var holders = List<Party>()
+  if @guest is some(name) { holders.push(:person(name)) }
+  if @paid_by is some(:company(name)) { holders.push(:company(name)) }
+  holders
+}
+
+// Remembers how each name was first written.
+type Spellings { first: Map<Text, Name> = Map() }
+
+fn Spellings.respell(edit self, edit name: Name) {
+  key = unicode.name_key(name).words().list().join(" ")
+  name = @first.get_or_insert(key, name)
+}
+
+fn Spellings.respell_party(edit self, edit party: Party) {
+  match edit party {
+    :person(name) | :company(name) => @respell(edit name)
+  }
+}
+
+// Gives each party and room one spelling, so that "ann  lee" at a renewal can't break Ann Lee's
+// stay. After this, names can be compared with ==.
+pub fn Book.unify_spellings(edit self) {
+  var parties = Spellings {}, rooms = Spellings {}
+  for edit booking in @bookings {
+    if edit booking.guest is some(name) { parties.respell(edit name) }
+    if edit booking.paid_by is some(party) { parties.respell_party(edit party) }
+    rooms.respell(edit booking.room)
+    for edit change in booking.room_changes { rooms.respell(edit change.room) }
+  }
+
+  for edit agreement in @agreements { parties.respell_party(edit agreement.signed_by) }
+}

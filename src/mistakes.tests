@@ -1,0 +1,57 @@
+import ./authority { RateChange }
+import ./book { RoomChange }
+import ./samples { acme, agreement, booking, day, state }
+
+fn verdict(
+  bookings: List<Booking> = [],
+  agreements: List<Agreement> = [],
+  authorities: List<Authority> = [state],
+) -> Text {
+  check(Book { authorities, bookings, agreements }) catch mistake { return "{mistake}" }
+  "ok"
+}
+
+fn week_with_moves(days: [Int]) -> Booking {
+  room_changes = days.map(number => RoomChange { on: day(number), room: "5" })
+  Booking { ..booking("Ann", "4", 1, 8), room_changes }
+}
+
+test "mistakes in authorities" {
+  change = RateChange { on: day(5), percent: 7 }
+  expect verdict(authorities: [state, state]) == "authorities[1]: another authority is named State"
+  expect verdict(authorities: [Authority { ..state, rate_changes: [change, change] }])
+    == "authorities[0]: there are two changes on 2027-01-05"
+}
+
+test "mistakes in bookings" {
+  week = booking("Ann", "4", 1, 8)
+  expect verdict([week, booking("Bob", "5", 8, 8)])
+    == "bookings[1]: check_out must be after check_in"
+  expect verdict([Booking { ..week, guest: none, paid_by: :person("Mom") }])
+    == "bookings[0]: a room needs a guest, unless a company paid for it"
+  expect verdict([Booking { ..week, guest: none, paid_by: :company("Acme") }]) == "ok"
+  expect verdict([Booking { ..week, check_out: none, rent: :total(300) }])
+    == "bookings[0]: a total rent needs a check_out"
+  expect verdict([Booking { ..week, tax_collected: Map.of_pairs([("Stat", 5)]) }])
+    == "bookings[0]: tax_collected names Stat, which isn't an authority"
+}
+
+test "mistakes in room changes" {
+  expect verdict([week_with_moves([7, 2])]) == "ok"
+  expect verdict([week_with_moves([3, 3])]) == "bookings[0]: there are two changes on 2027-01-03"
+
+  outside = each(1, 8)
+  expect verdict([week_with_moves([outside])])
+    == "bookings[0]: the room change on {day(outside)} isn't between check_in and check_out"
+}
+
+test "mistakes in agreements" {
+  bookings: List<Booking> = [acme("Ann", "4", 1, 8)]
+  expect verdict(bookings, [agreement(:company("Acme"), 1, 40)]) == "ok"
+  expect verdict(bookings, [agreement(:person("Ann"), 40, 40)])
+    == "agreements[0]: check_out must be after check_in"
+  expect verdict(bookings, [agreement(:person("Acme"), 1, 40)])
+    == "agreements[0]: Acme isn't the guest of any booking"
+  expect verdict(bookings, [agreement(:company("Ann"), 1, 40)])
+    == "agreements[0]: no booking was paid by the company Ann"
+}

@@ -15,6 +15,7 @@ pub type Problem =
   | no_guest
   | total_without_check_out
   | room_change_outside(Date)
+  | room_taken(room: Text, on: Date, by: Size)
   | unknown_authority(Text)
   | no_bookings_for(Party)
 
@@ -38,6 +39,7 @@ fn Problem.message(self) -> Text {
     :no_guest => "a room needs a guest, unless a company paid for it"
     :total_without_check_out => "a total rent needs a check_out"
     :room_change_outside(date) => "the room change on {date} isn't between check_in and check_out"
+    :room_taken(room, date, other) => "bookings[{other}] already has room {room} on {date}"
     :unknown_authority(name) => "tax_collected names {name}, which isn't an authority"
     :no_bookings_for(:person(name)) => "{name} isn't the guest of any booking"
     :no_bookings_for(:company(name)) => "no booking was paid by the company {name}"

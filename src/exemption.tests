@@ -1,0 +1,53 @@
+import ./book { Party }
+import ./samples { day }
+
+const generous = Exemption {
+  after_nights: 30,
+  refunds_earlier_nights: true,
+  honors_agreements: true,
+  counts_company_rooms: true,
+}
+
+const no_refunds = Exemption { ..generous, refunds_earlier_nights: false }
+
+fn stay(first: Int, last: Int, holder: Party = :person("Ann")) -> Stay {
+  Stay { holder, rank: 0, first: day(first).day_number(), last: day(last).day_number() }
+}
+
+fn plain(held: Stay) -> Standing { Standing { stay: held, is_agreed: false } }
+fn agreed(held: Stay) -> Standing { Standing { stay: held, is_agreed: true } }
+
+fn status(rule: Exemption, standings: [Standing], night: Int, as_of: Int = 99) -> Status {
+  judge(rule, standings, day(night).day_number(), day(as_of).day_number())
+}
+
+test "the threshold night is the last to be charged" {
+  expect status(generous, [plain(stay(1, 29))], 1) == :taxable
+  expect status(generous, [plain(stay(1, 30))], each(1, 30)) == :refundable(day(30))
+  expect status(no_refunds, [plain(stay(1, 31))], 30) == :taxable
+  expect status(no_refunds, [plain(stay(1, 31))], 31) == :exempt
+}
+
+test "a company's stay helps only where the rule counts it" {
+  standings = [plain(stay(31, 31)), plain(stay(1, 31, :company("Acme")))]
+  expect status(generous, standings, 31) == :exempt
+  expect status(Exemption { ..generous, counts_company_rooms: false }, standings, 31) == :taxable
+}
+
+test "a refund is due when the first of a night's stays gets there" {
+  expect status(generous, [plain(stay(5, 50)), plain(stay(1, 50, :company("Acme")))], 5)
+    == :refundable(day(30))
+}
+
+test "an agreed night waits to see how the stay ends" {
+  expect status(no_refunds, [agreed(stay(1, 10))], 5, as_of: 10) == :exempt_for_now
+  expect status(no_refunds, [agreed(stay(1, 10))], 5, as_of: 11) == :taxable_again(day(11))
+  expect status(no_refunds, [agreed(stay(1, 30))], 5) == :exempt_as_agreed(day(30))
+}
+
+test "a broken agreement waits for the night's other stay, if that could refund it" {
+  standings = [agreed(stay(1, 10)), plain(stay(1, 20, :company("Acme")))]
+  expect status(generous, standings, 5, as_of: 20) == :exempt_for_now
+  expect status(generous, standings, 5, as_of: 21) == :taxable_again(day(21))
+  expect status(no_refunds, standings, 5, as_of: 20) == :taxable_again(day(11))
+}

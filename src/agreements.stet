@@ -1,0 +1,55 @@
+// Decides which stays a written agreement covers, and from when.
+import time { DayNumber }
+import ./authority { Exemption }
+import ./book { Agreement }
+import ./stays { Stay }
+
+// Returns the first night of each stay that an agreement covers. The cover lasts to the stay's end.
+pub fn covered_from(rule: Exemption, agreements: [Agreement], stays: [Stay]) -> List<DayNumber?> {
+  var covered = List<DayNumber?>.filled(stays.size, none)
+  if not rule.honors_agreements { return covered }
+
+  by_holder =
+    List.filled_by(stays.size, index => Size(index)).group_by(index => stays[index].holder)
+  for agreement in agreements.sorted_by(agreement => takes_effect(agreement)) {
+    own_stays = by_holder.get(agreement.signed_by) else continue  // They haven't arrived yet.
+    var offers = own_stays.filter_map(index => {
+      day = try first_covered(rule, agreement, stays[index])
+      is_tax_free = day - stays[index].first >= rule.after_nights
+        or (covered[index] is some(since) and since <= day)
+      Offer { day, is_tax_free, index }
+    })
+
+    // With more rooms than it's for, an agreement goes to the longest held of those that need it.
+    offers.sort_by(offer => (offer.day, offer.is_tax_free, stays[offer.index].rank))
+    var in_use = List<Size>()
+    for offer in offers {
+      in_use.retain(index => stays[index].last >= offer.day)
+      if in_use.size == agreement.rooms { continue }
+      in_use.push(offer.index)
+      covered[offer.index] = min(covered[offer.index] else offer.day, offer.day)
+    }
+  }
+
+  covered
+}
+
+// The stay at `index` could be covered from `day`.
+type Offer { day: DayNumber, is_tax_free: Bool, index: Size }
+
+fn takes_effect(agreement: Agreement) -> DayNumber {
+  max(agreement.signed_on.day_number(), agreement.check_in.day_number())
+}
+
+fn first_covered(rule: Exemption, agreement: Agreement, stay: Stay) -> DayNumber? {
+  // An agreement is never backdated, and a guest who keeps to it reaches the threshold.
+  claim if result is some(day) { agreement.signed_on.day_number() <= day }
+  claim if result is not none {
+    agreement.check_out.day_number() - stay.first >= rule.after_nights
+  }
+
+  end = agreement.check_out.day_number()
+  promised_nights = end - max(agreement.check_in.day_number(), stay.first)
+  day = max(takes_effect(agreement), stay.first)
+  if promised_nights >= rule.after_nights and day < end and day <= stay.last { day } else { none }
+}

@@ -1,0 +1,60 @@
+import ./samples { agreement, day }
+
+const rule = Exemption {
+  after_nights: 30,
+  refunds_earlier_nights: false,
+  honors_agreements: true,
+  counts_company_rooms: true,
+}
+
+fn stay(first: Int, last: Int, rank: Size = 0) -> Stay {
+  Stay {
+    holder: :person("Ann"),
+    rank,
+    first: day(first).day_number(),
+    last: day(last).day_number(),
+  }
+}
+
+fn signed(check_in: Int, check_out: Int) -> Agreement {
+  agreement(:person("Ann"), check_in, check_out)
+}
+
+fn starts(agreements: [Agreement], stays: [Stay]) -> List<Int?> {
+  covered_from(rule, agreements, stays).map(since => since.map(it => it - day(0).day_number()))
+}
+
+test "an agreement has to be long enough, the holder's own and honored" {
+  expect starts([signed(1, 31)], [stay(1, 3)]) == [1]
+  expect starts([signed(1, 30)], [stay(1, 3)]) == [none]
+  expect starts([agreement(:company("Ann"), 1, 31)], [stay(1, 3)]) == [none]
+  expect covered_from(Exemption { ..rule, honors_agreements: false }, [signed(1, 31)], [stay(1, 3)])
+    == [none]
+}
+
+test "it covers nothing before it's signed, or before its own check-in" {
+  expect starts([Agreement { ..signed(1, 31), signed_on: day(3) }], [stay(1, 9)]) == [3]
+  expect starts([Agreement { ..signed(5, 35), signed_on: day(1) }], [stay(1, 9)]) == [5]
+  expect starts([Agreement { ..signed(1, 31), signed_on: day(10) }], [stay(1, 9)]) == [none]
+}
+
+test "after a break, it counts only if enough of it is left" {
+  expect starts([signed(1, 41)], [stay(1, 5), stay(11, 12)]) == [1, 11]
+  expect starts([signed(1, 41)], [stay(1, 5), stay(12, 13)]) == [1, none]
+}
+
+test "a second room needs an agreement for a second room" {
+  stays = [stay(1, 50), stay(1, 2, rank: 1)]
+  expect starts([signed(1, 31)], stays) == [1, none]
+  expect starts([Agreement { ..signed(1, 31), rooms: 2 }], stays) == [1, 1]
+  expect starts([signed(1, 31), signed(1, 31)], stays) == [1, 1]
+}
+
+test "a new agreement goes to the new room, and not to one that's already tax-free" {
+  expect starts([signed(20, 60), signed(1, 31)], [stay(1, 70), stay(20, 59, rank: 1)]) == [1, 20]
+  expect starts([signed(40, 80)], [stay(1, 90), stay(40, 79, rank: 1)]) == [none, 40]
+}
+
+test "a resident's agreement doesn't cover a visitor's room" {
+  expect starts([signed(40, 200)], [stay(1, 90), stay(50, 51, rank: 1)]) == [40, none]
+}

@@ -1,0 +1,42 @@
+// The library's entry point. It uses no files and no clock.
+//
+//     book = json.decode_strict<Book>(text)
+//     for account in lodging_tax.assess(book, today).accounts { … account.refunds … }
+import time { Date }
+import ./authority { Authority }
+import ./book { Book }
+import ./levy { Facts }
+import ./mistakes
+import ./night_tax { NightTax }
+import ./nights
+import ./stays
+
+pub data Assessment {
+  as_of: Date,
+  accounts: List<Account>,  // one for each authority, in the book's order
+}
+
+// All that concerns one authority.
+pub data Account {
+  authority: Text,
+  nights: List<NightTax>,  // each booking's in turn
+}
+
+// Says how things stand once the night of `as_of` has been stayed. Later nights don't count, even
+// if they're booked. Fails with a `mistakes.Mistake` if an entry can't be right.
+pub fn assess(take book: Book, as_of: Date) -> Assessment {
+  book.unify_spellings()
+  mistakes.check(book)
+
+  Book { authorities, bookings, agreements } = take book
+  all_nights = nights.list(bookings, as_of)
+  occupancy = stays.find(bookings, all_nights)
+  facts = Facts { as_of, bookings, agreements, nights: all_nights, occupancy }
+  Assessment { as_of, accounts: authorities.map(authority => account_for(authority, facts)) }
+}
+
+// This is given no other authority, which is what keeps their thresholds apart.
+fn account_for(authority: Authority, facts: Facts) -> Account {
+  taxed = levy.tax_nights(authority, facts)
+  Account { authority: authority.name, nights: taxed }
+}

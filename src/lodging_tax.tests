@@ -1,0 +1,84 @@
+import ./authority { Exemption }
+import ./book { Agreement, Booking }
+import ./money { Amount, Usd }
+import ./samples { acme, agreement, booking, day, state }
+
+// Takes 5%, stops after 10 nights, and allows nothing else.
+const town = Authority {
+  name: "Town",
+  percent: 5,
+  filing: :quarterly,
+  exemption: Exemption {
+    after_nights: 10,
+    refunds_earlier_nights: false,
+    honors_agreements: false,
+    counts_company_rooms: false,
+  },
+}
+
+fn account(
+  authority: Authority,
+  bookings: List<Booking>,
+  agreements: List<Agreement> = [],
+  as_of: Int = 99,
+) -> Account {
+  assess(Book { authorities: [authority], bookings, agreements }, day(as_of)).accounts[0]
+}
+
+fn Account.tax(self) -> Usd { @nights.sum(taxed => taxed.tax) }
+fn Account.refunded(self) -> Usd { @nights.sum(taxed => taxed.refund) }
+
+fn with_collected(entry: Booking, authority: Authority, amount: Amount) -> Booking {
+  Booking { ..entry, tax_collected: Map.of_pairs([(authority.name, amount)]) }
+}
+
+test "each authority applies its own threshold and its own rule on refunds" {
+  never_exempt = Authority { ..town, name: "County", exemption: none }
+  book = Book { authorities: [state, town, never_exempt], bookings: [booking("Ann", "4", 1, 41)] }
+  expect assess(book, day(29)).accounts.map(it => (it.tax(), it.refunded()))
+    == [(290, 0), (50, 0), (145, 0)]
+  expect assess(book, day(40)).accounts.map(it => (it.tax(), it.refunded()))
+    == [(0, 300), (50, 0), (200, 0)]
+}
+
+test "a company's changing occupants qualify only where the rule says so" {
+  bookings = List.filled_by(5, week => acme("Guest {week}", "4", 1 + week * 7, 8 + week * 7))
+  expect account(state, bookings).refunded() == 300
+  expect account(town, bookings).tax() == 175
+}
+
+test "tax that was rounded by the week is refunded as it was collected" {
+  // A week's tax is $21.88, though seven nights at $3.13 come to $21.91.
+  authority = Authority { ..state, percent: 6.25 }
+  weeks = List.filled_by(
+    4,
+    week => with_collected(
+      Booking { ..booking("Ann", "4", 1 + week * 7, 8 + week * 7), rent: :weekly(350) },
+      authority,
+      21.88,
+    ),
+  )
+
+  unpaid = with_collected(booking("Ann", "4", 29, 36), town, 35)
+  book = Book { authorities: [authority, town], bookings: weeks + [unpaid] }
+  expect assess(book, day(99)).accounts[0].refunded() == 87.52
+}
+
+test "tax that was wrongly taken after the threshold goes back, but earlier nights' doesn't" {
+  expect account(town, [with_collected(booking("Ann", "4", 1, 15), town, 70)]).refunded() == 20
+  expect account(town, [with_collected(booking("Ann", "4", 1, 15), town, 50)]).refunded() == 0
+}
+
+test "leaving early under an agreement makes its nights taxable again" {
+  agreements: List<Agreement> = [agreement(:person("Ann"), 1, 61)]
+  expect account(state, [booking("Ann", "4", 1, 11)], agreements, as_of: 10).tax() == 0
+
+  left = account(state, [with_collected(booking("Ann", "4", 1, 11), state, 25)], agreements, 11)
+  expect left.nights.all(taxed => taxed.status == :taxable_again(day(11)))
+  expect left.tax() == 100
+  expect left.nights.sum(taxed => taxed.back_tax()) == 75
+}
+
+test "a guest who comes back after a night away is taxed from the start" {
+  expect account(town, [booking("Ann", "4", 1, 21), booking("Ann", "4", 22, 27)]).tax() == 75
+}

@@ -9,6 +9,7 @@ import ./levy { Facts }
 import ./mistakes
 import ./night_tax { NightTax }
 import ./nights
+import ./settlements { Settlement }
 import ./stays
 
 pub data Assessment {
@@ -19,7 +20,9 @@ pub data Assessment {
 // All that concerns one authority.
 pub data Account {
   authority: Text,
-  nights: List<NightTax>,  // each booking's in turn
+  nights: List<NightTax>,        // each booking's in turn
+  refunds: List<Settlement>,     // what the motel owes to payers
+  back_taxes: List<Settlement>,  // what payers owe for broken agreements
 }
 
 // Says how things stand once the night of `as_of` has been stayed. Later nights don't count, even
@@ -38,5 +41,10 @@ pub fn assess(take book: Book, as_of: Date) -> Assessment {
 // This is given no other authority, which is what keeps their thresholds apart.
 fn account_for(authority: Authority, facts: Facts) -> Account {
   taxed = levy.tax_nights(authority, facts)
-  Account { authority: authority.name, nights: taxed }
+  Account {
+    authority: authority.name,
+    refunds: settlements.refunds(taxed),
+    back_taxes: settlements.back_taxes(taxed),
+    nights: taxed,
+  }
 }

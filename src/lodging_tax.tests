@@ -82,3 +82,33 @@ test "leaving early under an agreement makes its nights taxable again" {
 test "a guest who comes back after a night away is taxed from the start" {
   expect account(town, [booking("Ann", "4", 1, 21), booking("Ann", "4", 22, 27)]).tax() == 75
 }
+
+test "each payer gets back the tax that they paid, on the night of the threshold" {
+  bookings: List<Booking> = [
+    acme("Ann", "4", 1, 11),
+    Booking { ..booking("Ann", "4", 11, 16), paid_by: :person("Mom") },
+    booking("Ann", "9", 16, 50),
+  ]
+
+  expect account(state, bookings, as_of: 29).refunds.is_empty()
+  expect account(state, bookings).refunds.map(it => (it.payer, it.due_on, it.amount)) == [
+    (:company("Acme"), day(30), 100),
+    (:person("Mom"), day(30), 50),
+    (:person("Ann"), day(30), 150),
+  ]
+}
+
+test "a broken agreement's tax is due at check-out" {
+  left = account(state, [booking("Ann", "4", 1, 11)], [agreement(:person("Ann"), 1, 61)])
+  expect left.refunds.is_empty()
+  expect left.back_taxes == [
+    Settlement {
+      payer: :person("Ann"),
+      due_on: day(11),
+      amount: 100,
+      nights: 10,
+      first_night: day(1),
+      last_night: day(10),
+    },
+  ]
+}

@@ -1,0 +1,100 @@
+// Adds up nights into the sums that change hands between the motel and those who paid.
+import json { Json }
+import time { Date }
+import ./book { Party }
+import ./money { Usd }
+import ./night_tax { NightTax }
+
+// What falls due on one day, to or from one payer, for one authority's tax.
+pub data Settlement {
+  payer: Party,
+  due_on: Date,
+  amount: Usd,
+  nights: Size,  // how many it's for
+  first_night: Date,
+  last_night: Date,
+}
+
+pub Settlement is Json
+
+// Returns what the motel owes, in order of date.
+pub fn refunds(nights: [NightTax]) -> List<Settlement> {
+  // No refund is more than its payer paid on the nights that it's for.
+  claim every refund in result {
+    refund.amount
+      <= nights.sum(
+        taxed => if falls_due(taxed, refund.payer, refund.due_on)
+            and taxed.status.is_exempt_for_good() {
+          taxed.collected
+        } else {
+          0
+        }
+      )
+  }
+
+  // No night's refund is lost, or paid twice.
+  claim result.sum(refund => refund.amount) == nights.sum(taxed => taxed.refund)
+
+  settle(nights, taxed => taxed.refund)
+}
+
+// Returns what's owed to the motel for broken agreements, in order of date.
+pub fn back_taxes(nights: [NightTax]) -> List<Settlement> {
+  settle(nights, taxed => taxed.back_tax())
+}
+
+spec fn falls_due(taxed: NightTax, payer: Party, due_on: Date) -> Bool {
+  taxed.night.payer == payer and taxed.settled_on() == due_on
+}
+
+fn settle(nights: [NightTax], amount_of: pure fn(NightTax) -> Usd) -> List<Settlement> {
+  claim result.sum(settlement => settlement.amount) == nights.sum(amount_of)
+  claim every settlement in result {
+    settlement.amount
+      == nights.sum(taxed => if falls_due(taxed, settlement.payer, settlement.due_on) {
+        amount_of(taxed)
+      } else {
+        0
+      })
+  }
+
+  var by_payer_and_date = Map<(Party, Date), Settlement>()
+  for index, taxed in nights {
+    invariant by_payer_and_date.values().sum(settlement => settlement.amount)
+      == nights[..index].sum(amount_of)
+    invariant every key, settlement in by_payer_and_date {
+      key == (settlement.payer, settlement.due_on)
+    }
+
+    invariant every key: (Party, Date) {
+      (by_payer_and_date.get(key)?.amount else 0)
+        == nights[..index].sum(earlier => if falls_due(earlier, key.0, key.1) {
+          amount_of(earlier)
+        } else {
+          0
+        })
+    }
+
+    amount = amount_of(taxed)
+    if amount == 0 { continue }
+
+    payer = taxed.night.payer
+    date = taxed.night.date
+    due_on = taxed.settled_on()
+    edit settlement = by_payer_and_date.get_or_insert((payer, due_on), Settlement {
+      payer,
+      due_on,
+      amount: 0,
+      nights: 0,
+      first_night: date,
+      last_night: date,
+    })
+
+    settlement.amount += amount
+    settlement.nights += 1
+    settlement.first_night = min(settlement.first_night, date)
+    settlement.last_night = max(settlement.last_night, date)
+  }
+
+  by_payer_and_date.values().sorted_by(settlement => settlement.due_on)
+}

@@ -5,6 +5,7 @@
 import time { Date }
 import ./authority { Authority }
 import ./book { Book }
+import ./filings { Filing }
 import ./levy { Facts }
 import ./mistakes
 import ./night_tax { NightTax }
@@ -23,6 +24,7 @@ pub data Account {
   nights: List<NightTax>,        // each booking's in turn
   refunds: List<Settlement>,     // what the motel owes to payers
   back_taxes: List<Settlement>,  // what payers owe for broken agreements
+  filings: List<Filing>,
 }
 
 // Says how things stand once the night of `as_of` has been stayed. Later nights don't count, even
@@ -45,6 +47,7 @@ fn account_for(authority: Authority, facts: Facts) -> Account {
     authority: authority.name,
     refunds: settlements.refunds(taxed),
     back_taxes: settlements.back_taxes(taxed),
+    filings: filings.totals(authority.filing, taxed, facts.as_of),
     nights: taxed,
   }
 }

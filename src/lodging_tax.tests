@@ -112,3 +112,52 @@ test "a broken agreement's tax is due at check-out" {
     },
   ]
 }
+
+test "a refund is credited in the period of the threshold night" {
+  expect account(state, [booking("Ann", "4", 22, 56)], as_of: 60).filings == [
+    Filing {
+      first_day: day(1),
+      last_day: day(31),
+      rent: 1000,
+      taxable_rent: 1000,
+      charged: 100,
+      tax_due: 100,
+      collected: 100,
+    },
+    Filing {
+      first_day: day(32),
+      last_day: day(59),
+      rent: 2400,
+      taxable_rent: -1000,
+      charged: 200,
+      credited: 300,
+      tax_due: -100,
+      collected: 200,
+      refunded: 300,
+    },
+    Filing { first_day: day(60), last_day: day(90) },
+  ]
+}
+
+test "a broken agreement is filed in the period of check-out" {
+  left = account(state, [booking("Ann", "4", 22, 32)], [agreement(:person("Ann"), 22, 99)], 59)
+  expect left.filings == [
+    Filing { first_day: day(1), last_day: day(31), rent: 1000 },
+    Filing {
+      first_day: day(32),
+      last_day: day(59),
+      taxable_rent: 1000,
+      taxable_again: 100,
+      tax_due: 100,
+    },
+  ]
+}
+
+test "quarters and years follow the calendar" {
+  new_year: List<Booking> = [booking("Ann", "4", 0, 3)]
+  expect account(town, new_year).filings.map(it => "{it.first_day} {it.last_day} {it.tax_due}")
+    == ["2026-10-01 2026-12-31 5.00", "2027-01-01 2027-03-31 10.00", "2027-04-01 2027-06-30 0.00"]
+  expect account(Authority { ..town, filing: :yearly }, new_year).filings.map(it => it.last_day)
+    == [day(0), day(365)]
+  expect account(town, []).filings.is_empty()
+}

@@ -5,6 +5,7 @@
 import time { Date }
 import ./authority { Authority }
 import ./book { Book }
+import ./crossings { Progress }
 import ./filings { Filing }
 import ./levy { Facts }
 import ./mistakes
@@ -21,6 +22,7 @@ pub data Assessment {
 // All that concerns one authority.
 pub data Account {
   authority: Text,
+  stays: List<Progress>,         // empty if the authority has no exemption
   nights: List<NightTax>,        // each booking's in turn
   refunds: List<Settlement>,     // what the motel owes to payers
   back_taxes: List<Settlement>,  // what payers owe for broken agreements
@@ -45,6 +47,8 @@ fn account_for(authority: Authority, facts: Facts) -> Account {
   taxed = levy.tax_nights(authority, facts)
   Account {
     authority: authority.name,
+    stays: authority.exemption.map(rule => crossings.list(rule, facts.occupancy.stays, facts.as_of))
+      else [],
     refunds: settlements.refunds(taxed),
     back_taxes: settlements.back_taxes(taxed),
     filings: filings.totals(authority.filing, taxed, facts.as_of),

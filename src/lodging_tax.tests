@@ -161,3 +161,12 @@ test "quarters and years follow the calendar" {
     == [day(0), day(365)]
   expect account(town, []).filings.is_empty()
 }
+
+test "each authority says when a stay crossed its threshold, or how far it has to go" {
+  bookings: List<Booking> = [acme("Bob", "4", 6, 99), acme("Ann", "4", 1, 6)]
+  expect account(state, bookings, as_of: 20).stays
+      .map(it => (it.holder.name(), it.nights, it.outcome))
+    == [("Ann", 5, :fell_short), ("Acme", 20, :nights_to_go(10)), ("Bob", 15, :nights_to_go(15))]
+  expect account(town, bookings, as_of: 20).stays.map(it => (it.holder.name(), it.outcome))
+    == [("Ann", :fell_short), ("Bob", :crossed(day(15)))]
+}

@@ -2,6 +2,7 @@
 //
 //     book = json.decode_strict<Book>(text)
 //     for account in lodging_tax.assess(book, today).accounts { … account.refunds … }
+import json { Json }
 import time { Date }
 import ./authority { Authority }
 import ./book { Book }
@@ -28,6 +29,8 @@ pub data Account {
   back_taxes: List<Settlement>,  // what payers owe for broken agreements
   filings: List<Filing>,
 }
+
+pub Assessment is Json
 
 // Says how things stand once the night of `as_of` has been stayed. Later nights don't count, even
 // if they're booked. Fails with a `mistakes.Mistake` if an entry can't be right.

@@ -37,7 +37,7 @@ fn Command.book(self) -> cli.File {
 
 fn today() -> Date {
   here = zone.local(system.time_zone()) catch e {
-    fail Failure { exit_code: 2, message: "{e}, so give --as-of" }
+    fail Failure { exit_code: 2, message: "can't tell today's date, so give --as-of: {e}" }
   }
 
   here.to_local(Clock.now()).date

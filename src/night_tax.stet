@@ -14,6 +14,7 @@ pub type NightTax {
   pub readonly refund: Usd,
 }
   claim 0 <= @refund <= @collected
+  claim if @status is :taxable | :taxable_again(_) | :exempt_for_now { @refund == 0 }
   claim @refund == if @status.is_exempt_for_good() { @collected } else { 0 }
   claim @tax == if @status.is_taxed() { @full_tax } else { 0 }
 

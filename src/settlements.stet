@@ -21,15 +21,7 @@ pub Settlement is Json
 pub fn refunds(nights: [NightTax]) -> List<Settlement> {
   // No refund is more than its payer paid on the nights that it's for.
   claim every refund in result {
-    refund.amount
-      <= nights.sum(
-        taxed => if falls_due(taxed, refund.payer, refund.due_on)
-            and taxed.status.is_exempt_for_good() {
-          taxed.collected
-        } else {
-          0
-        }
-      )
+    refund.amount <= total_due(nights, (refund.payer, refund.due_on), paid_on_exempt)
   }
 
   // No night's refund is lost, or paid twice.
@@ -43,19 +35,23 @@ pub fn back_taxes(nights: [NightTax]) -> List<Settlement> {
   settle(nights, taxed => taxed.back_tax())
 }
 
-spec fn falls_due(taxed: NightTax, payer: Party, due_on: Date) -> Bool {
-  taxed.night.payer == payer and taxed.settled_on() == due_on
+spec fn paid_on_exempt(taxed: NightTax) -> Usd {
+  if taxed.status.is_exempt_for_good() { taxed.collected } else { 0 }
+}
+
+// Adds up the nights of one payer that are settled on one date.
+spec fn total_due(nights: [NightTax], key: (Party, Date), amount_of: fn(NightTax) -> Usd) -> Usd {
+  nights.sum(taxed => if (taxed.night.payer, taxed.settled_on()) == key {
+    amount_of(taxed)
+  } else {
+    0
+  })
 }
 
 fn settle(nights: [NightTax], amount_of: pure fn(NightTax) -> Usd) -> List<Settlement> {
   claim result.sum(settlement => settlement.amount) == nights.sum(amount_of)
   claim every settlement in result {
-    settlement.amount
-      == nights.sum(taxed => if falls_due(taxed, settlement.payer, settlement.due_on) {
-        amount_of(taxed)
-      } else {
-        0
-      })
+    settlement.amount == total_due(nights, (settlement.payer, settlement.due_on), amount_of)
   }
 
   var by_payer_and_date = Map<(Party, Date), Settlement>()
@@ -67,12 +63,7 @@ fn settle(nights: [NightTax], amount_of: pure fn(NightTax) -> Usd) -> List<Settl
     }
 
     invariant every key: (Party, Date) {
-      (by_payer_and_date.get(key)?.amount else 0)
-        == nights[..index].sum(earlier => if falls_due(earlier, key.0, key.1) {
-          amount_of(earlier)
-        } else {
-          0
-        })
+      (by_payer_and_date.get(key)?.amount else 0) == total_due(nights[..index], key, amount_of)
     }
 
     amount = amount_of(taxed)

@@ -24,3 +24,27 @@ SPEC.md is a short brief, so these were decided here. Check them against the rea
 4. A refund is never more than the tax collected on those nights, even by a cent.
 5. No night ends up tax-free unless its stay reaches the threshold.
 6. Each night's tax is filed exactly once, and later nights never change a period that has ended.
+
+## Other rules
+- Guests, companies and rooms are known by name, ignoring case and spacing. Two guests with the
+  same name need to be told apart in the book.
+- A guest's stay goes on whoever pays, and even if a bill is unpaid. A company's stay goes on only
+  while the company pays. Either stay can exempt a night, but the two are never joined end to end.
+- Among a holder's several rooms, each stay keeps its guest if it can, or else its room. Other
+  rooms go to the longest stay cheapest first. When a room is given up, the newest stay ends.
+- An agreement has to promise the threshold's number of nights, counted from its own check-in or
+  the start of the stay, whichever is later. If the holder has more rooms than it's for, it goes
+  to the longest held of those that are still taxed.
+- If an agreement is broken while the night's other stay could still refund it, the night stays
+  exempt for now, until that stay reaches the threshold or ends.
+- Tax is rounded for each night and each authority, with half a cent going up. The odd cents of a
+  weekly or total rent go to its first nights.
+- `tax_collected` is applied to a booking's nights in order, each up to its full tax, and any excess
+  goes to its last night. Tax that was collected on an exempt night is refundable whatever the rule
+  says of earlier nights. An excess on a taxable night is shown as collected, and isn't refunded.
+- A refund goes to whoever paid for the night. The book doesn't record which refunds were paid out,
+  so the list has all that have fallen due. Back tax leaves the list once it's in `tax_collected`.
+- A period's tax due may be negative, and isn't carried forward. Quarters and years follow the
+  calendar. Correcting the book does change earlier periods.
+- A book is refused if a room is booked twice on a night so far, or if an agreement's party has no
+  booking. An amount can't be negative or above $1,000,000,000, which keeps totals within 64 bits.

@@ -30,8 +30,9 @@ SPEC.md is a short brief, so these were decided here. Check them against the rea
   same name need to be told apart in the book.
 - A guest's stay goes on whoever pays, and even if a bill is unpaid. A company's stay goes on only
   while the company pays. Either stay can exempt a night, but the two are never joined end to end.
-- Among a holder's several rooms, each stay keeps its guest if it can, or else its room. Other
-  rooms go to the longest stay cheapest first. When a room is given up, the newest stay ends.
+- Among a holder's several rooms, each stay keeps its booking if it can, or else its guest, or else
+  its room. Other rooms go to the longest stay cheapest first. When a room is given up, the newest
+  stay ends.
 - An agreement has to promise the threshold's number of nights, counted from its own check-in or
   the start of the stay, whichever is later. If the holder has more rooms than it's for, it goes
   to the longest held of those that are still taxed.

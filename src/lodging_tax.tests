@@ -1,5 +1,5 @@
 import ./authority { Exemption }
-import ./book { Agreement, Booking }
+import ./book { Agreement, Booking, RoomChange }
 import ./money { Amount, Usd }
 import ./samples { acme, agreement, booking, day, state }
 
@@ -67,6 +67,20 @@ test "tax that was rounded by the week is refunded as it was collected" {
 test "tax that was wrongly taken after the threshold goes back, but earlier nights' doesn't" {
   expect account(town, [with_collected(booking("Ann", "4", 1, 15), town, 70)]).refunded() == 20
   expect account(town, [with_collected(booking("Ann", "4", 1, 15), town, 50)]).refunded() == 0
+}
+
+test "a resident who moves on the day that she takes a second room stays exempt" {
+  resident = Booking {
+    ..with_collected(booking("Ann", "4", 1, 21), town, 50),
+    room_changes: [RoomChange { on: day(15), room: "9" }],
+  }
+
+  // The second room is her old one, or a cheaper one.
+  visitor = Booking { ..booking("Ann", each("4", "8"), 15, 17), rent: :nightly(60) }
+  result = account(town, [resident, visitor])
+  expect result.nights[10..20].all(taxed => taxed.status == :exempt)
+  expect result.nights[20..].map(taxed => taxed.tax) == [3, 3]
+  expect result.refunds.is_empty()
 }
 
 test "leaving early under an agreement makes its nights taxable again" {

@@ -80,10 +80,11 @@ fn stay_around(take holder: Party, calendar: Calendar, rank: Size, day: DayNumbe
 }
 
 // The ways in which a night can follow on from the night before, from the strongest.
-type Likeness = same_guest_and_room | same_guest | same_room
+type Likeness = same_booking | same_guest_and_room | same_guest | same_room
 
 fn Likeness.holds(self, before: Night, night: Night) -> Bool {
   match self {
+    :same_booking => night.booking == before.booking
     :same_guest_and_room => night.room == before.room and night.guest == before.guest
     :same_guest => night.guest is not none and night.guest == before.guest
     :same_room => night.room == before.room
@@ -91,8 +92,8 @@ fn Likeness.holds(self, before: Night, night: Night) -> Bool {
 }
 
 // Puts one holder's nights on one day in order of rank. `continuing` has the previous night of each
-// stay that goes on, which keeps its guest if it can, or else its room. The other nights fill the
-// remaining ranks in the order given.
+// stay that goes on, which keeps its booking if it can, or else its guest, or else its room. The
+// other nights fill the remaining ranks in the order given.
 fn rank_nights(nights: [Night], continuing: [Size], tonight: [Size]) -> List<Size> {
   var ranked = List<Size?>.filled(tonight.size, none), waiting = copy tonight
   for likeness in Likeness.all {

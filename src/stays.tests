@@ -73,6 +73,16 @@ test "a company's long stay keeps its guest, or else its room" {
   ]) == ["Acme 1-9", "Cy 9-9"]
 }
 
+test "a company's empty room keeps its long stay when it moves" {
+  empty = Booking {
+    ..acme("Ann", "4", 1, 10),
+    guest: none,
+    room_changes: [RoomChange { on: day(9), room: "7" }],
+  }
+
+  expect stays_of_last_night([acme("Bob", "4", 9, 10), empty]) == ["Acme 1-9"]
+}
+
 test "when a company gives up its first room, the other carries on the long stay" {
   expect stays_of_last_night([acme("Ann", "4", 1, 21), acme("Bob", "7", 15, 41)])
     == ["Acme 1-40", "Bob 15-40"]

@@ -1,108 +1,16 @@
 // Checks the whole library on generated motels, against a plain model and the rules in NOTES.md.
-import ./authority { Authority, Exemption, RateChange }
-import ./book { Agreement, Book, Booking, Party, RoomChange }
+import ./book { Book, Booking, Party, RoomChange }
 import ./exemption { Status }
 import ./lodging_tax { Account, assess }
-import ./money { Amount, Usd }
+import ./money { Amount }
+import ./motels { Motel, Offset, Rule, last_offset }
 import ./night_tax { NightTax }
+import ./nights { Night }
 import ./samples { day }
 
-// The numbers are small, so that stays often touch, overlap and cross a threshold. Days are counted
-// from January 26, so that they cross a month's end too.
-const first_day = 26
-const last_day = 46
-type Offset = Int where 0 <= it <= 10
-type Length = Int where 1 <= it <= 6
-type Cents = Int where 0 <= it <= 9_999
-
-type Guest = ann | bob | cy
-type Room = east | west | north
-type Payer = guest | mom | acme
-
-type Visit {
-  guest: Guest,
-  room: Room,
-  payer: Payer,
-  start: Offset,
-  length: Length,
-  rent: Cents,
-  collected: Cents?,
+fn account(motel: Motel, book: Book, offset: Int = last_offset) -> Account {
+  assess(book, motel.date(offset)).accounts[0]
 }
-
-type Promise { guest: Guest?, signed: Offset, start: Offset, length: Length }
-type Rule { threshold: Length, refunds: Bool, agreements: Bool, companies: Bool }
-type Motel { rule: Rule, visits: [Visit?; 8], promises: [Promise?; 3] }
-
-fn Rule.authority(self, name: Str = "State") -> Authority {
-  Authority {
-    name,
-    percent: 6.25,
-    rate_changes: [RateChange { on: day(30), percent: 7, per_night: 1 }],
-    filing: :monthly,
-    exemption: Exemption {
-      after_nights: @threshold,
-      refunds_earlier_nights: @refunds,
-      honors_agreements: @agreements,
-      counts_company_rooms: @companies,
-    },
-  }
-}
-
-fn Visit.end(self) -> Int { @start + @length }
-
-fn collected_for_state(cents: Cents) -> Map<Text, Amount> {
-  Map.of_pairs([("State", Usd.units(cents))])
-}
-
-fn Visit.booking(self) -> Booking {
-  Booking {
-    guest: @guest.name,
-    paid_by: match @payer {
-      :guest => none
-      :mom => Party.person("mom")
-      :acme => Party.company("acme")
-    },
-    room: @room.name,
-    check_in: day(first_day + @start),
-    check_out: day(first_day + @end()),
-    rent: :nightly(Usd.units(@rent)),
-    tax_collected: @collected.map(cents => collected_for_state(cents)),
-  }
-}
-
-// Leaves out what the library refuses: a room that's taken, or an agreement with a stranger.
-fn Motel.book(self) -> Book {
-  var visits = List<Visit>()
-  for slot in @visits {
-    visit = slot else continue
-    if not visits.any(
-      other => other.room == visit.room and other.start < visit.end() and visit.start < other.end()
-    ) {
-      visits.push(visit)
-    }
-  }
-
-  var book = Book {
-    authorities: [@rule.authority()],
-    bookings: visits.map(visit => visit.booking()),
-  }
-
-  for slot in @promises {
-    promise = slot else continue
-    signed_by = promise.guest.map(guest => Party.person(guest.name)) else Party.company("acme")
-    if not book.bookings.any(booking => booking.holders().has(signed_by)) { continue }
-    book.agreements.push(Agreement {
-      signed_by,
-      signed_on: day(first_day + promise.signed),
-      check_in: day(first_day + promise.start),
-      check_out: day(first_day + promise.start + promise.length),
-    })
-  }
-
-  book
-}
-
-fn account(book: Book, as_of: Int = last_day) -> Account { assess(book, day(as_of)).accounts[0] }
 
 // The model. It works on whole bookings, and calls none of the library's rules.
 
@@ -115,8 +23,7 @@ fn rooms_held(book: Book, holder: Party, night: Int) -> Int {
 
     is_theirs
       and booking.check_in <= day(night)
-      and booking.check_out is some(out)
-      and day(night) < out
+      and not (booking.check_out is some(out) and out <= day(night))
   })
 }
 
@@ -142,7 +49,8 @@ fn free_rooms(book: Book, rule: Rule, holder: Party, night: Int) -> Int {
 }
 
 fn NightTax.holders(self) -> List<Party> {
-  var holders: List<Party> = [:person(@night.guest else panic("every visit has a guest"))]
+  var holders = List<Party>()
+  if @night.guest is some(name) { holders.push(:person(name)) }
   if @night.payer is :company(_) { holders.push(@night.payer) }
   holders
 }
@@ -151,7 +59,7 @@ fn NightTax.number(self) -> Int { @night.date.day_number() - day(0).day_number()
 
 test "without agreements, the nights that go free are those of the model" (motel: Motel) {
   book = Book { ..motel.book(), agreements: [] }
-  nights = account(book).nights
+  nights = account(motel, book).nights
   for taxed in nights {
     for holder in taxed.holders() {
       tonight =
@@ -172,7 +80,7 @@ test "without agreements, the nights that go free are those of the model" (motel
 
 test "no night ends up tax-free unless a stay around it reached the threshold" (motel: Motel) {
   book = motel.book()
-  for taxed in account(book).nights.filter(it => not it.status.is_taxed()) {
+  for taxed in account(motel, book).nights.filter(it => not it.status.is_taxed()) {
     expect taxed.holders().any(
       holder => free_rooms(book, Rule { ..motel.rule, refunds: true }, holder, taxed.number()) > 0
     )
@@ -183,7 +91,7 @@ test "no night ends up tax-free unless a stay around it reached the threshold" (
 
 test "refunds stay within what was collected, on any day" (motel: Motel, later: Offset) {
   book = motel.book()
-  result = account(book, first_day + later)
+  result = account(motel, book, later)
   expect result.refunds.sum(refund => refund.amount)
     == result.filings.sum(filing => filing.refunded)
   for index, booking in book.bookings {
@@ -195,15 +103,15 @@ test "refunds stay within what was collected, on any day" (motel: Motel, later: 
 
 test "later nights never change a period that has ended, or a refund that was due" (motel: Motel) {
   book = motel.book()
-  at_the_end = account(book)
-  for today in first_day..last_day {
-    so_far = account(book, today)
-    ended = so_far.filings.filter(filing => filing.last_day <= day(today))
+  at_the_end = account(motel, book)
+  for today in 0..last_offset {
+    so_far = account(motel, book, today)
+    ended = so_far.filings.filter(filing => filing.last_day <= motel.date(today))
     expect ended == at_the_end.filings[..ended.size]
     expect Set.of(so_far.refunds)
-      == Set.of(at_the_end.refunds.filter(it => it.due_on <= day(today)))
+      == Set.of(at_the_end.refunds.filter(it => it.due_on <= motel.date(today)))
     expect Set.of(so_far.back_taxes)
-      == Set.of(at_the_end.back_taxes.filter(it => it.due_on <= day(today)))
+      == Set.of(at_the_end.back_taxes.filter(it => it.due_on <= motel.date(today)))
   }
 }
 
@@ -211,30 +119,90 @@ fn outcomes(result: Account) -> Map<(Text, Int), Status> {
   Map.of(result.nights, taxed => ((taxed.night.room, taxed.number()), taxed.status))
 }
 
+// Renews on every night but that of a room change. A new booking for a new room can't say which of
+// its holder's rooms it follows on from.
+fn renewals(booking: Booking, nights: [NightTax]) -> List<Booking> {
+  var renewed = List<Booking>()
+  for taxed in nights {
+    Night { date, room, rent, .. } = taxed.night
+    check_out = date.plus_days(1)
+    if booking.room_changes.any(change => change.on == date) {
+      edit latest = renewed[renewed.size - 1]
+      latest.check_out = check_out
+      latest.room_changes.push(RoomChange { on: date, room })
+      since = latest.check_in
+      latest.rent =
+        :total(nights.filter(it => since <= it.night.date <= date).sum(it => it.night.rent))
+    } else {
+      renewed.push(Booking {
+        ..booking,
+        room,
+        room_changes: [],
+        check_in: date,
+        check_out,
+        rent: :nightly(rent),
+      })
+    }
+  }
+
+  renewed
+}
+
 test "renewing every night, and entering the bookings backwards, changes no night" (motel: Motel) {
   book = motel.book()
-  renewals = book.bookings.flat_map(booking => {
-    booking.check_in.through(booking.last_night() else panic("every visit ends"))
-      .map(date => Booking { ..booking, check_in: date, check_out: date.plus_days(1) })
-  })
+  whole = account(motel, book)
+  var renewed = List<Booking>()
+  for index, booking in book.bookings {
+    renewed.append(renewals(booking, whole.nights.filter(taxed => taxed.night.booking == index)))
+  }
 
-  expect outcomes(account(Book { ..book, bookings: renewals.reversed() }))
-    == outcomes(account(book))
+  expect outcomes(account(motel, Book { ..book, bookings: renewed.reversed() })) == outcomes(whole)
 }
 
 test "moving every guest to a new room every night changes no stay" (motel: Motel) {
   book = motel.book()
   var moved = copy book
   for index, edit booking in moved.bookings {
-    dates = booking.check_in.through(booking.last_night() else panic("every visit ends"))
+    dates = booking.check_in.through(booking.last_night() else motel.date(last_offset))
     booking.room_changes = dates[1..].map(on => RoomChange { on, room: "{index} {on}" })
   }
 
-  expect Set.of(account(moved).stays) == Set.of(account(book).stays)
+  expect Set.of(account(motel, moved).stays) == Set.of(account(motel, book).stays)
+}
+
+test "swapping rooms every night never brings a booking's tax back" (motel: Motel) {
+  var book = motel.book()
+  count = book.bookings.size
+  for index, edit booking in book.bookings {
+    dates = booking.check_in.through(booking.last_night() else motel.date(last_offset))
+    rooms = dates.map(on => RoomChange { on, room: "{(index + on.day_number()) % count}" })
+    booking.room = rooms[0].room
+    booking.room_changes = copy rooms[1..]
+  }
+
+  for nights in account(motel, book).nights.chunks_by(taxed => taxed.night.booking) {
+    expect nights.map(taxed => not taxed.status.was_charged()).is_sorted()
+  }
+}
+
+test "entering just the tax that was charged changes nothing" (motel: Motel, later: Offset) {
+  var blank = motel.book()
+  for edit booking in blank.bookings { booking.tax_collected = none }
+
+  charged = account(motel, blank).nights.filter(taxed => taxed.status.was_charged())
+  var entered = copy blank
+  for index, edit booking in entered.bookings {
+    total: Amount =
+      charged.filter(taxed => taxed.night.booking == index).sum(taxed => taxed.full_tax)
+    booking.tax_collected = Map.of_pairs([("State", total)])
+  }
+
+  expect account(motel, entered) == account(motel, blank)
+  expect account(motel, entered, later) == account(motel, blank, later)
 }
 
 test "another authority changes nothing" (motel: Motel, other: Rule) {
   book = motel.book()
-  both = Book { ..book, authorities: [other.authority("Town")] + book.authorities }
-  expect assess(both, day(last_day)).accounts[1] == account(book)
+  both = Book { ..book, authorities: [motel.authority("Town", other)] + book.authorities }
+  expect assess(both, motel.date(last_offset)).accounts[1] == account(motel, book)
 }

@@ -1,0 +1,307 @@
+// A plain model of all the rules in NOTES.md, which calls none of the library's. The library looks
+// back over whole stays. The model is a clerk who works one night at a time, and never looks ahead.
+import time { Date }
+import ./authority { Authority, Exemption }
+import ./book { Agreement, Book, Booking, Party }
+import ./crossings { Outcome, Progress }
+import ./exemption { Status }
+import ./filings { Filing }
+import ./lodging_tax { assess }
+import ./money { Usd }
+import ./motels { Motel, Offset, last_offset }
+import ./nights { Night }
+import ./settlements { Settlement }
+
+// One night in the ledger. `hopes` has the runs that would free it by reaching the threshold.
+type Line {
+  night: Night,
+  status: Status = :taxable,
+  full_tax: Usd,
+  collected: Usd = 0,
+  hopes: List<Size> = [],
+}
+
+// A stay so far. `line` is its latest night, and `agreements` has those that cover it.
+type Run {
+  holder: Party,
+  first: Date,
+  last: Date,
+  nights: Int = 0,
+  line: Size? = none,
+  agreements: List<Size> = [],
+  crossed: Date? = none,
+}
+
+// Money that falls due for one night.
+type Due { night: Night, on: Date, amount: Usd }
+
+type Clerk {
+  book: Book,
+  authority: Authority,
+  rule: Exemption,
+  lines: List<Line> = [],
+  runs: List<Run> = [],
+  refunds: List<Due> = [],
+  back_taxes: List<Due> = [],
+  filings: List<Filing> = [],
+}
+
+fn Clerk.work(edit self, today: Date) {
+  first_line = @lines.size
+  for index in 0..@book.bookings.size {
+    night = night_of(@book.bookings[index], index, today) else continue
+    @lines.push(Line { night, full_tax: tax_on(@authority, night) })
+  }
+
+  if @lines.is_empty() { return }
+  if not @filings.any(filing => today <= filing.last_day) { @open_period(today) }
+
+  var lines_by_holder = Map<Party, List<Size>>()
+  for line in first_line..@lines.size {
+    night = @lines[line].night
+    if night.guest is some(name) { lines_by_holder.get_or_insert(:person(name), []).push(line) }
+    if night.payer is :company(_) { lines_by_holder.get_or_insert(night.payer, []).push(line) }
+  }
+
+  for holder, lines in lines_by_holder {
+    if holder is :person(_) or @rule.counts_company_rooms { @extend_runs(holder, lines, today) }
+  }
+
+  if @rule.honors_agreements { @apply_agreements(today) }
+  for line in first_line..@lines.size { @bill(line) }
+  for line in 0..@lines.size { @review(line, today) }
+}
+
+fn night_of(booking: Booking, index: Size, date: Date) -> Night? {
+  if date < booking.check_in or (booking.check_out is some(out) and out <= date) { return none }
+
+  var room = booking.room
+  for change in booking.room_changes.sorted_by(change => change.on) {
+    if change.on <= date { room = change.room }
+  }
+
+  (amount, count) = match booking.rent {
+    :nightly(rent) => (rent, 1)
+    :weekly(rent) => (rent, 7)
+    :total(rent) => (rent, time.days_between(booking.check_in, booking.check_out else date))
+  }
+
+  nights_to_come = count - 1 - time.days_between(booking.check_in, date) % count
+  rent = Usd.units((amount.units + nights_to_come) / count)
+  payer = booking.paid_by else Party.person(booking.guest else panic("someone pays"))
+  Night { date, room, guest: booking.guest, payer, rent, booking: index }
+}
+
+fn tax_on(authority: Authority, night: Night) -> Usd {
+  var percent = authority.percent, flat = authority.per_night
+  for change in authority.rate_changes.sorted_by(change => change.on) {
+    if change.on <= night.date { (percent, flat) = (change.percent, change.per_night) }
+  }
+
+  half_cents = night.rent.units * percent.units / 500_000
+  Usd.units(half_cents.ceil_div(2)) + flat
+}
+
+fn Clerk.open_period(edit self, today: Date) {
+  months = match @authority.filing {
+    :monthly => 1
+    :quarterly => 3
+    :yearly => 12
+  }
+
+  first_day = Date { year: today.year, month: today.month - (today.month - 1) % months, day: 1 }
+  last_day = first_day.plus_months(months)?.plus_days(-1) else panic("that's a date")
+  @filings.push(Filing { first_day, last_day })
+}
+
+// Gives each of a holder's lines for tonight to one run. The oldest runs are those that go on.
+fn Clerk.extend_runs(edit self, holder: Party, tonight: [Size], today: Date) {
+  var open = List<Size>()
+  for index, run in @runs {
+    if run.holder == holder and run.last.plus_days(1) == today { open.push(index) }
+  }
+
+  open.truncate(tonight.size)
+  while open.size < tonight.size {
+    open.push(@runs.size)
+    @runs.push(Run { holder, first: today, last: today })
+  }
+
+  var pairs = open.flat_map(run => tonight.map(line => (run, line)))
+  pairs.sort_by(((run, line)) => {
+    night = @lines[line].night
+    (@distance(@runs[run], night), run, night.rent, night.room[..])
+  })
+
+  for (run, line) in pairs {
+    has_a_line = @runs[run].line is some(latest) and tonight.has(latest)
+    if has_a_line or open.any(other => @runs[other].line == line) { continue }
+    @runs[run].line = line
+    @runs[run].last = today
+    @runs[run].nights += 1
+    if @runs[run].nights == @rule.after_nights { @runs[run].crossed = today }
+  }
+}
+
+// How unlike a run's latest night this one is.
+fn Clerk.distance(self, run: Run, night: Night) -> Int {
+  before = @lines[run.line else return 4].night
+  if before.booking == night.booking { return 0 }
+  if before.guest == night.guest and before.room == night.room { return 1 }
+  if before.guest == night.guest and night.guest is not none { return 2 }
+  if before.room == night.room { 3 } else { 4 }
+}
+
+fn start_of(agreement: Agreement) -> Date { max(agreement.signed_on, agreement.check_in) }
+
+fn Clerk.is_tax_free(self, run: Run) -> Bool {
+  run.nights > @rule.after_nights or not run.agreements.is_empty()
+}
+
+// An agreement is offered to a run on the first night that both of them are in force.
+fn Clerk.apply_agreements(edit self, today: Date) {
+  for number, agreement in @book.agreements.sorted_by(start_of) {
+    var needy = List<Size>(), others = List<Size>()
+    for index, run in @runs {
+      if run.holder != agreement.signed_by or run.last != today { continue }
+      if today != max(start_of(agreement), run.first) or today >= agreement.check_out { continue }
+      promised = time.days_between(max(agreement.check_in, run.first), agreement.check_out)
+      if promised < @rule.after_nights { continue }
+      if @is_tax_free(run) { others.push(index) } else { needy.push(index) }
+    }
+
+    for index in needy + others {
+      in_use = @runs.count(run => run.last == today and run.agreements.has(number))
+      if in_use < agreement.rooms { @runs[index].agreements.push(number) }
+    }
+  }
+}
+
+// Enters one of tonight's lines in the return.
+fn Clerk.bill(edit self, index: Size) {
+  var line = @lines[index]
+  for number, run in @runs {
+    if run.line != index { continue }
+    is_agreed = not run.agreements.is_empty()
+    if is_agreed or @rule.refunds_earlier_nights { line.hopes.push(number) }
+    if is_agreed and line.status is :taxable { line.status = :exempt_for_now }
+    if run.nights > @rule.after_nights { line.status = :exempt }
+  }
+
+  night = line.night
+  charged: Usd = if line.status is :taxable { line.full_tax } else { 0 }
+  booking = @book.bookings[night.booking]
+  line.collected = charged
+  if booking.tax_collected is some(entered) {
+    used = @lines.filter(other => other.night.booking == night.booking).sum(it => it.collected)
+    left = (entered.get(@authority.name) else 0) - used
+    is_last = night.date.plus_days(1) == booking.check_out
+    line.collected = if is_last { left } else { min(left, line.full_tax) }
+  }
+
+  edit filing = @filings[@filings.size - 1]
+  filing.rent += night.rent
+  filing.collected += line.collected
+  filing.charged += charged
+  filing.tax_due += charged
+  if line.status is :taxable { filing.taxable_rent += night.rent }
+  if line.status is :exempt {
+    filing.refunded += line.collected
+    @refunds.push(Due { night, on: night.date, amount: line.collected })
+  }
+
+  @lines[index] = line
+}
+
+// Looks at whether a line's runs have just reached the threshold, or have all ended.
+fn Clerk.review(edit self, index: Size, today: Date) {
+  edit line = @lines[index]
+  edit filing = @filings[@filings.size - 1]
+  if line.status is not :taxable | :exempt_for_now { return }
+
+  if line.hopes.any(run => @runs[run].crossed == today) {
+    filing.refunded += line.collected
+    @refunds.push(Due { night: line.night, on: today, amount: line.collected })
+    if line.status is :taxable {
+      line.status = :refundable(today)
+      filing.taxable_rent -= line.night.rent
+      filing.credited += line.full_tax
+      filing.tax_due -= line.full_tax
+    } else {
+      line.status = :exempt_as_agreed(today)
+    }
+  } else if line.status is :exempt_for_now and line.hopes.all(run => @runs[run].last < today) {
+    line.status = :taxable_again(today)
+    filing.taxable_rent += line.night.rent
+    filing.taxable_again += line.full_tax
+    filing.tax_due += line.full_tax
+    @back_taxes.push(Due { night: line.night, on: today, amount: line.full_tax - line.collected })
+  }
+}
+
+fn Clerk.progress(self, run: Run, today: Date) -> Progress {
+  outcome: Outcome = match run.crossed {
+    some(on) => :crossed(on)
+    none if run.last == today => :nights_to_go(@rule.after_nights - run.nights)
+    none => :fell_short
+  }
+
+  Progress {
+    holder: run.holder,
+    first_night: run.first,
+    last_night: run.last,
+    nights: run.nights,
+    outcome,
+  }
+}
+
+fn add_up(dues: [Due]) -> List<Settlement> {
+  groups = dues.filter(due => due.amount > 0).group_by(due => (due.night.payer, due.on)).values()
+  groups.map(group => {
+    dates = group.map(due => due.night.date).sorted()
+    Settlement {
+      payer: group[0].night.payer,
+      due_on: group[0].on,
+      amount: group.sum(due => due.amount),
+      nights: group.size,
+      first_night: dates[0],
+      last_night: dates[dates.size - 1],
+    }
+  })
+}
+
+fn tally<T: Key + Copy>(items: [T]) -> Map<T, Int> {
+  var counts = Map<T, Int>()
+  for item in items { counts.increment(item) }
+  counts
+}
+
+fn expect_the_clerks_account(motel: Motel, offset: Int) {
+  book = motel.book()
+  as_of = motel.date(offset)
+  authority = book.authorities[0]
+  var clerk = Clerk { book, authority, rule: authority.exemption else panic("a motel has a rule") }
+  for today in motel.date(0).through(as_of) { clerk.work(today) }
+
+  account = assess(book, as_of).accounts[0]
+  lines = clerk.lines.sorted_by(line => line.night.booking)
+  expect account.nights.map(it => (it.night, it.status, it.full_tax, it.collected))
+    == lines.map(it => (it.night, it.status, it.full_tax, it.collected))
+  expect account.filings == clerk.filings
+
+  // These are in order of date, and no rule says how ties are listed.
+  expect tally(account.stays) == tally(clerk.runs.map(run => clerk.progress(run, as_of)))
+  expect tally(account.refunds) == tally(add_up(clerk.refunds))
+  expect tally(account.back_taxes) == tally(add_up(clerk.back_taxes))
+  expect account.stays.map(stay => stay.first_night).is_sorted()
+  expect account.refunds.map(refund => refund.due_on).is_sorted()
+  expect account.back_taxes.map(back_tax => back_tax.due_on).is_sorted()
+}
+
+test "an account is the clerk's, once every stay is settled" (motel: Motel) {
+  expect_the_clerks_account(motel, last_offset)
+}
+
+test "an account is the clerk's, on any day before that" (motel: Motel, offset: Offset) {
+  expect_the_clerks_account(motel, offset)
+}

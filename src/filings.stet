@@ -2,6 +2,8 @@
 //
 // A night goes in its own period as it was charged at the time. If it's later refunded or taxable
 // again, that goes in the period in which it happens, so a return that was filed stays right.
+part proofs/filings
+
 import json { Json }
 import time { Date, YearMonth }
 import ./authority { Frequency }
@@ -23,18 +25,108 @@ pub data Filing {
 
 pub Filing is Json
 
+pub spec fn Filing.covers(self, date: Date) -> Bool { @first_day <= date <= @last_day }
+
+// Whether it's a whole month, quarter or year of the calendar.
+pub spec fn Filing.is_calendar_period(self, frequency: Frequency) -> Bool {
+  has_right_months = match frequency {
+    :monthly => @last_day.month == @first_day.month
+    :quarterly => @first_day.month is 1 | 4 | 7 | 10 and @last_day.month == @first_day.month + 2
+    :yearly => @first_day.month == 1 and @last_day.month == 12
+  }
+
+  has_right_months
+    and @first_day.year == @last_day.year
+    and @first_day.day == 1
+    and @last_day == @last_day.year_month().last_day()
+}
+
+// Whether each column has just the amounts that are dated in the period.
+pub spec fn Filing.adds_up(self, nights: [NightTax]) -> Bool {
+  opaque
+  days = (@first_day, @last_day)
+  @rent == stayed(nights, days, it => it.night.rent)
+    and @charged
+      == stayed(nights, days, it => if it.status.was_charged() { it.full_tax } else { 0 })
+    and @collected == stayed(nights, days, it => it.collected)
+    and @credited
+      == settled(nights, days, it => if it.status is :refundable(_) { it.full_tax } else { 0 })
+    and @taxable_again
+      == settled(nights, days, it => if it.status is :taxable_again(_) { it.full_tax } else { 0 })
+    and @refunded == settled(nights, days, it => it.refund)
+    and @tax_due == @charged - @credited + @taxable_again
+    and @taxable_rent
+      == stayed(nights, days, it => if it.status.was_charged() { it.night.rent } else { 0 })
+        - settled(nights, days, it => if it.status is :refundable(_) { it.night.rent } else { 0 })
+        + settled(nights, days, it => if it.status is :taxable_again(_) {
+          it.night.rent
+        } else {
+          0
+        })
+}
+
+// Adds up the nights that were stayed between two days, inclusive.
+spec fn stayed(nights: [NightTax], days: (Date, Date), amount_of: fn(NightTax) -> Usd) -> Usd {
+  nights.sum(taxed => if days.0 <= taxed.night.date <= days.1 { amount_of(taxed) } else { 0 })
+}
+
+// Adds up the nights that were settled between two days, inclusive.
+spec fn settled(nights: [NightTax], days: (Date, Date), amount_of: fn(NightTax) -> Usd) -> Usd {
+  nights.sum(taxed => if days.0 <= taxed.settled_on() <= days.1 { amount_of(taxed) } else { 0 })
+}
+
 // Returns every period from that of the first night to that of `as_of`, even one with no guests.
 pub fn totals(frequency: Frequency, nights: [NightTax], as_of: Date) -> List<Filing> {
   // Over all the periods, each night's tax and refund are filed exactly once.
   claim result.sum(filing => filing.tax_due) == nights.sum(taxed => taxed.tax)
   claim result.sum(filing => filing.refunded) == nights.sum(taxed => taxed.refund)
 
+  // Every amount is in the right column of the right period.
+  claim every filing in result { filing.is_calendar_period(frequency) }
+  claim every filing in result { filing.adds_up(nights) }
+
+  // The periods are in order and never overlap, and no day since the first night is left out.
+  claim every later in 0..result.size {
+    every earlier in 0..later { result[earlier].last_day < result[later].first_day }
+  }
+
+  claim every taxed in nights {
+    every date: Date {
+      if taxed.night.date <= date <= as_of {
+        any filing in result { filing.covers(date) }
+      }
+    }
+  }
+
   first = nights.map(taxed => period_of(frequency, taxed.night.date)).min() else return []
   count = period_of(frequency, as_of) - first + 1
   var filings = List.filled_by(count, offset => empty_filing(frequency, first + offset))
-  for taxed in nights {
-    filings[period_of(frequency, taxed.night.date) - first].add_night(taxed)
-    filings[period_of(frequency, taxed.settled_on()) - first].add_outcome(taxed)
+  for index, taxed in nights {
+    invariant filings.size == count
+    invariant every at, filing in filings { filing.is_numbered(frequency, first + at) }
+    invariant every filing in filings { filing.adds_up(nights[..index]) }
+    invariant filings.sum(filing => filing.tax_due) == nights[..index].sum(it => it.tax)
+    invariant filings.sum(filing => filing.refunded) == nights[..index].sum(it => it.refund)
+
+    spec before = filings
+    stayed_in = period_of(frequency, taxed.night.date) - first
+    settled_in = period_of(frequency, taxed.settled_on()) - first
+    filings[stayed_in].add_night(taxed)
+    filings[settled_in].add_outcome(taxed)
+
+    prove every at, filing in filings { filing.adds_up(nights[..index + 1]) } by {
+      prove before[at].covers(taxed.night.date) == (at == stayed_in)
+      prove before[at].covers(taxed.settled_on()) == (at == settled_in)
+      one_more_night(before[at], filing, nights, index)
+    }
+  }
+
+  prove every taxed in nights {
+    every date: Date {
+      if taxed.night.date <= date <= as_of {
+        filings.get(period_of(frequency, date) - first) is some(filing) and filing.covers(date)
+      }
+    }
   }
 
   filings
@@ -46,6 +138,8 @@ fn period_of(frequency: Frequency, date: Date) -> Int {
 }
 
 fn empty_filing(frequency: Frequency, period: Int) -> Filing {
+  claim result.is_numbered(frequency, period) and result.adds_up([])
+
   months_before = period * frequency.months
   year = months_before / 12
   Filing {

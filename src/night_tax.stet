@@ -32,6 +32,12 @@ pub fn NightTax.new(take night: Night, status: Status, full_tax: Usd, collected:
 
 // Returns the date of the night's last change of status, or else its own date.
 pub fn NightTax.settled_on(self) -> Date {
+  claim if @status is :refundable(since) | :exempt_as_agreed(since) | :taxable_again(since) {
+    result == since
+  } else {
+    result == @night.date
+  }
+
   match @status {
     :refundable(since) | :exempt_as_agreed(since) | :taxable_again(since) => since
     :taxable | :exempt | :exempt_for_now => @night.date
@@ -53,15 +59,43 @@ pub fn spread(collected: Usd, full_taxes: [Usd], is_over: Bool) -> List<Usd> {
   claim result.size == full_taxes.size and result.all(share => share >= 0)
   claim result.sum() <= collected
   claim if is_over and not full_taxes.is_empty() { result.sum() == collected }
+  claim every index, share in result {
+    share == share_in_turn(collected, full_taxes, is_over, index)
+  }
+
+  // Tax that an early night needs never lands on a later one, where it might be refunded.
+  claim every index, share in result {
+    if share > 0 {
+      every earlier in 0..index { result[earlier] == full_taxes[earlier] }
+    }
+  }
 
   var shares = List<Usd>(), left = collected
   for index, full_tax in full_taxes {
+    invariant shares.size == index and left == collected - shares.sum()
+    invariant every at, share in shares {
+      share == share_in_turn(collected, full_taxes, is_over, at)
+    }
+
+    invariant if is_over and index > 0 and index == full_taxes.size {
+      left == 0
+    } else {
+      left == max(collected - full_taxes[..index].sum(), 0)
+    }
+
     share = if is_over and index == full_taxes.size - 1 { left } else { min(left, full_tax) }
     shares.push(share)
     left -= share
   }
 
   shares
+}
+
+// A night gets what the earlier nights' full taxes leave, up to its own unless it's the very last.
+pub spec fn share_in_turn(collected: Usd, full_taxes: [Usd], is_over: Bool, index: Int) -> Usd {
+  full_tax = full_taxes.get(index) else return 0
+  rest = max(collected - full_taxes[..index].sum(), 0)
+  if is_over and index == full_taxes.size - 1 { rest } else { min(rest, full_tax) }
 }
 
 expect spread(9.38, [3.13, 3.13, 3.13], is_over: true) == [3.13, 3.13, 3.12]

@@ -24,15 +24,40 @@ pub fn refunds(nights: [NightTax]) -> List<Settlement> {
     refund.amount <= total_due(nights, (refund.payer, refund.due_on), paid_on_exempt)
   }
 
+  // Each payer gets their own nights' refunds, on the day that those fall due.
+  claim settles(result, nights, refund_of)
+
   // No night's refund is lost, or paid twice.
   claim result.sum(refund => refund.amount) == nights.sum(taxed => taxed.refund)
 
-  settle(nights, taxed => taxed.refund)
+  settle(nights, refund_of)
 }
 
 // Returns what's owed to the motel for broken agreements, in order of date.
 pub fn back_taxes(nights: [NightTax]) -> List<Settlement> {
+  // A payer is asked for just the unpaid tax on their own nights that are taxable again.
+  claim settles(result, nights, unpaid_tax)
+
   settle(nights, taxed => taxed.back_tax())
+}
+
+pub fn refund_of(taxed: NightTax) -> Usd { taxed.refund }
+
+pub spec fn unpaid_tax(taxed: NightTax) -> Usd {
+  if taxed.status is :taxable_again(_) { max(taxed.tax - taxed.collected, 0) } else { 0 }
+}
+
+// Each settlement is all that's due for its payer and date, and together they leave nothing out.
+pub spec fn settles(
+  settlements: [Settlement],
+  nights: [NightTax],
+  amount_of: fn(NightTax) -> Usd,
+) -> Bool {
+  settlements.all_distinct(settlement => (settlement.payer, settlement.due_on))
+    and every settlement in settlements {
+      settlement.amount == total_due(nights, (settlement.payer, settlement.due_on), amount_of)
+    }
+    and settlements.sum(settlement => settlement.amount) == nights.sum(amount_of)
 }
 
 spec fn paid_on_exempt(taxed: NightTax) -> Usd {
@@ -49,10 +74,7 @@ spec fn total_due(nights: [NightTax], key: (Party, Date), amount_of: fn(NightTax
 }
 
 fn settle(nights: [NightTax], amount_of: pure fn(NightTax) -> Usd) -> List<Settlement> {
-  claim result.sum(settlement => settlement.amount) == nights.sum(amount_of)
-  claim every settlement in result {
-    settlement.amount == total_due(nights, (settlement.payer, settlement.due_on), amount_of)
-  }
+  claim settles(result, nights, amount_of)
 
   var by_payer_and_date = Map<(Party, Date), Settlement>()
   for index, taxed in nights {

@@ -25,6 +25,18 @@ pub spec fn is_stayed(booking: Booking, day: Int, as_of: Date) -> Bool {
 
 pub spec fn Night.day(self) -> Int { @date.day_number() }
 
+pub spec fn Night.is_held_by(self, holder: Party) -> Bool {
+  match holder {
+    :person(name) => @guest == name
+    :company(_) => @payer == holder
+  }
+}
+
+// How many rooms the holder has on a night, whichever rooms and bookings those are.
+pub spec fn room_count(nights: [Night], holder: Party, day: Int) -> Int {
+  nights.count(night => night.day() == day and night.is_held_by(holder))
+}
+
 // Whether it's one of its booking's nights so far.
 pub spec fn Night.is_booked(self, bookings: [Booking], as_of: Date) -> Bool {
   @is_from(bookings) and is_stayed(bookings[@booking], @day(), as_of)

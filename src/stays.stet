@@ -4,57 +4,267 @@
 // is usually part of two stays. A holder with several rooms has several stays at once: that of
 // rank 0 lasts while they have at least one room, that of rank 1 while they have at least two, and
 // so on. So a stay's length depends on how many rooms are held, and never on which.
+part proofs/stays
+
 import time { Date, DayNumber }
 import ./book { Booking, Party }
-import ./nights { Night }
+import ./nights { Night, room_count }
 
 pub data Stay { holder: Party, rank: Size, first: DayNumber, last: DayNumber } where first <= last
 
 pub fn Stay.nights(self) -> Int { @last - @first + 1 }
 
-pub data Occupancy {
-  stays: List<Stay>,
-  stays_of_night: List<List<Size>>,  // for each night, positions in `stays`
+// Whether the holder has enough rooms on each of its nights, and too few just before and after.
+pub spec fn Stay.is_whole(self, nights: [Night]) -> Bool {
+  room_count(nights, @holder, @first - 1) <= @rank
+    and room_count(nights, @holder, @last + 1) <= @rank
+    and every day in @first..=@last { room_count(nights, @holder, day) > @rank }
+}
+
+pub type Occupancy {
+  pub readonly stays: List<Stay>,
+  pub readonly stays_of_night: List<List<Size>>,  // for each night, positions in `stays`
+}
+  claim every positions in @stays_of_night { have_different_holders(@stays, positions) }
+
+// Whether each position has a stay, and no two of those have the same holder.
+spec fn have_different_holders(stays: [Stay], positions: [Size]) -> Bool {
+  every position in positions { position < stays.size } and every later in 0..positions.size {
+    every earlier in 0..later {
+      stays[positions[earlier]].holder != stays[positions[later]].holder
+    }
+  }
+}
+
+// The holder's stay that a night is linked to.
+pub spec fn Occupancy.stay_of(self, night: Int, holder: Party) -> Stay? {
+  opaque
+
+  claim if result is some(stay) { stay.holder == holder and @stays.has(stay) }
+
+  positions = try @stays_of_night.get(night)
+  at = try positions.find_where(position => @stays.get(position)?.holder == holder)
+  @stays[positions[at]]
+}
+
+// Whether every stay is whole, and every holder's nights are linked to the right ones.
+pub spec fn Occupancy.describes(self, nights: [Night]) -> Bool {
+  @stays_of_night.size == nights.size
+    and every stay in @stays { stay.is_whole(nights) }
+    and every holder: Party { @links(holder, nights) }
+}
+
+// Whether just the holder's nights are in their stays, each in one that contains it. Two rooms on
+// one night never share a rank, so a second room can't borrow the first one's long stay.
+pub spec fn Occupancy.links(self, holder: Party, nights: [Night]) -> Bool {
+  every index, night in nights {
+    (@stay_of(index, holder) is not none) == night.is_held_by(holder)
+  } and @has_no_wrong_link(holder, nights)
+}
+
+spec fn Occupancy.has_no_wrong_link(self, holder: Party, nights: [Night]) -> Bool {
+  every index, night in nights {
+    if @stay_of(index, holder) is some(stay) {
+      stay.first <= night.day() <= stay.last and every other in 0..nights.size {
+        if other != index and nights[other].day() == night.day() {
+          @stay_of(other, holder)?.rank != stay.rank
+        }
+      }
+    }
+  }
 }
 
 // One holder's nights on each day, as positions in the list of all nights.
 type Calendar = Map<Int, List<Size>>
 
 pub fn find(bookings: [Booking], nights: [Night]) -> Occupancy {
-  var occupancy = Occupancy { stays: [], stays_of_night: List.filled(nights.size, []) }
-  for holder, calendar in calendars(bookings, nights) {
-    // Both of these are by rank.
-    var open_stays = List<Size>(), ranked = List<Size>()
-    for day, tonight in calendar {
-      continuing = min(rooms_held(calendar, day - 1), tonight.size)
-      open_stays.truncate(continuing)
-      for rank in continuing..tonight.size {
-        open_stays.push(occupancy.stays.size)
-        occupancy.stays.push(stay_around(holder, calendar, rank, day))
-      }
+  proved require every night in nights { night.is_from(bookings) }
 
-      ranked = rank_nights(nights, ranked[..continuing], tonight)
-      for rank, night in ranked { occupancy.stays_of_night[night].push(open_stays[rank]) }
+  claim result.describes(nights)
+
+  var occupancy = Occupancy { stays: [], stays_of_night: List.filled(nights.size, []) }
+  by_holder = calendars(bookings, nights)
+  for holder, calendar in by_holder {
+    invariant occupancy.stays_of_night.size == nights.size
+    invariant every stay in occupancy.stays { stay.is_whole(nights) }
+    invariant every party: Party {
+      if by_holder.has(party) and not _rest.has(party) {
+        occupancy.links(party, nights)
+      } else {
+        every index in 0..nights.size { occupancy.stay_of(index, party) is none }
+      }
     }
+
+    occupancy.add_holder(holder, calendar, nights)
   }
 
   occupancy
 }
 
-// Each calendar is in order of date, and lists a day's cheapest room first.
-fn calendars(bookings: [Booking], nights: [Night]) -> Map<Party, Calendar> {
-  var order = List.filled_by(nights.size, index => Size(index))
-  order.sort_by(index => (nights[index].date, nights[index].rent, nights[index].room[..]))
+fn Occupancy.add_holder(edit self, holder: Party, calendar: Calendar, nights: [Night]) {
+  proved require is_calendar_of(calendar, holder, nights) and @stays_of_night.size == nights.size
+  proved require every stay in @stays { stay.is_whole(nights) }
+  proved require every index in 0..nights.size { @stay_of(index, holder) is none }
 
+  claim @links(holder, nights) and @differs_only_for(holder, old self)
+  claim every stay in @stays { stay.is_whole(nights) }
+
+  // Both of these are by rank.
+  var open_stays = List<Size>(), ranked = List<Size>()
+  days = days_of(calendar)
+  for at, day in days {
+    invariant @has_no_wrong_link(holder, nights) and @differs_only_for(holder, old self)
+    invariant every stay in @stays { stay.is_whole(nights) }
+    invariant every index, night in nights {
+      (@stay_of(index, holder) is not none)
+        == (night.is_held_by(holder) and at > 0 and night.day() <= days[at - 1])
+    }
+
+    invariant if at > 0 {
+      open_stays.size == rooms_held(calendar, days[at - 1])
+        and are_open(@stays, open_stays, holder, days[at - 1])
+    }
+
+    tonight = calendar[day]
+    continuing = min(rooms_held(calendar, day - 1), tonight.size)
+    prove if continuing > 0 { at > 0 and days[at - 1] == day - 1 }
+    prove room_count(nights, holder, day) == rooms_held(calendar, day)
+    open_stays.truncate(continuing)
+    spec before = self
+    for rank in continuing..tonight.size {
+      invariant open_stays.size == rank and are_open(@stays, open_stays, holder, day)
+      invariant every stay in @stays { stay.is_whole(nights) }
+      invariant @has_links_of(before)
+
+      stay = stay_around(holder, calendar, rank, day)
+      prove stay.is_whole(nights)
+      open_stays.push(@add_stay(stay))
+    }
+
+    ranked = rank_nights(nights, ranked[..continuing], tonight)
+    prove are_nights_on(ranked, holder, day, nights)
+    spec opened = self
+    for rank, night in ranked {
+      invariant @stays == opened.stays and @differs_only_for(holder, old self)
+      invariant every done in 0..rank { @stay_of(ranked[done], holder) == @stays[open_stays[done]] }
+      invariant every index in 0..nights.size {
+        ranked[..rank].has(index) or @stay_of(index, holder) == before.stay_of(index, holder)
+      }
+
+      @link(night, open_stays[rank])
+    }
+  }
+}
+
+// Returns its position.
+fn Occupancy.add_stay(edit self, take stay: Stay) -> Size {
+  claim @stays == old @stays + [old stay] and result == old @stays.size
+  claim @has_links_of(old self)
+
+  @stays.push(stay)
+  @stays.size - 1
+}
+
+fn Occupancy.link(edit self, night: Size, position: Size) {
+  proved require position < @stays.size and @stay_of(night, @stays[position].holder) is none
+
+  claim @stays == old @stays and @stays_of_night.size == old @stays_of_night.size
+  claim every index in 0..@stays_of_night.size {
+    every holder: Party {
+      @stay_of(index, holder)
+        == if index == night and holder == @stays[position].holder {
+          @stays[position]
+        } else {
+          (old self).stay_of(index, holder)
+        }
+    }
+  }
+
+  @stays_of_night[night].push(position)
+}
+
+// Each calendar lists a day's cheapest room first.
+fn calendars(bookings: [Booking], nights: [Night]) -> Map<Party, Calendar> {
+  proved require every night in nights { night.is_from(bookings) }
+
+  claim every holder, calendar in result { is_calendar_of(calendar, holder, nights) }
+  claim every night in nights {
+    every holder: Party {
+      if night.is_held_by(holder) { result.has(holder) }
+    }
+  }
+
+  order = by_date_and_rent(nights)
   var by_holder = Map<Party, Calendar>()
-  for index in order {
+  for at, index in order {
+    invariant every party: Party {
+      every day: Int {
+        listed(by_holder, party, day) == nights_on(order[..at], party, day, nights)
+      }
+    }
+
     night = nights[index]
-    for holder in bookings[night.booking].holders() {
+    holders = bookings[night.booking].holders()
+    spec before = by_holder
+    prove every party: Party { holders.has(party) == night.is_held_by(party) }
+    prove holders.all_distinct(party => party)
+    for done, holder in holders {
+      invariant every party: Party {
+        every day: Int {
+          listed(by_holder, party, day)
+            == if day == night.day() and holders[..done].has(party) {
+              listed(before, party, day) + [index]
+            } else {
+              listed(before, party, day)
+            }
+        }
+      }
+
       by_holder.get_or_insert(holder, Map()).get_or_insert(night.date.day_number(), []).push(index)
     }
   }
 
+  prove every holder, calendar in by_holder { is_calendar_of(calendar, holder, nights) } by {
+    finds_every_night(order, holder, nights)
+    prove every day: Int {
+      rooms_held(calendar, day) == listed(by_holder, holder, day).size
+    }
+
+    prove every day, tonight in calendar { tonight == listed(by_holder, holder, day) }
+    prove every night in nights {
+      if night.is_held_by(holder) { listed(by_holder, holder, night.day()).size > 0 }
+    }
+  }
+
+  prove every holder: Party {
+    every night in nights {
+      if night.is_held_by(holder) { listed(by_holder, holder, night.day()).size > 0 }
+    }
+  } by {
+    finds_every_night(order, holder, nights)
+  }
+
   by_holder
+}
+
+fn by_date_and_rent(nights: [Night]) -> List<Size> {
+  claim is_ordering(result, nights.size)
+
+  var order = List.filled_by(nights.size, index => Size(index))
+  spec unsorted = order
+  prove order.map(index => Int(index)) == range_list(0, nights.size)
+  order.sort_by(index => (nights[index].date, nights[index].rent, nights[index].room[..]))
+  proof permutation_map(order, unsorted, index => Int(index))
+  order
+}
+
+fn days_of(calendar: Calendar) -> List<Int> {
+  claim every day: Int { result.has(day) == calendar.has(day) }
+  claim every later in 0..result.size {
+    every earlier in 0..later { result[earlier] < result[later] }
+  }
+
+  calendar.keys().sorted()
 }
 
 fn rooms_held(calendar: Calendar, day: Int) -> Size { calendar.get(day)?.size else 0 }
@@ -95,14 +305,31 @@ fn Likeness.holds(self, before: Night, night: Night) -> Bool {
 // stay that goes on, which keeps its booking if it can, or else its guest, or else its room. The
 // other nights fill the remaining ranks in the order given.
 fn rank_nights(nights: [Night], continuing: [Size], tonight: [Size]) -> List<Size> {
+  claim is_permutation(result, tonight)
+
   var ranked = List<Size?>.filled(tonight.size, none), waiting = copy tonight
   for likeness in Likeness.all {
+    invariant is_shared_out(tonight, ranked, waiting)
+
     for rank, before in continuing {
+      invariant is_shared_out(tonight, ranked, waiting)
+
       if ranked[rank] is not none { continue }
       found = waiting.find_where(index => likeness.holds(nights[before], nights[index]))
       if found is some(position) { ranked[rank] = waiting.remove(position) }
     }
   }
 
-  ranked.map(night => night else waiting.remove(0))
+  var filled = List<Size>()
+  for rank, night in ranked {
+    invariant waiting.size == ranked[rank..].count_of(none)
+    invariant every index: Size {
+      filled.count_of(index) + ranked[rank..].count_of(some(index)) + waiting.count_of(index)
+        == tonight.count_of(index)
+    }
+
+    filled.push(night else waiting.remove(0))
+  }
+
+  filled
 }

@@ -4,15 +4,51 @@ import ./authority { Exemption }
 import ./book { Agreement }
 import ./stays { Stay }
 
+// Whether the rule lets this agreement cover the stay's night of `day`.
+pub spec fn may_cover(rule: Exemption, agreement: Agreement, stay: Stay, day: Int) -> Bool {
+  check_in = agreement.check_in.day_number()
+  check_out = agreement.check_out.day_number()
+  rule.honors_agreements
+    and agreement.signed_by == stay.holder
+    and agreement.signed_on.day_number() <= day
+    and agreement.signed_on.day_number() < check_out
+    and check_in <= day
+    and check_out - check_in >= rule.after_nights
+    and check_out - stay.first >= rule.after_nights
+}
+
+// Whether each stay that's covered has an agreement to show for it.
+pub spec fn are_backed(
+  covered: [DayNumber?],
+  rule: Exemption,
+  agreements: [Agreement],
+  stays: [Stay],
+) -> Bool {
+  covered.size == stays.size and every index, stay in stays {
+    if covered[index] is some(day) {
+      any agreement in agreements { may_cover(rule, agreement, stay, day) }
+    }
+  }
+}
+
 // Returns the first night of each stay that an agreement covers. The cover lasts to the stay's end.
 pub fn covered_from(rule: Exemption, agreements: [Agreement], stays: [Stay]) -> List<DayNumber?> {
+  claim are_backed(result, rule, agreements, stays)
+
   var covered = List<DayNumber?>.filled(stays.size, none)
   if not rule.honors_agreements { return covered }
 
   by_holder =
     List.filled_by(stays.size, index => Size(index)).group_by(index => stays[index].holder)
   for agreement in agreements.sorted_by(agreement => takes_effect(agreement)) {
+    invariant are_backed(covered, rule, agreements, stays)
+
+    prove agreements.has(agreement)
     own_stays = by_holder.get(agreement.signed_by) else continue  // They haven't arrived yet.
+    prove every index in own_stays {
+      index < stays.size and stays[index].holder == agreement.signed_by
+    }
+
     var offers = own_stays.filter_map(index => {
       day = try first_covered(rule, agreement, stays[index])
       is_tax_free = day - stays[index].first >= rule.after_nights
@@ -22,8 +58,14 @@ pub fn covered_from(rule: Exemption, agreements: [Agreement], stays: [Stay]) -> 
 
     // With more rooms than it's for, an agreement goes to the longest held of those that need it.
     offers.sort_by(offer => (offer.day, offer.is_tax_free, stays[offer.index].rank))
+    prove every offer in offers {
+      offer.index < stays.size and may_cover(rule, agreement, stays[offer.index], offer.day)
+    }
+
     var in_use = List<Size>()
     for offer in offers {
+      invariant are_backed(covered, rule, agreements, stays)
+
       in_use.retain(index => stays[index].last >= offer.day)
       if in_use.size == agreement.rooms { continue }
       in_use.push(offer.index)

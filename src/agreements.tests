@@ -38,6 +38,11 @@ test "it covers nothing before it's signed, or before its own check-in" {
   expect starts([Agreement { ..signed(1, 31), signed_on: day(10) }], [stay(1, 9)]) == [none]
 }
 
+test "it covers nothing if it's signed once its own nights are over" {
+  expect starts([Agreement { ..signed(1, 31), signed_on: day(30) }], [stay(1, 40)]) == [30]
+  expect starts([Agreement { ..signed(1, 31), signed_on: day(31) }], [stay(1, 40)]) == [none]
+}
+
 test "after a break, it counts only if enough of it is left" {
   expect starts([signed(1, 41)], [stay(1, 5), stay(11, 12)]) == [1, 11]
   expect starts([signed(1, 41)], [stay(1, 5), stay(12, 13)]) == [1, none]

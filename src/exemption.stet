@@ -71,8 +71,28 @@ pub fn judge(rule: Exemption, standings: [Standing], day: DayNumber, as_of: DayN
   // The authority never loses its tax on a short stay.
   claim if is_inside_stays and result.is_exempt_for_good() { has_reached }
   claim if result is :exempt_for_now {
-    any standing in standings { standing.stay.last >= as_of }
+    any standing in standings { counts(rule, standing.stay) and standing.stay.last >= as_of }
   }
+
+  // A night is settled on the day that one of its stays reaches the threshold, or ends short.
+  claim if result is :refundable(since) | :exempt_as_agreed(since) {
+    any standing in standings {
+      counts(rule, standing.stay)
+        and day <= since.day_number() <= standing.stay.last
+        and since.day_number() - standing.stay.first + 1 == rule.after_nights
+    }
+  }
+
+  claim if result is :taxable_again(since) {
+    any standing in standings {
+      counts(rule, standing.stay)
+        and standing.stay.nights() < rule.after_nights
+        and standing.stay.last < as_of
+        and since.day_number() == standing.stay.last + 1
+    }
+  }
+
+  claim if has_reached and rule.refunds_earlier_nights { result.is_exempt_for_good() }
 
   // A guest who kept to an agreement is never asked for the tax afterwards.
   claim every standing in standings {

@@ -1,22 +1,15 @@
 // Works out one authority's tax on every night.
-import time { Date }
+import time { DayNumber }
 import ./agreements
-import ./authority { Authority }
-import ./book { Agreement, Booking }
+import ./authority { Authority, Exemption }
+import ./book { Booking, Party }
 import ./exemption { Standing, Status }
+import ./facts { Facts }
 import ./money { Usd }
 import ./night_tax { NightTax }
 import ./nights { Night }
-import ./stays { Occupancy }
-
-// What happened at the motel up to the night of `as_of`. It's the same for every authority.
-pub data Facts {
-  as_of: Date,
-  bookings: List<Booking>,
-  agreements: List<Agreement>,
-  nights: List<Night>,  // each booking's in turn
-  occupancy: Occupancy,
-}
+import ./promises
+import ./stays
 
 // The result is in the order of `facts.nights`.
 pub fn tax_nights(authority: Authority, facts: Facts) -> List<NightTax> {
@@ -32,18 +25,47 @@ pub fn tax_nights(authority: Authority, facts: Facts) -> List<NightTax> {
 }
 
 fn judge_nights(authority: Authority, facts: Facts) -> List<Status> {
-  rule = authority.exemption else return List.filled(facts.nights.size, Status.taxable)
-  stays = facts.occupancy.stays
-  covered_from = agreements.covered_from(rule, facts.agreements, stays)
-  List.filled_by(facts.nights.size, index => {
-    day = facts.nights[index].date.day_number()
-    standings = facts.occupancy.stays_of_night[index].map(position => Standing {
-      stay: stays[position],
-      is_agreed: covered_from[position] is some(since) and since <= day,
-    })
+  claim result.size == facts.nights.size
+  claim every index, status in result { promises.is_fair(status, authority, facts, index) }
 
-    exemption.judge(rule, standings, day, facts.as_of.day_number())
+  rule = authority.exemption else return List.filled(facts.nights.size, Status.taxable)
+  covered_from = agreements.covered_from(rule, facts.agreements, facts.occupancy.stays)
+  List.filled_by(facts.nights.size, index => judge_night(rule, facts, covered_from, index))
+}
+
+fn judge_night(rule: Exemption, facts: Facts, covered_from: [DayNumber?], index: Size) -> Status {
+  proved require agreements.are_backed(covered_from, rule, facts.agreements, facts.occupancy.stays)
+
+  claim promises.is_allowed(result, rule, facts, index)
+  claim promises.is_granted(result, rule, facts, index)
+  claim promises.survives_moves(result, rule, facts, index) by {
+    promises.granted_survives_moves(result, rule, facts, index)
+  }
+
+  day = facts.nights[index].date.day_number()
+  standings = facts.occupancy.stays_of_night[index].map(position => Standing {
+    stay: facts.occupancy.stays[position],
+    is_agreed: covered_from[position] is some(since) and since <= day,
   })
+
+  proof stays.links_are_its_stays(facts.occupancy, index)
+  prove every standing in standings {
+    facts.occupancy.stay_of(index, standing.stay.holder) == standing.stay
+  }
+
+  prove every holder: Party {
+    if facts.occupancy.stay_of(index, holder) is some(stay) {
+      any standing in standings { standing.stay == stay }
+    }
+  }
+
+  prove every standing in standings {
+    if exemption.counts(rule, standing.stay) and standing.is_agreed {
+      promises.has_agreement(rule, facts, index)
+    }
+  }
+
+  exemption.judge(rule, standings, day, facts.as_of.day_number())
 }
 
 fn tax_booking(

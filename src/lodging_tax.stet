@@ -7,11 +7,11 @@ import time { Date }
 import ./authority { Authority }
 import ./book { Book }
 import ./crossings { Progress }
+import ./facts { Facts }
 import ./filings { Filing }
-import ./levy { Facts }
+import ./levy
 import ./mistakes
 import ./night_tax { NightTax }
-import ./nights
 import ./settlements { Settlement }
 import ./stays
 
@@ -39,9 +39,7 @@ pub fn assess(take book: Book, as_of: Date) -> Assessment {
   mistakes.check(book)
 
   Book { authorities, bookings, agreements } = take book
-  all_nights = nights.list(bookings, as_of)
-  occupancy = stays.find(bookings, all_nights)
-  facts = Facts { as_of, bookings, agreements, nights: all_nights, occupancy }
+  facts = Facts(bookings, agreements, as_of)
   Assessment { as_of, accounts: authorities.map(authority => account_for(authority, facts)) }
 }
 

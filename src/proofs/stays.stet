@@ -100,3 +100,18 @@ spec fn is_shared_out(tonight: [Size], ranked: [Size?], waiting: [Size]) -> Bool
     ranked.count_of(some(index)) + waiting.count_of(index) == tonight.count_of(index)
   }
 }
+
+// A night's positions are those of the stays that `stay_of` gives.
+pub proof fn links_are_its_stays(occupancy: Occupancy, night: Size) {
+  require night < occupancy.stays_of_night.size
+
+  claim every position in occupancy.stays_of_night[night] {
+    occupancy.stays.get(position) is some(stay) and occupancy.stay_of(night, stay.holder) == stay
+  }
+
+  claim every holder: Party {
+    if occupancy.stay_of(night, holder) is some(stay) {
+      any position in occupancy.stays_of_night[night] { occupancy.stays.get(position) == stay }
+    }
+  }
+}

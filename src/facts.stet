@@ -1,0 +1,33 @@
+// What happened at the motel up to the night of `as_of`. It's the same for every authority.
+import time { Date }
+import ./book { Agreement, Booking }
+import ./nights { Night, are_all }
+import ./stays { Occupancy }
+
+pub type Facts {
+  pub readonly as_of: Date,
+  pub readonly bookings: List<Booking>,
+  pub readonly agreements: List<Agreement>,
+  pub readonly nights: List<Night>,  // each booking's in turn
+  pub readonly occupancy: Occupancy,
+}
+  // Every booked night so far is listed once, and is in one whole stay of each of its holders.
+  claim are_all(@nights, @bookings, @as_of)
+  claim @occupancy.describes(@nights)
+
+// The entries must have passed `mistakes.check`. Fails if a room is booked twice on one night.
+pub fn Facts.new(
+  take bookings: List<Booking>,
+  take agreements: List<Agreement>,
+  as_of: Date,
+) -> Facts {
+  claim if succeeds {
+    identical(result.bookings, old bookings)
+      and result.agreements == old agreements
+      and result.as_of == as_of
+  }
+
+  all_nights = nights.list(bookings, as_of)
+  occupancy = stays.find(bookings, all_nights)
+  Facts { as_of, bookings, agreements, nights: all_nights, occupancy }
+}

@@ -1,0 +1,119 @@
+// The terms in which `assess` says what it promises of each night. Only claims use them.
+import time { Date }
+import ./agreements { may_cover }
+import ./authority { Authority, Exemption }
+import ./book { Party }
+import ./exemption { Status }
+import ./facts { Facts }
+import ./nights { room_count }
+import ./stays { Stay }
+
+// Whether the night at `index` gets no more relief than the authority allows, and no less.
+pub spec fn is_fair(status: Status, authority: Authority, facts: Facts, index: Int) -> Bool {
+  rule = authority.exemption else return status is :taxable
+  is_allowed(status, rule, facts, index)
+    and is_granted(status, rule, facts, index)
+    and survives_moves(status, rule, facts, index)
+}
+
+// The holder's stay that the night is part of, if the rule counts such a holder.
+pub spec fn counted_stay(rule: Exemption, facts: Facts, index: Int, holder: Party) -> Stay? {
+  if holder is :company(_) and not rule.counts_company_rooms { return none }
+  facts.occupancy.stay_of(index, holder)
+}
+
+// The authority's side: each kind of relief has its grounds.
+pub spec fn is_allowed(status: Status, rule: Exemption, facts: Facts, index: Int) -> Bool {
+  night = facts.nights.get(index) else return false
+  match status {
+    :taxable => true
+    :exempt => any holder: Party {
+      counted_stay(rule, facts, index, holder) is some(stay)
+        and night.day() - stay.first >= rule.after_nights
+    }
+    :refundable(since) => rule.refunds_earlier_nights and crosses_on(since, rule, facts, index)
+    :exempt_as_agreed(since) =>
+      has_agreement(rule, facts, index) and crosses_on(since, rule, facts, index)
+    :exempt_for_now => has_agreement(rule, facts, index) and any holder: Party {
+      counted_stay(rule, facts, index, holder) is some(stay)
+        and stay.last >= facts.as_of.day_number()
+    }
+    :taxable_again(since) => has_agreement(rule, facts, index) and any holder: Party {
+      counted_stay(rule, facts, index, holder) is some(stay)
+        and stay.nights() < rule.after_nights
+        and since.day_number() == stay.last + 1
+        and stay.last < facts.as_of.day_number()
+    }
+  }
+}
+
+// Whether one of the night's stays reached the threshold on `date`, which is that night or later.
+spec fn crosses_on(date: Date, rule: Exemption, facts: Facts, index: Int) -> Bool {
+  night = facts.nights.get(index) else return false
+  any holder: Party {
+    counted_stay(rule, facts, index, holder) is some(stay)
+      and night.day() <= date.day_number() <= stay.last
+      and date.day_number() - stay.first + 1 == rule.after_nights
+  }
+}
+
+pub spec fn has_agreement(rule: Exemption, facts: Facts, index: Int) -> Bool {
+  night = facts.nights.get(index) else return false
+  any agreement in facts.agreements {
+    counted_stay(rule, facts, index, agreement.signed_by) is some(stay)
+      and may_cover(rule, agreement, stay, night.day())
+  }
+}
+
+// The payer's side: a stay that reaches the threshold gets its relief.
+pub spec fn is_granted(status: Status, rule: Exemption, facts: Facts, index: Int) -> Bool {
+  night = facts.nights.get(index) else return false
+  every holder: Party {
+    if counted_stay(rule, facts, index, holder) is some(stay) {
+      gives_relief(status, rule, stay.first, night.day(), stay.last)
+    }
+  }
+}
+
+// The same, with no mention of stays, room names or bookings: any nights in a row count, if the
+// holder has as many rooms on each of them as on this one.
+pub spec fn survives_moves(status: Status, rule: Exemption, facts: Facts, index: Int) -> Bool {
+  night = facts.nights.get(index) else return false
+  every holder: Party {
+    if night.is_held_by(holder) and (holder is :person(_) or rule.counts_company_rooms) {
+      rooms = room_count(facts.nights, holder, night.day())
+      every span: (Int, Int) {
+        (first, last) = span
+        is_unbroken = every day in first..=last { room_count(facts.nights, holder, day) >= rooms }
+        if first <= night.day() <= last and is_unbroken {
+          gives_relief(status, rule, first, night.day(), last)
+        }
+      }
+    }
+  }
+}
+
+// Whether the night of `day` has all that's due to a stay from `first` to `last`.
+spec fn gives_relief(status: Status, rule: Exemption, first: Int, day: Int, last: Int) -> Bool {
+  if day - first >= rule.after_nights { return status is :exempt }
+  if last - first + 1 >= rule.after_nights and rule.refunds_earlier_nights {
+    return status.is_exempt_for_good()
+  }
+
+  true
+}
+
+// Stays are whole, so those nights in a row are all inside the night's own stay.
+pub proof fn granted_survives_moves(status: Status, rule: Exemption, facts: Facts, index: Size) {
+  require is_granted(status, rule, facts, index)
+
+  claim survives_moves(status, rule, facts, index)
+
+  prove every holder: Party {
+    if facts.nights[index].is_held_by(holder) {
+      facts.occupancy.stay_of(index, holder) is some(stay)
+        and stay.is_whole(facts.nights)
+        and stay.first <= facts.nights[index].day() <= stay.last
+    }
+  }
+}

@@ -31,3 +31,11 @@ pub fn Facts.new(
   occupancy = stays.find(bookings, all_nights)
   Facts { as_of, bookings, agreements, nights: all_nights, occupancy }
 }
+
+// Returns where the nights of the booking at `index` end.
+pub fn Facts.end_of(self, index: Size) -> Size {
+  claim result <= @nights.size
+  claim every at, night in @nights { (at < result) == (night.booking <= index) }
+
+  @nights.partition_point(night => night.booking <= index)
+}

@@ -8,20 +8,48 @@ import ./facts { Facts }
 import ./money { Usd }
 import ./night_tax { NightTax }
 import ./nights { Night }
-import ./promises
+import ./promises { is_shared_in_turn, is_within_cap, nights_of }
 import ./stays
 
 // The result is in the order of `facts.nights`.
 pub fn tax_nights(authority: Authority, facts: Facts) -> List<NightTax> {
+  claim promises.are_fair(result, authority, facts)
+  claim every index, booking in facts.bookings {
+    is_within_cap(nights_of(result, index), booking, authority)
+      and is_shared_in_turn(nights_of(result, index), booking, authority)
+  }
+
   statuses = judge_nights(authority, facts)
   var taxed = List<NightTax>()
-  for own_nights in facts.nights.chunks_by(night => night.booking) {
-    own_statuses = statuses[taxed.size..taxed.size + own_nights.size]
-    booking = facts.bookings[own_nights[0].booking]
-    taxed.append(tax_booking(authority, booking, own_nights, own_statuses))
+  for index, booking in facts.bookings {
+    invariant taxed.size <= facts.nights.size
+    invariant every at, night in facts.nights { (at < taxed.size) == (night.booking < index) }
+    invariant every at, it in taxed {
+      it.night == facts.nights[at]
+        and it.status == statuses[at]
+        and it.full_tax == authority.tax_on(it.night.date, it.night.rent)
+    }
+
+    invariant every done in 0..index {
+      is_within_cap(nights_of(taxed, done), facts.bookings[done], authority)
+        and is_shared_in_turn(nights_of(taxed, done), facts.bookings[done], authority)
+    }
+
+    end = facts.end_of(index)
+    own = tax_booking(authority, booking, facts.nights[taxed.size..end], statuses[taxed.size..end])
+    proof next_booking_keeps_apart(taxed, own, index)
+    taxed.append(own)
   }
 
   taxed
+}
+
+proof fn next_booking_keeps_apart(taxed: [NightTax], own: [NightTax], index: Int) {
+  require every it in taxed { it.night.booking < index }
+  require every it in own { it.night.booking == index }
+
+  claim nights_of(taxed + own, index) == own
+  claim every done in 0..index { nights_of(taxed + own, done) == nights_of(taxed, done) }
 }
 
 fn judge_nights(authority: Authority, facts: Facts) -> List<Status> {
@@ -75,6 +103,19 @@ fn tax_booking(
   statuses: [Status],
 ) -> List<NightTax> {
   require statuses.size == nights.size
+
+  claim result.size == nights.size
+  claim every at, it in result {
+    it.night == nights[at]
+      and it.status == statuses[at]
+      and it.full_tax == authority.tax_on(it.night.date, it.night.rent)
+  }
+
+  claim is_within_cap(result, booking, authority)
+  claim is_shared_in_turn(result, booking, authority) by {
+    prove result.map(it => it.full_tax)
+      == nights.map(night => authority.tax_on(night.date, night.rent))
+  }
 
   // A booking's refunds never exceed what the owners entered as collected on it.
   claim if booking.tax_collected is some(entered) {

@@ -23,6 +23,7 @@ pub NightTax is Json
 pub fn NightTax.new(take night: Night, status: Status, full_tax: Usd, collected: Usd) -> NightTax {
   require collected >= 0
 
+  claim result.night == old night
   claim result.status == status and result.full_tax == full_tax and result.collected == collected
 
   tax: Usd = if status.is_taxed() { full_tax } else { 0 }

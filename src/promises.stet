@@ -1,12 +1,59 @@
-// The terms in which `assess` says what it promises of each night. Only claims use them.
+// The terms in which `assess` says what it promises. Only claims use them.
 import time { Date }
 import ./agreements { may_cover }
 import ./authority { Authority, Exemption }
-import ./book { Party }
+import ./book { Booking, Party }
 import ./exemption { Status }
 import ./facts { Facts }
+import ./money { Usd }
+import ./night_tax { NightTax, share_in_turn }
 import ./nights { room_count }
 import ./stays { Stay }
+
+// Whether `taxed` has the motel's nights, each with its own full tax and a fair status.
+pub spec fn are_fair(taxed: [NightTax], authority: Authority, facts: Facts) -> Bool {
+  taxed.size == facts.nights.size and every index, it in taxed {
+    it.night == facts.nights[index]
+      and it.full_tax == authority.tax_on(it.night.date, it.night.rent)
+      and is_fair(it.status, authority, facts, index)
+  }
+}
+
+pub spec fn nights_of(taxed: [NightTax], booking: Int) -> [NightTax] {
+  taxed.filter(it => it.night.booking == booking)
+}
+
+spec fn charged(taxed: NightTax) -> Usd {
+  if taxed.status.was_charged() { taxed.full_tax } else { 0 }
+}
+
+// Whether the refunds on a booking's nights are within what the owners entered as collected on it,
+// or else what was charged.
+pub spec fn is_within_cap(own: [NightTax], booking: Booking, authority: Authority) -> Bool {
+  opaque
+  own.sum(taxed => taxed.refund) <= match booking.tax_collected {
+    some(entered) => entered.get(authority.name) else 0
+    none => own.sum(charged)
+  }
+}
+
+// Whether each of a booking's nights has just its own part of what was collected.
+pub spec fn is_shared_in_turn(own: [NightTax], booking: Booking, authority: Authority) -> Bool {
+  opaque
+  entered = booking.tax_collected
+    else return every taxed in own { taxed.collected == charged(taxed) }
+  is_over = own.last() is some(last)
+    and booking.check_out is some(check_out)
+    and last.night.day() + 1 == check_out.day_number()
+  every index, taxed in own {
+    taxed.collected == share_in_turn(
+      entered.get(authority.name) else 0,
+      own.map(it => it.full_tax),
+      is_over,
+      index,
+    )
+  }
+}
 
 // Whether the night at `index` gets no more relief than the authority allows, and no less.
 pub spec fn is_fair(status: Status, authority: Authority, facts: Facts, index: Int) -> Bool {

@@ -84,13 +84,38 @@ fn Spellings.respell_party(edit self, edit party: Party) {
 // Gives each party and room one spelling, so that "ann  lee" at a renewal can't break Ann Lee's
 // stay. After this, names can be compared with ==.
 pub fn Book.unify_spellings(edit self) {
+  claim identical(@authorities, old @authorities)
+  claim identical((@bookings, @agreements), respelled(old @bookings, old @agreements))
+
+  (@bookings, @agreements) = respelled(replace(edit @bookings, []), replace(edit @agreements, []))
+}
+
+pub fn respelled(
+  take bookings: List<Booking>,
+  take agreements: List<Agreement>,
+) -> (List<Booking>, List<Agreement>) {
+  // No date or amount changes.
+  claim result.0.size == old bookings.size and result.1.size == old agreements.size
+  claim every index, booking in result.0 { booking.has_terms_of((old bookings)[index]) }
+  claim every index, agreement in result.1 {
+    agreement == Agreement { ..(old agreements)[index], signed_by: agreement.signed_by }
+  }
+
   var parties = Spellings {}, rooms = Spellings {}
-  for edit booking in @bookings {
+  for edit booking in bookings {
     if edit booking.guest is some(name) { parties.respell(edit name) }
     if edit booking.paid_by is some(party) { parties.respell_party(edit party) }
     rooms.respell(edit booking.room)
     for edit change in booking.room_changes { rooms.respell(edit change.room) }
   }
 
-  for edit agreement in @agreements { parties.respell_party(edit agreement.signed_by) }
+  for edit agreement in agreements { parties.respell_party(edit agreement.signed_by) }
+  (bookings, agreements)
+}
+
+pub spec fn Booking.has_terms_of(self, other: Booking) -> Bool {
+  @check_in == other.check_in
+    and @check_out == other.check_out
+    and @rent == other.rent
+    and identical(@tax_collected, other.tax_collected)
 }

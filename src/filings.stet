@@ -75,28 +75,36 @@ spec fn settled(nights: [NightTax], days: (Date, Date), amount_of: fn(NightTax) 
   nights.sum(taxed => if days.0 <= taxed.settled_on() <= days.1 { amount_of(taxed) } else { 0 })
 }
 
+// Whether every amount is in the right column of the right period, the periods are in order and
+// never overlap, and no day since the first night is left out.
+pub spec fn are_totals_of(
+  filings: [Filing],
+  frequency: Frequency,
+  nights: [NightTax],
+  as_of: Date,
+) -> Bool {
+  every filing in filings {
+    filing.is_calendar_period(frequency) and filing.adds_up(nights)
+  }
+    and every later in 0..filings.size {
+      every earlier in 0..later { filings[earlier].last_day < filings[later].first_day }
+    }
+    and every taxed in nights {
+      every date: Date {
+        if taxed.night.date <= date <= as_of {
+          any filing in filings { filing.covers(date) }
+        }
+      }
+    }
+}
+
 // Returns every period from that of the first night to that of `as_of`, even one with no guests.
 pub fn totals(frequency: Frequency, nights: [NightTax], as_of: Date) -> List<Filing> {
   // Over all the periods, each night's tax and refund are filed exactly once.
   claim result.sum(filing => filing.tax_due) == nights.sum(taxed => taxed.tax)
   claim result.sum(filing => filing.refunded) == nights.sum(taxed => taxed.refund)
 
-  // Every amount is in the right column of the right period.
-  claim every filing in result { filing.is_calendar_period(frequency) }
-  claim every filing in result { filing.adds_up(nights) }
-
-  // The periods are in order and never overlap, and no day since the first night is left out.
-  claim every later in 0..result.size {
-    every earlier in 0..later { result[earlier].last_day < result[later].first_day }
-  }
-
-  claim every taxed in nights {
-    every date: Date {
-      if taxed.night.date <= date <= as_of {
-        any filing in result { filing.covers(date) }
-      }
-    }
-  }
+  claim are_totals_of(result, frequency, nights, as_of)
 
   first = nights.map(taxed => period_of(frequency, taxed.night.date)).min() else return []
   count = period_of(frequency, as_of) - first + 1

@@ -5,13 +5,14 @@
 import json { Json }
 import time { Date }
 import ./authority { Authority }
-import ./book { Book }
+import ./book { Agreement, Book, Booking, respelled }
 import ./crossings { Progress }
 import ./facts { Facts }
 import ./filings { Filing }
 import ./levy
 import ./mistakes
 import ./night_tax { NightTax }
+import ./promises
 import ./settlements { Settlement }
 import ./stays
 
@@ -35,6 +36,42 @@ pub Assessment is Json
 // Says how things stand once the night of `as_of` has been stayed. Later nights don't count, even
 // if they're booked. Fails with a `mistakes.Mistake` if an entry can't be right.
 pub fn assess(take book: Book, as_of: Date) -> Assessment {
+  spec entered = old book
+
+  // Each account follows from its own authority and the facts, which no authority can affect.
+  claim if succeeds {
+    facts = facts_of(entered.bookings, entered.agreements, as_of)
+    result.as_of == as_of
+      and result.accounts.size == entered.authorities.size
+      and every index, authority in entered.authorities {
+        result.accounts[index] == account_for(authority, facts)
+          and result.accounts[index].keeps_the_rules(authority, facts)
+      }
+  }
+
+  // Whatever the stays are, no booking gets back more than was entered as collected on it.
+  claim if succeeds {
+    every account in result.accounts {
+      every index, booking in entered.bookings {
+        if booking.tax_collected is some(collected) {
+          promises.nights_of(account.nights, index).sum(taxed => taxed.refund)
+            <= (collected.get(account.authority) else 0)
+        }
+      }
+    }
+  }
+
+  // An authority that doesn't refund earlier nights keeps all the tax that it charged.
+  claim if succeeds {
+    every index, authority in entered.authorities {
+      if authority.exemption?.refunds_earlier_nights != true {
+        every taxed in result.accounts[index].nights {
+          if taxed.status.was_charged() { taxed.refund == 0 and taxed.tax == taxed.full_tax }
+        }
+      }
+    }
+  }
+
   book.unify_spellings()
   mistakes.check(book)
 
@@ -43,8 +80,42 @@ pub fn assess(take book: Book, as_of: Date) -> Assessment {
   Assessment { as_of, accounts: authorities.map(authority => account_for(authority, facts)) }
 }
 
+// The facts that `assess` finds in a book's entries.
+spec fn facts_of(bookings: List<Booking>, agreements: List<Agreement>, as_of: Date) -> Facts
+    fails mistakes.Mistake {
+  unified = respelled(bookings, agreements)
+  Facts(unified.0, unified.1, as_of)
+}
+
+pub spec fn Account.keeps_the_rules(self, authority: Authority, facts: Facts) -> Bool {
+  bookings_are_right = every index, booking in facts.bookings {
+    own = promises.nights_of(@nights, index)
+    promises.is_within_cap(own, booking, authority)
+      and promises.is_shared_in_turn(own, booking, authority)
+  }
+
+  refunds_are_capped = every refund in @refunds {
+    refund.amount
+      <= settlements.total_due(@nights, (refund.payer, refund.due_on), settlements.paid_on_exempt)
+  }
+
+  all_is_filed = @filings.sum(filing => filing.tax_due) == @nights.sum(taxed => taxed.tax)
+    and @filings.sum(filing => filing.refunded) == @nights.sum(taxed => taxed.refund)
+
+  @authority == authority.name
+    and promises.are_fair(@nights, authority, facts)
+    and bookings_are_right
+    and refunds_are_capped
+    and settlements.settles(@refunds, @nights, settlements.refund_of)
+    and settlements.settles(@back_taxes, @nights, settlements.unpaid_tax)
+    and filings.are_totals_of(@filings, authority.filing, @nights, facts.as_of)
+    and all_is_filed
+}
+
 // This is given no other authority, which is what keeps their thresholds apart.
 fn account_for(authority: Authority, facts: Facts) -> Account {
+  claim result.keeps_the_rules(authority, facts)
+
   taxed = levy.tax_nights(authority, facts)
   Account {
     authority: authority.name,

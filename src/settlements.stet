@@ -30,7 +30,7 @@ pub fn refunds(nights: [NightTax]) -> List<Settlement> {
   // No night's refund is lost, or paid twice.
   claim result.sum(refund => refund.amount) == nights.sum(taxed => taxed.refund)
 
-  settle(nights, refund_of)
+  settle(nights, taxed => taxed.refund)
 }
 
 // Returns what's owed to the motel for broken agreements, in order of date.
@@ -41,7 +41,7 @@ pub fn back_taxes(nights: [NightTax]) -> List<Settlement> {
   settle(nights, taxed => taxed.back_tax())
 }
 
-pub fn refund_of(taxed: NightTax) -> Usd { taxed.refund }
+pub spec fn refund_of(taxed: NightTax) -> Usd { taxed.refund }
 
 pub spec fn unpaid_tax(taxed: NightTax) -> Usd {
   if taxed.status is :taxable_again(_) { max(taxed.tax - taxed.collected, 0) } else { 0 }
@@ -60,12 +60,16 @@ pub spec fn settles(
     and settlements.sum(settlement => settlement.amount) == nights.sum(amount_of)
 }
 
-spec fn paid_on_exempt(taxed: NightTax) -> Usd {
+pub spec fn paid_on_exempt(taxed: NightTax) -> Usd {
   if taxed.status.is_exempt_for_good() { taxed.collected } else { 0 }
 }
 
 // Adds up the nights of one payer that are settled on one date.
-spec fn total_due(nights: [NightTax], key: (Party, Date), amount_of: fn(NightTax) -> Usd) -> Usd {
+pub spec fn total_due(
+  nights: [NightTax],
+  key: (Party, Date),
+  amount_of: fn(NightTax) -> Usd,
+) -> Usd {
   nights.sum(taxed => if (taxed.night.payer, taxed.settled_on()) == key {
     amount_of(taxed)
   } else {

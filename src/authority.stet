@@ -36,6 +36,17 @@ pub Authority is Json
 pub fn Authority.tax_on(self, date: Date, rent: Amount) -> Usd {
   claim result >= 0
 
+  // The rate is that of the latest change on or before the date, or else the first rate.
+  claim if every change in @rate_changes { date < change.on } {
+    result == money.percent_of(rent, @percent) + @per_night
+  } else {
+    any change in @rate_changes {
+      change.on <= date
+        and result == money.percent_of(rent, change.percent) + change.per_night
+        and not any later in @rate_changes { change.on < later.on <= date }
+    }
+  }
+
   match @rate_changes.filter(change => change.on <= date).max_by(change => change.on) {
     some(change) => money.percent_of(rent, change.percent) + change.per_night
     none => money.percent_of(rent, @percent) + @per_night

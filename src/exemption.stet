@@ -23,6 +23,17 @@ pub fn Status.is_exempt_for_good(self) -> Bool {
   self is :refundable(_) | :exempt | :exempt_as_agreed(_)
 }
 
+// The code and the claims share those three tests, so this says what they mean for each status.
+claim every status: Status {
+  (status.was_charged(), status.is_taxed(), status.is_exempt_for_good()) == match status {
+    :taxable => (true, true, false)
+    :refundable(_) => (true, false, true)
+    :exempt | :exempt_as_agreed(_) => (false, false, true)
+    :exempt_for_now => (false, false, false)
+    :taxable_again(_) => (false, true, false)
+  }
+}
+
 // One of the stays that a night is part of, and whether an agreement covers the night.
 pub data Standing { stay: Stay, is_agreed: Bool }
 

@@ -102,7 +102,13 @@ pub spec fn Account.keeps_the_rules(self, authority: Authority, facts: Facts) ->
   all_is_filed = @filings.sum(filing => filing.tax_due) == @nights.sum(taxed => taxed.tax)
     and @filings.sum(filing => filing.refunded) == @nights.sum(taxed => taxed.refund)
 
+  stays_are_listed = match authority.exemption {
+    some(rule) => crossings.are_those_of(@stays, rule, facts.occupancy.stays, facts.as_of)
+    none => @stays.is_empty()
+  }
+
   @authority == authority.name
+    and stays_are_listed
     and promises.are_fair(@nights, authority, facts)
     and bookings_are_right
     and refunds_are_capped

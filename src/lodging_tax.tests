@@ -1,4 +1,4 @@
-import ./authority { Exemption }
+import ./authority { Exemption, Frequency }
 import ./book { Agreement, Booking, RoomChange }
 import ./money { Amount, Usd }
 import ./samples { acme, agreement, booking, day, state }
@@ -183,4 +183,36 @@ test "each authority says when a stay crossed its threshold, or how far it has t
     == [("Ann", 5, :fell_short), ("Acme", 20, :nights_to_go(10)), ("Bob", 15, :nights_to_go(15))]
   expect account(town, bookings, as_of: 20).stays.map(it => (it.holder.name(), it.outcome))
     == [("Ann", :fell_short), ("Bob", :crossed(day(15)))]
+}
+
+test "a renewal under another spelling doesn't break the stay" {
+  renewed: List<Booking> = [booking("Ann Lee", "4", 1, 20), booking("ann  LEE", "9", 20, 41)]
+  expect account(state, renewed).refunds.map(it => (it.payer, it.amount))
+    == [(:person("Ann Lee"), 300)]
+}
+
+test "a book with a mistake gets no assessment" {
+  expect account(state, [
+    with_collected(booking("Ann", "4", 1, 8), town, 35),
+  ]) fails mistakes.Mistake { entry: :booking(0), problem: :unknown_authority("Town") }
+}
+
+test "a stay crosses its threshold at either end of the calendar, and on a leap day" {
+  check_in = Date.parse(each("0000-01-01", "2028-01-31", "9999-12-02")) else panic("that's a date")
+  crossed = check_in.plus_days(29) else panic("that's a date")
+  book = Book {
+    authorities: [Authority { ..state, filing: each(Frequency.all) }],
+    bookings: [Booking { ..booking("Ann", "4", 1, 2), check_in, check_out: none }],
+  }
+
+  result = assess(book, crossed).accounts[0]
+  expect result.refunds.map(it => (it.due_on, it.amount)) == [(crossed, 300)]
+  expect result.filings.last()?.credited == 300
+}
+
+test "the largest threshold is never reached" {
+  rule = state.exemption else panic("the state has a rule")
+  strict = Authority { ..state, exemption: Exemption { ..rule, after_nights: Int.max_value() } }
+  expect account(strict, [booking("Ann", "4", 1, 41)], [agreement(:person("Ann"), 1, 61)], 40).tax()
+    == 400
 }

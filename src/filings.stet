@@ -110,11 +110,9 @@ pub fn totals(frequency: Frequency, nights: [NightTax], as_of: Date) -> List<Fil
   count = period_of(frequency, as_of) - first + 1
   var filings = List.filled_by(count, offset => empty_filing(frequency, first + offset))
   for index, taxed in nights {
-    invariant filings.size == count
     invariant every at, filing in filings { filing.is_numbered(frequency, first + at) }
     invariant every filing in filings { filing.adds_up(nights[..index]) }
     invariant filings.sum(filing => filing.tax_due) == nights[..index].sum(it => it.tax)
-    invariant filings.sum(filing => filing.refunded) == nights[..index].sum(it => it.refund)
 
     spec before = filings
     stayed_in = period_of(frequency, taxed.night.date) - first

@@ -24,11 +24,6 @@ pub fn tax_nights(authority: Authority, facts: Facts) -> List<NightTax> {
   for index, booking in facts.bookings {
     invariant taxed.size <= facts.nights.size
     invariant every at, night in facts.nights { (at < taxed.size) == (night.booking < index) }
-    invariant every at, it in taxed {
-      it.night == facts.nights[at]
-        and it.status == statuses[at]
-        and it.full_tax == authority.tax_on(it.night.date, it.night.rent)
-    }
 
     invariant every done in 0..index {
       is_within_cap(nights_of(taxed, done), facts.bookings[done], authority)

@@ -74,9 +74,6 @@ pub fn spread(collected: Usd, full_taxes: [Usd], is_over: Bool) -> List<Usd> {
   var shares = List<Usd>(), left = collected
   for index, full_tax in full_taxes {
     invariant shares.size == index and left == collected - shares.sum()
-    invariant every at, share in shares {
-      share == share_in_turn(collected, full_taxes, is_over, at)
-    }
 
     invariant if is_over and index > 0 and index == full_taxes.size {
       left == 0

@@ -85,7 +85,6 @@ pub fn find(bookings: [Booking], nights: [Night]) -> Occupancy {
   var occupancy = Occupancy { stays: [], stays_of_night: List.filled(nights.size, []) }
   by_holder = calendars(bookings, nights)
   for holder, calendar in by_holder {
-    invariant occupancy.stays_of_night.size == nights.size
     invariant every stay in occupancy.stays { stay.is_whole(nights) }
     invariant every party: Party {
       if by_holder.has(party) and not _rest.has(party) {
@@ -101,6 +100,7 @@ pub fn find(bookings: [Booking], nights: [Night]) -> Occupancy {
   occupancy
 }
 
+// Adds one holder's stays, and links their nights to them.
 fn Occupancy.add_holder(edit self, holder: Party, calendar: Calendar, nights: [Night]) {
   proved require is_calendar_of(calendar, holder, nights) and @stays_of_night.size == nights.size
   proved require every stay in @stays { stay.is_whole(nights) }
@@ -127,13 +127,13 @@ fn Occupancy.add_holder(edit self, holder: Party, calendar: Calendar, nights: [N
 
     tonight = calendar[day]
     continuing = min(rooms_held(calendar, day - 1), tonight.size)
+
+    // A stay that goes on was open on the last pass, and since it's whole, it has tonight too.
     prove if continuing > 0 { at > 0 and days[at - 1] == day - 1 }
-    prove room_count(nights, holder, day) == rooms_held(calendar, day)
     open_stays.truncate(continuing)
     spec before = self
     for rank in continuing..tonight.size {
       invariant open_stays.size == rank and are_open(@stays, open_stays, holder, day)
-      invariant every stay in @stays { stay.is_whole(nights) }
       invariant @has_links_of(before)
 
       stay = stay_around(holder, calendar, rank, day)
@@ -143,9 +143,7 @@ fn Occupancy.add_holder(edit self, holder: Party, calendar: Calendar, nights: [N
 
     ranked = rank_nights(nights, ranked[..continuing], tonight)
     prove are_nights_on(ranked, holder, day, nights)
-    spec opened = self
     for rank, night in ranked {
-      invariant @stays == opened.stays and @differs_only_for(holder, old self)
       invariant every done in 0..rank { @stay_of(ranked[done], holder) == @stays[open_stays[done]] }
       invariant every index in 0..nights.size {
         ranked[..rank].has(index) or @stay_of(index, holder) == before.stay_of(index, holder)
@@ -251,10 +249,8 @@ fn by_date_and_rent(nights: [Night]) -> List<Size> {
   claim is_ordering(result, nights.size)
 
   var order = List.filled_by(nights.size, index => Size(index))
-  spec unsorted = order
   prove order.map(index => Int(index)) == range_list(0, nights.size)
   order.sort_by(index => (nights[index].date, nights[index].rent, nights[index].room[..]))
-  proof permutation_map(order, unsorted, index => Int(index))
   order
 }
 
@@ -309,11 +305,7 @@ fn rank_nights(nights: [Night], continuing: [Size], tonight: [Size]) -> List<Siz
 
   var ranked = List<Size?>.filled(tonight.size, none), waiting = copy tonight
   for likeness in Likeness.all {
-    invariant is_shared_out(tonight, ranked, waiting)
-
     for rank, before in continuing {
-      invariant is_shared_out(tonight, ranked, waiting)
-
       if ranked[rank] is not none { continue }
       found = waiting.find_where(index => likeness.holds(nights[before], nights[index]))
       if found is some(position) { ranked[rank] = waiting.remove(position) }

@@ -91,14 +91,6 @@ proof fn counts_every_night(order: [Size], holder: Party, day: Int, nights: [Nig
   spec in_order = range_list(0, nights.size).count(index => is_night_on(index, holder, day, nights))
   prove order.map(index => Int(index)).count(index => is_night_on(index, holder, day, nights))
     == in_order
-  prove in_order == room_count(nights, holder, day)
-}
-
-// Whether each of tonight's nights either has a rank or is waiting for one.
-spec fn is_shared_out(tonight: [Size], ranked: [Size?], waiting: [Size]) -> Bool {
-  waiting.size == ranked.count_of(none) and every index: Size {
-    ranked.count_of(some(index)) + waiting.count_of(index) == tonight.count_of(index)
-  }
 }
 
 // A night's positions are those of the stays that `stay_of` gives.

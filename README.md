@@ -66,25 +66,48 @@ out. A *party* is `{"person": NAME}` or `{"company": NAME}`.
 | | `check_in`, `check_out`, `rooms`? | The stay that was promised, for one room unless it says more |
 
 ## What's proved, and what's tested
-Proved, for every input:
-- A stay has no night away in it, and only a night away ends it. This takes the number of rooms
-  that its holder has each night as given. Counting those, and linking each night to its stays,
-  are only tested.
-- Given a night's stays and whether an agreement covers it, its tax is refundable exactly when it
-  was charged, a stay that counts has reached the threshold, and the rule allows refunds. No night
-  is exempt for good unless such a stay has reached the threshold.
-- A night's refund is never more than was collected on it, and is nothing while it's taxable. A
-  booking's refunds never exceed the `tax_collected` that was entered, or else the tax charged.
-- A payer's refund never exceeds what they paid on the exempt nights that it settles, and the
-  refunds add up to exactly the nights' refunds.
-- The periods' tax due and refunds add up to exactly the nights' tax and refunds.
-- A percentage of the rent is rounded to the nearest cent.
+Proved of every answer that `assess` gives, taking names as it has matched them:
+- **Nights.** Each booked night so far is listed once, with its booking's guest and payer. Its full
+  tax is at the rate of its own date, with the percentage rounded to the nearest cent.
+- **Stays.** Each night is in exactly one stay of its guest, and one of the company that pays, if it
+  has those. A stay lasts just as long as its holder has enough rooms each night, whichever rooms
+  and bookings they are, so changing rooms or renewing never breaks it. Two rooms on one night never
+  share a stay. Every stay that a rule counts is listed, with when it crossed the threshold, how far
+  it has to go, or that it fell short.
+- **Exemptions.** A night after its stay's threshold is exempt. A night that was charged is
+  refundable exactly when the rule refunds earlier nights and a stay that it counts has reached the
+  threshold. Otherwise nothing is refunded on it. No night is exempt for good unless such a stay has
+  reached the threshold.
+- **Agreements.** No other night goes uncharged unless the rule honors agreements, and the night's
+  guest or company had by then signed one for enough nights. It's exempt for now only while one of
+  its stays goes on.
+- **Refunds.** A night's refund is never more than was collected on it, and a booking's never more
+  than the `tax_collected` that was entered, or else the tax charged. What was entered goes to the
+  booking's nights in order, so none reaches a night before the earlier ones have their full tax.
+- **Payers.** Each refund is exactly that of one payer's nights that fall due on one day, and none
+  is left out. The same goes for back tax, which is the unpaid tax on nights that are taxable again.
+- **Filings.** The periods follow the calendar, with no gap or overlap. Each column has exactly the
+  amounts that are dated in its period, and tax due is charged less credited plus taxable again.
+  Over all periods, the tax due and the refunds add up to those of the nights.
+- **Authorities.** An account depends on no other authority's rates or rule.
 
-Only tested, by examples: reading the book, matching names, choosing a night's rate, sharing out
-rent, matching agreements to stays, the period that each amount goes in, and the printed reports.
+Those claims are on `assess`, and on the types `Facts` and `NightTax`. Most of their terms are in
+[src/promises.stet](src/promises.stet).
 
-Only tested, on generated motels: that the nights which go free without agreements are those of a
-plain model; that renewing changes no night and moving rooms changes no stay; that one authority
-never affects another; and that later nights never change an ended period or a refund that was due.
+The proofs stop short of these, which are only tested:
+- On generated motels, against a [model](src/model.tests) that works one night at a time: that a
+  valid book gets an answer, with no refusal or panic; each night's room and share of the rent;
+  which of a holder's several rooms gets the longest stay; that no stay is listed twice; that an
+  agreement covers all that it should, and no more rooms than it's for; which of a night's two stays
+  sets the date that it falls due; and the count and dates of the nights beside a refund or back tax.
+- On generated motels, by their own tests: that later nights never change an ended period or a
+  refund that was due; that renewing in the same room changes no night's status; and that a booking
+  is never charged again once its tax has stopped, so that entering just the tax that was charged
+  changes nothing.
+- By examples: reading the book, refusing its mistakes, matching names, and all that the command
+  prints.
+
+The limits on amounts, rates and thresholds are checked as the book is read. Overflow and indexes
+are checked at run time where they aren't proved safe, and would stop the program.
 
 Ten years of a full 40-room motel take under a second and about 200 MB.

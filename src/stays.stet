@@ -151,6 +151,17 @@ fn Occupancy.add_holder(edit self, holder: Party, calendar: Calendar, nights: [N
 
       @link(night, open_stays[rank])
     }
+
+    // Only tonight's nights were linked, and each has the rank of its own place in `ranked`.
+    prove every index in 0..nights.size {
+      if is_night_on(index, holder, day, nights) {
+        @stay_of(index, holder) is some(stay)
+          and stay.first <= day <= stay.last
+          and ranked.get(stay.rank) == index
+      } else {
+        @stay_of(index, holder) == before.stay_of(index, holder)
+      }
+    }
   }
 }
 

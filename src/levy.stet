@@ -25,6 +25,7 @@ pub fn tax_nights(authority: Authority, facts: Facts) -> List<NightTax> {
     invariant taxed.size <= facts.nights.size
     invariant every at, night in facts.nights { (at < taxed.size) == (night.booking < index) }
 
+    // Later bookings add nothing to the nights of one that's done.
     invariant every done in 0..index {
       is_within_cap(nights_of(taxed, done), facts.bookings[done], authority)
         and is_shared_in_turn(nights_of(taxed, done), facts.bookings[done], authority)

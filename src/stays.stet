@@ -113,6 +113,7 @@ fn Occupancy.add_holder(edit self, holder: Party, calendar: Calendar, nights: [N
   var open_stays = List<Size>(), ranked = List<Size>()
   days = days_of(calendar)
   for at, day in days {
+    // The links so far are right, and are those of the holder's nights on the earlier days.
     invariant @has_no_wrong_link(holder, nights) and @differs_only_for(holder, old self)
     invariant every stay in @stays { stay.is_whole(nights) }
     invariant every index, night in nights {

@@ -191,6 +191,13 @@ test "a renewal under another spelling doesn't break the stay" {
     == [(:person("Ann Lee"), 300)]
 }
 
+test "nor does a renewal with a space added, left out or pasted in from elsewhere" {
+  spelling = each("Ann DeLuca", "Ann\u{A0}De Luca", "Ann De\u{3000}Luca", "Ann De Luca\u{200B}")
+  renewed: List<Booking> = [booking("Ann De Luca", "4", 1, 20), booking(spelling, "4", 20, 41)]
+  expect account(state, renewed).refunds.map(it => (it.payer, it.amount))
+    == [(:person("Ann De Luca"), 300)]
+}
+
 test "a book with a mistake gets no assessment" {
   expect account(state, [
     with_collected(booking("Ann", "4", 1, 8), town, 35),

@@ -1,5 +1,5 @@
 // Checks the whole library on generated motels, against a plain model and the rules in NOTES.md.
-import ./book { Book, Booking, Party, RoomChange }
+import ./book { Book, Booking, Name, Party, RoomChange }
 import ./exemption { Status }
 import ./lodging_tax { Account, assess }
 import ./money { Amount }
@@ -205,4 +205,41 @@ test "another authority changes nothing" (motel: Motel, other: Rule) {
   book = motel.book()
   both = Book { ..book, authorities: [motel.authority("Town", other)] + book.authorities }
   expect assess(both, motel.date(last_offset)).accounts[1] == account(motel, book)
+}
+
+// Spaces of all widths, and marks that come along unseen when a name is pasted.
+const gaps: List<Char> = " \t\n\u{B}\u{85}\u{A0}\u{2009}\u{2028}\u{202F}\u{3000}".char_list()
+  + "\u{AD}\u{200B}\u{200E}\u{202A}\u{2060}\u{FEFF}".char_list()
+
+type Slip { gap: u8, at: u8, is_upper: Bool }
+
+// Types each name properly the first time, and with the next of its slips after that.
+type Typist { slips: List<Slip>, known: Set<Text> = Set() }
+
+fn Typist.retype(edit self, edit name: Name) {
+  if @known.add(name) { return }
+
+  slip = @slips.pop() else return
+  var letters = (if slip.is_upper { name.upper_ascii() } else { name }).char_list()
+  letters.insert(Int(slip.at) % (letters.size + 1), gaps[Int(slip.gap) % gaps.size])
+  name = Text.from_chars(letters)
+}
+
+fn Typist.retype_party(edit self, edit party: Party) {
+  match edit party {
+    :person(name) | :company(name) => @retype(edit name)
+  }
+}
+
+test "case and spacing in any name change nothing" (motel: Motel, slips: List<Slip>) {
+  var book = motel.book(), typist = Typist { slips }
+  for edit booking in book.bookings {
+    if edit booking.guest is some(name) { typist.retype(edit name) }
+    if edit booking.paid_by is some(party) { typist.retype_party(edit party) }
+    typist.retype(edit booking.room)
+    for edit change in booking.room_changes { typist.retype(edit change.room) }
+  }
+
+  for edit agreement in book.agreements { typist.retype_party(edit agreement.signed_by) }
+  expect account(motel, book) == account(motel, motel.book())
 }

@@ -26,8 +26,9 @@ SPEC.md is a short brief, so these were decided here. Check them against the rea
 6. Each night's tax is filed exactly once, and later nights never change a period that has ended.
 
 ## Other rules
-- Guests, companies and rooms are known by name, ignoring case and spacing. Two guests with the
-  same name need to be told apart in the book.
+- Guests, companies and rooms are known by name, ignoring case, all spaces and characters that
+  don't show. So "De Luca" is "DeLuca", and "Li Nan" is "Lin An". Two guests with the same name need
+  to be told apart in the book.
 - A guest's stay goes on whoever pays, and even if a bill is unpaid. A company's stay goes on only
   while the company pays. Either stay can exempt a night, but the two are never joined end to end.
 - Among a holder's several rooms, each stay keeps its booking if it can, or else its guest, or else

@@ -67,12 +67,12 @@ pub fn Booking.holders(self) -> List<Party> {
   holders
 }
 
-// Remembers how each name was first written.
+// Remembers how each name was first written, ignoring case, spaces and characters that don't show.
 type Spellings { first: Map<Text, Name> = Map() }
 
 fn Spellings.respell(edit self, edit name: Name) {
-  key = unicode.name_key(name).words().list().join(" ")
-  name = @first.get_or_insert(key, name)
+  letters = name.char_list().filter(c => not c.is_space() and not unicode.is_default_ignorable(c))
+  name = @first.get_or_insert(unicode.name_key(Text.from_chars(letters)), name)
 }
 
 fn Spellings.respell_party(edit self, edit party: Party) {

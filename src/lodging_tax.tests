@@ -93,6 +93,25 @@ test "leaving early under an agreement makes its nights taxable again" {
   expect left.nights.sum(taxed => taxed.back_tax()) == 75
 }
 
+test "a company with an agreement for each room is covered for a room that starts a day late" {
+  bookings: List<Booking> = [acme("Ann", "1", 1, 61), acme("Bob", "2", 2, 61)]
+  signed = agreement(:company("Acme"), 1, 61)
+  expect account(state, bookings, [signed, signed], as_of: 20).tax() == 0
+}
+
+test "a crew that comes back is covered by the longer agreement, whichever was entered first" {
+  bookings: List<Booking> = [
+    acme("Ann", "1", 1, 99),
+    acme("Bob", "2", 1, 5),
+    acme("Bob", "2", 10, 99),
+  ]
+  short = agreement(:company("Acme"), 1, 31)
+  long = agreement(:company("Acme"), 1, 99)
+  agreements: List<Agreement> = if each(true, false) { [short, long] } else { [long, short] }
+  result = account(state, bookings, agreements, as_of: 20)
+  expect result.nights.filter(it => it.night.booking == 2).all(it => it.status == :exempt_for_now)
+}
+
 test "a guest who comes back after a night away is taxed from the start" {
   expect account(town, [booking("Ann", "4", 1, 21), booking("Ann", "4", 22, 27)]).tax() == 75
 }

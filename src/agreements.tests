@@ -1,4 +1,6 @@
-import ./samples { agreement, day }
+import ./facts { Facts }
+import ./motels { Length }
+import ./samples { agreement, booking, day }
 
 const rule = Exemption {
   after_nights: 30,
@@ -62,4 +64,41 @@ test "a new agreement goes to the new room, and not to one that's already tax-fr
 
 test "a resident's agreement doesn't cover a visitor's room" {
   expect starts([signed(40, 200)], [stay(1, 90), stay(50, 51, rank: 1)]) == [40, none]
+}
+
+// One holder's rooms and agreements. The agreements begin within days of each other, so they
+// compete for the rooms, which a generated motel's seldom do.
+type Days = Int where 1 <= it <= 12
+type Few = u32 where 1 <= it <= 3
+type Visit { start: Days, nights: Length }
+type Paper { signed: Few, start: Few, nights: Days, rooms: Few }
+type Holding { threshold: Few, visits: [Visit; 8], papers: [Paper; 3] }
+
+fn Holding.agreements(self) -> List<Agreement> {
+  @papers.map(paper => Agreement {
+    ..signed(paper.start, paper.start + paper.nights),
+    signed_on: day(paper.signed),
+    rooms: paper.rooms,
+  })
+}
+
+fn Holding.cover(self, agreements: [Agreement]) -> List<DayNumber?> {
+  bookings = List.filled_by(@visits.size, room => {
+    Visit { start, nights } = @visits[room]
+    booking("Ann", "{room}", start, start + nights)
+  })
+
+  stays = Facts(bookings, [], day(99)).occupancy.stays
+  covered_from(Exemption { ..rule, after_nights: @threshold }, agreements, stays)
+}
+
+test "it makes no difference how rooms are divided among agreements" (holding: Holding) {
+  agreements = holding.agreements()
+  singles = agreements.flat_map(it => List.filled(it.rooms, Agreement { ..it, rooms: 1 }))
+  expect holding.cover(singles) == holding.cover(agreements)
+}
+
+test "it makes no difference in which order agreements are entered" (holding: Holding) {
+  agreements = holding.agreements()
+  expect holding.cover(agreements.reversed()) == holding.cover(agreements)
 }

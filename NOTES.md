@@ -37,6 +37,9 @@ SPEC.md is a short brief, so these were decided here. Check them against the rea
 - An agreement has to promise the threshold's number of nights, counted from its own check-in or
   the start of the stay, whichever is later. If the holder has more rooms than it's for, it goes
   to the longest held of those that are still taxed.
+- A room uses one agreement at a time, so a holder's agreements add up while they overlap. Of those
+  that begin together, the shortest is used first. If no room has taken an agreement by the time
+  that an earlier one runs out, it renews that one.
 - If an agreement is broken while the night's other stay could still refund it, the night stays
   exempt for now, until that stay reaches the threshold or ends.
 - Tax is rounded for each night and each authority, with half a cent going up. The odd cents of a

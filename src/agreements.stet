@@ -40,7 +40,13 @@ pub fn covered_from(rule: Exemption, agreements: [Agreement], stays: [Stay]) -> 
 
   by_holder =
     List.filled_by(stays.size, index => Size(index)).group_by(index => stays[index].holder)
-  for agreement in agreements.sorted_by(agreement => takes_effect(agreement)) {
+
+  // A stay uses one agreement at a time, and can take another from this day on.
+  var free_from: List<DayNumber> = stays.map(stay => stay.first)
+
+  // Of those that begin together, the shortest goes first, so that the longer is left for a room
+  // that starts later.
+  for agreement in agreements.sorted_by(it => (takes_effect(it), it.check_out)) {
     invariant are_backed(covered, rule, agreements, stays)
 
     prove agreements.has(agreement)
@@ -50,10 +56,11 @@ pub fn covered_from(rule: Exemption, agreements: [Agreement], stays: [Stay]) -> 
     }
 
     var offers = own_stays.filter_map(index => {
-      day = try first_covered(rule, agreement, stays[index])
+      day = try first_covered(rule, agreement, stays[index], free_from[index])
       is_tax_free = day - stays[index].first >= rule.after_nights
         or (covered[index] is some(since) and since <= day)
-      Offer { day, is_tax_free, index }
+      is_renewal = day > max(takes_effect(agreement), stays[index].first)
+      Offer { day, is_tax_free, is_renewal, index }
     })
 
     // With more rooms than it's for, an agreement goes to the longest held of those that need it.
@@ -62,13 +69,22 @@ pub fn covered_from(rule: Exemption, agreements: [Agreement], stays: [Stay]) -> 
       offer.index < stays.size and may_cover(rule, agreement, stays[offer.index], offer.day)
     }
 
-    var in_use = List<Size>()
+    // For each of the agreement's rooms that has been taken, the stay that had it last.
+    var taken = List<Size>()
     for offer in offers {
       invariant are_backed(covered, rule, agreements, stays)
 
-      in_use.retain(index => stays[index].last >= offer.day)
-      if in_use.size == agreement.rooms { continue }
-      in_use.push(offer.index)
+      // A room that was given up is kept for a guest who comes back, so a renewal can't have it.
+      vacated = taken.find_where(index => stays[index].last < offer.day)
+      if vacated is some(room) and not offer.is_renewal {
+        taken[room] = offer.index
+      } else if taken.size < agreement.rooms {
+        taken.push(offer.index)
+      } else {
+        continue
+      }
+
+      free_from[offer.index] = agreement.check_out.day_number()
       covered[offer.index] = min(covered[offer.index] else offer.day, offer.day)
     }
   }
@@ -76,14 +92,20 @@ pub fn covered_from(rule: Exemption, agreements: [Agreement], stays: [Stay]) -> 
   covered
 }
 
-// The stay at `index` could be covered from `day`.
-type Offer { day: DayNumber, is_tax_free: Bool, index: Size }
+// The stay at `index` could be covered from `day`. It's a renewal if the stay has to wait until
+// then for an earlier agreement to run out.
+type Offer { day: DayNumber, is_tax_free: Bool, is_renewal: Bool, index: Size }
 
 fn takes_effect(agreement: Agreement) -> DayNumber {
   max(agreement.signed_on.day_number(), agreement.check_in.day_number())
 }
 
-fn first_covered(rule: Exemption, agreement: Agreement, stay: Stay) -> DayNumber? {
+fn first_covered(
+  rule: Exemption,
+  agreement: Agreement,
+  stay: Stay,
+  free_from: DayNumber,
+) -> DayNumber? {
   // An agreement is never backdated, and a guest who keeps to it reaches the threshold.
   claim if result is some(day) { agreement.signed_on.day_number() <= day }
   claim if result is not none {
@@ -92,6 +114,6 @@ fn first_covered(rule: Exemption, agreement: Agreement, stay: Stay) -> DayNumber
 
   end = agreement.check_out.day_number()
   promised_nights = end - max(agreement.check_in.day_number(), stay.first)
-  day = max(takes_effect(agreement), stay.first)
+  day = max(takes_effect(agreement), free_from)
   if promised_nights >= rule.after_nights and day < end and day <= stay.last { day } else { none }
 }

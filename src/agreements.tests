@@ -66,6 +66,17 @@ test "a resident's agreement doesn't cover a visitor's room" {
   expect starts([signed(40, 200)], [stay(1, 90), stay(50, 51, rank: 1)]) == [40, none]
 }
 
+test "nor does the renewal of one, once the first has run out" {
+  overlapping = [signed(1, 41), signed(35, 200)]
+  expect starts(overlapping, [stay(1, 90), stay(41, 42, rank: 1)]) == [1, 41]
+  expect starts(overlapping, [stay(1, 90), stay(42, 43, rank: 1)]) == [1, none]
+}
+
+test "a crew keeps its agreement if another room's runs out while it's away" {
+  stays = [stay(1, 90), stay(35, 38, rank: 1), stay(43, 90, rank: 1)]
+  expect starts([signed(1, 41), signed(35, 200)], stays) == [1, 35, 43]
+}
+
 // One holder's rooms and agreements. The agreements begin within days of each other, so they
 // compete for the rooms, which a generated motel's seldom do.
 type Days = Int where 1 <= it <= 12

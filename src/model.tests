@@ -41,6 +41,7 @@ type Clerk {
   rule: Exemption,
   lines: List<Line> = [],
   runs: List<Run> = [],
+  rooms_opened: Map<Size, Int> = Map(),  // how many of each agreement's rooms have ever been used
   refunds: List<Due> = [],
   back_taxes: List<Due> = [],
   filings: List<Filing> = [],
@@ -158,21 +159,30 @@ fn Clerk.is_tax_free(self, run: Run) -> Bool {
   run.nights > @rule.after_nights or not run.agreements.is_empty()
 }
 
-// An agreement is offered to a run on the first night that both of them are in force.
+// An agreement is offered to a run on the first night that both of them are in force, and that the
+// run's earlier agreements aren't.
 fn Clerk.apply_agreements(edit self, today: Date) {
-  for number, agreement in @book.agreements.sorted_by(start_of) {
+  in_order = @book.agreements.sorted_by(agreement => (start_of(agreement), agreement.check_out))
+  for number, agreement in in_order {
     var needy = List<Size>(), others = List<Size>()
     for index, run in @runs {
       if run.holder != agreement.signed_by or run.last != today { continue }
-      if today != max(start_of(agreement), run.first) or today >= agreement.check_out { continue }
+      waits = run.agreements.filter(other => other < number).map(other => in_order[other].check_out)
+      if today != (waits + [start_of(agreement), run.first]).max() { continue }
       promised = time.days_between(max(agreement.check_in, run.first), agreement.check_out)
-      if promised < @rule.after_nights { continue }
+      if today >= agreement.check_out or promised < @rule.after_nights { continue }
       if @is_tax_free(run) { others.push(index) } else { needy.push(index) }
     }
 
     for index in needy + others {
       in_use = @runs.count(run => run.last == today and run.agreements.has(number))
-      if in_use < agreement.rooms { @runs[index].agreements.push(number) }
+      has_waited = today != start_of(agreement) and today != @runs[index].first
+      if has_waited or in_use == (@rooms_opened.get(number) else 0) {
+        if @rooms_opened.get(number) == Int(agreement.rooms) { continue }
+        @rooms_opened.increment(number)
+      }
+
+      @runs[index].agreements.push(number)
     }
   }
 }

@@ -7,7 +7,7 @@ threshold, each night's tax, the refunds that fall due and the totals for each f
 
 ## Running it
 
-    stet build -o tmp/lodging-tax
+    stet build src/lodging-tax/main.stet -o tmp/lodging-tax
     tmp/lodging-tax refunds examples/motel.json --as-of 2027-02-28
 
 ```text
@@ -31,13 +31,13 @@ The other commands are `stays`, `nights`, `filings` and `json`, which prints eve
 program. `--as-of` is the last night to count, and defaults to today. It exits with 1 for a mistake
 in the book, 2 for a wrong option or a file that it can't read, and 3 if output was lost.
 
-From Stet, call `assess` in [src/lodging_tax.stet](src/lodging_tax.stet):
+In another Stet project, run `stet add DIR motel/lodging_tax`, where DIR is this folder, and call
+`assess` in [lodging_tax.stet](lodging_tax.stet):
 
 ```stet
 import json
 import time { Date }
-import /src/book { Book }
-import /src/lodging_tax
+import motel/lodging_tax { Book }
 
 fn print_refunds(text: Str, today: Date) {
   book = json.decode_strict<Book>(text)

@@ -55,7 +55,7 @@ pub fn Party.name(self) -> Str {
 pub fn Booking.payer(self) -> Party? { @paid_by else @guest.map(name => Party.person(name)) }
 
 // Returns none if the guest is still here.
-pub fn Booking.last_night(self) -> Date? {
+internal fn Booking.last_night(self) -> Date? {
   (try @check_out).plus_days(-1) else panic("a checked booking ends after it begins")
 }
 

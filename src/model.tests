@@ -6,7 +6,7 @@ import ./book { Agreement, Book, Booking, Party }
 import ./crossings { Outcome, Progress }
 import ./exemption { Status }
 import ./filings { Filing }
-import ./lodging_tax { assess }
+import ../lodging_tax { assess }
 import ./money { Usd }
 import ./motels { Motel, Offset, last_offset }
 import ./nights { Night }

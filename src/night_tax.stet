@@ -20,7 +20,12 @@ pub type NightTax {
 
 pub NightTax is Json
 
-pub fn NightTax.new(take night: Night, status: Status, full_tax: Usd, collected: Usd) -> NightTax {
+internal fn NightTax.new(
+  take night: Night,
+  status: Status,
+  full_tax: Usd,
+  collected: Usd,
+) -> NightTax {
   require collected >= 0
 
   claim result.night == old night

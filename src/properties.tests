@@ -1,7 +1,7 @@
 // Checks the whole library on generated motels, against a plain model and the rules in NOTES.md.
 import ./book { Book, Booking, Name, Party, RoomChange }
 import ./exemption { Status }
-import ./lodging_tax { Account, assess }
+import ../lodging_tax { Account, assess }
 import ./money { Amount }
 import ./motels { Motel, Offset, Rule, last_offset }
 import ./night_tax { NightTax }

@@ -2,6 +2,10 @@
 # Runs the built program, $PROGRAM, on ten years of a full 40-room motel that renews weekly.
 set -eu
 
+scratch=$(mktemp -d)
+trap 'rm -rf "$scratch"' EXIT
+cd "$scratch"
+
 python3 - > motel.json <<'PYTHON'
 import datetime, json
 

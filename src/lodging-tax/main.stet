@@ -5,11 +5,10 @@
 import cli
 import io
 import json
+import lodging_tax { Book }
 import system
 import time { Date }
 import zone
-import ./book { Book }
-import ./lodging_tax
 import ./report
 
 // Works out the lodging tax on long stays, from a motel's book in JSON.

@@ -1,10 +1,7 @@
 // Lays out an assessment as plain-text tables, one for each authority.
+import lodging_tax { Account, Assessment, Outcome, Settlement, Status }
 import printf
 import unicode { Align }
-import ./crossings { Outcome }
-import ./exemption { Status }
-import ./lodging_tax { Account, Assessment }
-import ./settlements { Settlement }
 
 // Leaves out the stays that ended short of the threshold, which are most of a motel's.
 pub fn stays(assessment: Assessment) -> Text {

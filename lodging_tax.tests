@@ -1,7 +1,7 @@
-import ./authority { Exemption, Frequency }
-import ./book { Agreement, Booking, RoomChange }
-import ./money { Amount, Usd }
-import ./samples { acme, agreement, booking, day, state }
+import ./src/authority { Exemption, Frequency }
+import ./src/book { Agreement, Booking, RoomChange }
+import ./src/money { Amount, Usd }
+import ./src/samples { acme, agreement, booking, day, state }
 
 // Takes 5%, stops after 10 nights, and allows nothing else.
 const town = Authority {

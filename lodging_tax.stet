@@ -2,19 +2,57 @@
 //
 //     book = json.decode_strict<Book>(text)
 //     for account in lodging_tax.assess(book, today).accounts { … account.refunds … }
+pub module
+
 import json { Json }
 import time { Date }
-import ./authority { Authority }
-import ./book { Agreement, Book, Booking, respelled }
-import ./crossings { Progress }
-import ./facts { Facts }
-import ./filings { Filing }
-import ./levy
-import ./mistakes
-import ./night_tax { NightTax }
-import ./promises
-import ./settlements { Settlement }
-import ./stays
+import ./src/authority as authorities
+import ./src/book as books { respelled }
+import ./src/crossings
+import ./src/exemption
+import ./src/facts { Facts }
+import ./src/filings
+import ./src/levy
+import ./src/mistakes
+import ./src/money
+import ./src/night_tax
+import ./src/nights
+import ./src/promises
+import ./src/settlements
+import ./src/stays
+
+// What the owners enter.
+pub type Book = books.Book
+pub type Booking = books.Booking
+pub type RoomChange = books.RoomChange
+pub type Rent = books.Rent
+pub type Agreement = books.Agreement
+pub type RoomCount = books.RoomCount
+pub type Party = books.Party
+pub type Name = books.Name
+pub type Authority = authorities.Authority
+pub type RateChange = authorities.RateChange
+pub type Frequency = authorities.Frequency
+pub type Exemption = authorities.Exemption
+pub type Threshold = authorities.Threshold
+pub type Usd = money.Usd
+pub type Amount = money.Amount
+pub type FourPlaces = money.FourPlaces
+pub type Percent = money.Percent
+
+// The parts of an account.
+pub type Progress = crossings.Progress
+pub type Outcome = crossings.Outcome
+pub type NightTax = night_tax.NightTax
+pub type Night = nights.Night
+pub type Status = exemption.Status
+pub type Settlement = settlements.Settlement
+pub type Filing = filings.Filing
+
+// Why a book is refused.
+pub type Mistake = mistakes.Mistake
+pub type Entry = mistakes.Entry
+pub type Problem = mistakes.Problem
 
 pub data Assessment {
   as_of: Date,
@@ -34,8 +72,8 @@ pub data Account {
 pub Assessment is Json
 
 // Says how things stand once the night of `as_of` has been stayed. Later nights don't count, even
-// if they're booked. Fails with a `mistakes.Mistake` if an entry can't be right.
-pub fn assess(take book: Book, as_of: Date) -> Assessment {
+// if they're booked. Fails with a `Mistake` if an entry can't be right.
+pub fn assess(take book: Book, as_of: Date) -> Assessment fails Mistake {
   spec entered = old book
 
   // Each account follows from its own authority and the facts, which no authority can affect.
@@ -82,12 +120,12 @@ pub fn assess(take book: Book, as_of: Date) -> Assessment {
 
 // The facts that `assess` finds in a book's entries.
 spec fn facts_of(bookings: List<Booking>, agreements: List<Agreement>, as_of: Date) -> Facts
-    fails mistakes.Mistake {
+    fails Mistake {
   unified = respelled(bookings, agreements)
   Facts(unified.0, unified.1, as_of)
 }
 
-pub spec fn Account.keeps_the_rules(self, authority: Authority, facts: Facts) -> Bool {
+spec fn Account.keeps_the_rules(self, authority: Authority, facts: Facts) -> Bool {
   bookings_are_right = every index, booking in facts.bookings {
     own = promises.nights_of(@nights, index)
     promises.is_within_cap(own, booking, authority)

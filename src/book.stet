@@ -76,6 +76,8 @@ fn Spellings.respell(edit self, edit name: Name) {
 }
 
 fn Spellings.respell_party(edit self, edit party: Party) {
+  claim party.is_company() == (old party).is_company()
+
   match edit party {
     :person(name) | :company(name) => @respell(edit name)
   }
@@ -94,11 +96,12 @@ pub fn respelled(
   take bookings: List<Booking>,
   take agreements: List<Agreement>,
 ) -> (List<Booking>, List<Agreement>) {
-  // No date or amount changes.
+  // No date or amount changes, no guest or payer comes or goes, and no person becomes a company.
   claim result.0.size == old bookings.size and result.1.size == old agreements.size
   claim every index, booking in result.0 { booking.has_terms_of((old bookings)[index]) }
   claim every index, agreement in result.1 {
     agreement == Agreement { ..(old agreements)[index], signed_by: agreement.signed_by }
+      and agreement.signed_by.is_company() == (old agreements)[index].signed_by.is_company()
   }
 
   var parties = Spellings {}, rooms = Spellings {}
@@ -118,4 +121,8 @@ pub spec fn Booking.has_terms_of(self, other: Booking) -> Bool {
     and @check_out == other.check_out
     and @rent == other.rent
     and identical(@tax_collected, other.tax_collected)
+    and (@guest is none) == (other.guest is none)
+    and @paid_by?.is_company() == other.paid_by?.is_company()
 }
+
+spec fn Party.is_company(self) -> Bool { self is :company(_) }

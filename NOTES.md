@@ -8,14 +8,34 @@ SPEC.md is a short brief, so these were decided here. Check them against the rea
    due on the date of night 30.
 2. **How are a company's several rooms counted?** By how many it pays for each night, whichever
    rooms they are. One room for 40 nights and a second for 5 of them are a stay of 40 and a stay of
-   5. The same goes for a guest with several rooms.
+   5. The same goes for a guest with several rooms. So if a company has one room on nights 1 to 20
+   and another on nights 15 to 69, the second is taxed on nights 15 to 20, though it's kept for 55.
 3. **What does a written agreement do?** Where the rule honors it, tax stops from the day it's
-   signed, if it promises enough nights to reach the threshold. If the stay then ends short, those
-   nights are taxable again on the day of check-out. No rule makes an agreement compulsory.
+   signed, if it promises as many nights as the threshold. A guest who signs on night 20 for just
+   20 more gets nothing from it. If the stay then ends short, the nights that it covered are taxable
+   again on the day of check-out. No rule makes an agreement compulsory. One that's signed by a
+   relative who pays doesn't cover the guest.
 4. **Which return takes a refund, or tax that's owed again?** The one for the period in which that
-   happens. Earlier returns are never amended.
+   happens. An earlier return's tax due is never amended. But the book has no dates of payment, so
+   back tax that's entered in `tax_collected` shows as collected in the period of its nights, even
+   one that was filed. The alternative is to enter a date with each payment.
 5. **Can a threshold be in months, or change on a date?** No. It's a number of nights, and only
    rates have dates.
+6. **Is tax rounded by the night or by the bill?** By the night. At $350 a week and 6.25%, 30 nights
+   are refunded $93.90, where a desk that rounds each bill took $93.77. So that desk has to enter
+   `tax_collected`, or it refunds too much. If it took a few cents more than the nightly sum, they
+   go to the next night, and are refunded if that's exempt, even under a rule with no refunds.
+7. **Which room is an agreement for?** It doesn't say, so the rules below choose. A company that
+   signs for a new room loses the cover to a room of its own that's already exempt, if the new one
+   starts a day late, or to a room whose guest is exempt by their own stay. The alternative is for
+   an agreement to name its guest or booking.
+8. **Which room follows on, if a guest moves by a new booking and takes a second room that day?**
+   Her old room if she keeps it, or else the cheaper. So her own may be taxed while the visitor's is
+   exempt. Entering the move in `room_changes` avoids that. The alternative is for a booking to name
+   the one that it continues.
+9. **Are "O'Neil" and "O’Neil", or "José" and "Jose", one guest?** No. Punctuation and accents
+   count, so a renewal under the other spelling starts a new stay, with no warning. The alternative
+   is to ignore them, at the risk of joining two people's stays.
 
 ## Rules that must always hold
 1. Changing rooms or renewing weekly never breaks a stay. Only a night away does.
@@ -36,7 +56,7 @@ SPEC.md is a short brief, so these were decided here. Check them against the rea
   stay ends.
 - An agreement has to promise the threshold's number of nights, counted from its own check-in or
   the start of the stay, whichever is later. If the holder has more rooms than it's for, it goes
-  to the longest held of those that are still taxed.
+  to the longest held of those that the holder's own stays and agreements haven't freed.
 - A room uses one agreement at a time, so a holder's agreements add up while they overlap. Of those
   that begin together, the shortest is used first. If no room has taken an agreement by the time
   that an earlier one runs out, it renews that one.

@@ -84,6 +84,7 @@ Proved of every answer that `assess` gives, taking names as it has matched them:
 - **Refunds.** A night's refund is never more than was collected on it, and a booking's never more
   than the `tax_collected` that was entered, or else the tax charged. What was entered goes to the
   booking's nights in order, so none reaches a night before the earlier ones have their full tax.
+  With no entry, the refund is only right if the desk took just what was charged.
 - **Payers.** Each refund is exactly that of one payer's nights that fall due on one day, and none
   is left out. The same goes for back tax, which is the unpaid tax on nights that are taxable again.
 - **Filings.** The periods follow the calendar, with no gap or overlap. Each column has exactly the
@@ -99,13 +100,15 @@ The proofs stop short of these, which are only tested:
   valid book gets an answer, with no refusal or panic; each night's room and share of the rent;
   which of a holder's several rooms gets the longest stay; that no stay is listed twice; that an
   agreement covers all that it should, and no more rooms than it's for; which of a night's two stays
-  sets the date that it falls due; and the count and dates of the nights beside a refund or back tax.
+  decides whether its agreement was kept, and sets the date that it falls due; and the count and
+  dates of the nights beside a refund or back tax.
 - On generated motels, by their own tests: that later nights never change an ended period or a
-  refund that was due; that renewing in the same room changes no night's status; and that a booking
+  refund that was due; that renewing in the same room changes no night's status; that a booking
   is never charged again once its tax has stopped, so that entering just the tax that was charged
-  changes nothing.
-- By examples: reading the book, refusing its mistakes, matching names, and all that the command
-  prints.
+  changes nothing; that case and spacing in names change nothing; and that neither the order of
+  agreements, nor how rooms are divided among them, changes what's covered.
+- By examples: reading the book, refusing its mistakes, adding the library to another project, and
+  all that the command prints.
 
 The limits on amounts, rates and thresholds are checked as the book is read. Overflow and indexes
 are checked at run time where they aren't proved safe, and would stop the program.

@@ -1,5 +1,5 @@
-import ./src/authority { Exemption, Frequency }
-import ./src/book { Agreement, Booking, RoomChange }
+import ./src/authority { Exemption, Frequency, RateChange }
+import ./src/book { Agreement, Booking, Rent, RoomChange }
 import ./src/money { Amount, Usd }
 import ./src/samples { acme, agreement, booking, day, state }
 
@@ -14,6 +14,14 @@ const town = Authority {
     honors_agreements: false,
     counts_company_rooms: false,
   },
+}
+
+// Its rate often gives a part of a cent.
+const city = Authority { ..state, name: "City", percent: 6.25 }
+
+fn without_refunds(authority: Authority) -> Authority {
+  rule = authority.exemption else panic("it has a rule")
+  Authority { ..authority, exemption: Exemption { ..rule, refunds_earlier_nights: false } }
 }
 
 fn account(
@@ -45,6 +53,47 @@ test "a company's changing occupants qualify only where the rule says so" {
   bookings = List.filled_by(5, week => acme("Guest {week}", "4", 1 + week * 7, 8 + week * 7))
   expect account(state, bookings).refunded() == 300
   expect account(town, bookings).tax() == 175
+}
+
+fn ann_pays(rent: Rent, check_in: Int, check_out: Int?) -> Booking {
+  Booking { guest: "Ann", room: "4", check_in: day(check_in), check_out: check_out.map(day), rent }
+}
+
+test "a weekly rent's tax is rounded once a week, however the weeks are booked" {
+  weeks = List.filled_by(6, week => ann_pays(:weekly(350), 4 + week * 7, 11 + week * 7))
+  bookings: List<Booking> = if each(true, false) {
+    [ann_pays(:weekly(350), 4, none)]
+  } else {
+    weeks
+  }
+
+  result = account(city, bookings, as_of: 120)
+  expect result.nights[..8].map(it => it.full_tax)
+    == [3.13, 3.12, 3.13, 3.12, 3.13, 3.12, 3.13, 3.13]
+  expect result.filings[..2].map(it => it.charged) == [87.52, 6.25]
+  expect result.refunds.map(it => (it.amount, it.nights, it.due_on)) == [(93.77, 30, day(33))]
+}
+
+test "a nightly rent's tax is rounded every night" {
+  expect account(city, [ann_pays(:nightly(50), 4, none)], as_of: 120).refunded() == 93.90
+}
+
+test "a total rent's tax is rounded once, so no odd cents are left over to refund" {
+  entry = with_collected(ann_pays(:total(1999.60), 4, 44), city, 93.73)
+  result = account(without_refunds(city), [entry], as_of: 120)
+  expect result.refunds.is_empty()
+  expect result.filings[..2].map(it => it.tax_due) == [87.48, 6.25]
+}
+
+test "a bill is still rounded once if the rate changes during it" {
+  raised = Authority {
+    ..city,
+    rate_changes: [RateChange { on: day(32), percent: 7.25, per_night: 1 }],
+  }
+
+  result = account(raised, [ann_pays(:weekly(300), 29, 36)], as_of: 120)
+  expect result.nights.map(it => it.tax) == [2.68, 2.68, 2.68, 4.10, 4.11, 4.11, 4.10]
+  expect result.filings[..2].map(it => it.tax_due) == [8.04, 16.42]
 }
 
 test "tax that was rounded by the week is refunded as it was collected" {

@@ -21,10 +21,6 @@ SPEC.md is a short brief, so these were decided here. Check them against the rea
    one that was filed. The alternative is to enter a date with each payment.
 5. **Can a threshold be in months, or change on a date?** No. It's a number of nights, and only
    rates have dates.
-6. **Is tax rounded by the night or by the bill?** By the night. At $350 a week and 6.25%, 30 nights
-   are refunded $93.90, where a desk that rounds each bill took $93.77. So that desk has to enter
-   `tax_collected`, or it refunds too much. If it took a few cents more than the nightly sum, they
-   go to the next night, and are refunded if that's exempt, even under a rule with no refunds.
 7. **Which room is an agreement for?** It doesn't say, so the rules below choose. A company that
    signs for a new room loses the cover to a room of its own that's already exempt, if the new one
    starts a day late, or to a room whose guest is exempt by their own stay. The alternative is for
@@ -44,6 +40,7 @@ SPEC.md is a short brief, so these were decided here. Check them against the rea
 4. A refund is never more than the tax collected on those nights, even by a cent.
 5. No night ends up tax-free unless its stay reaches the threshold.
 6. Each night's tax is filed exactly once, and later nights never change a period that has ended.
+7. The full taxes of a bill's first nights, however many, add up to their tax rounded once.
 
 ## Other rules
 - Guests, companies and rooms are known by name, ignoring case, all spaces and characters that
@@ -62,8 +59,12 @@ SPEC.md is a short brief, so these were decided here. Check them against the rea
   that an earlier one runs out, it renews that one.
 - If an agreement is broken while the night's other stay could still refund it, the night stays
   exempt for now, until that stay reaches the threshold or ends.
-- Tax is rounded for each night and each authority, with half a cent going up. The odd cents of a
-  weekly or total rent go to its first nights.
+- Tax is rounded once for each bill and each authority. A bill is one night of a nightly rent, each
+  seven nights from a booking's check-in for a weekly rent, and the whole booking for a total rent.
+  The exact percentage tax on the bill's nights so far, each at its own rent and its own date's
+  rate, is rounded to the cent, half a cent up. A night's full tax is that figure less the same
+  figure for the night before, plus its flat tax.
+- The odd cents of a weekly or total rent go to its first nights.
 - `tax_collected` is applied to a booking's nights in order, each up to its full tax, and any excess
   goes to its last night. Tax that was collected on an exempt night is refundable whatever the rule
   says of earlier nights. An excess on a taxable night is shown as collected, and isn't refunded.

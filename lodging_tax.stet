@@ -128,7 +128,8 @@ spec fn facts_of(bookings: List<Booking>, agreements: List<Agreement>, as_of: Da
 spec fn Account.keeps_the_rules(self, authority: Authority, facts: Facts) -> Bool {
   bookings_are_right = every index, booking in facts.bookings {
     own = promises.nights_of(@nights, index)
-    promises.is_within_cap(own, booking, authority)
+    promises.is_billed_right(own, booking, authority)
+      and promises.is_within_cap(own, booking, authority)
       and promises.is_shared_in_turn(own, booking, authority)
   }
 

@@ -97,7 +97,6 @@ test "a bill is still rounded once if the rate changes during it" {
 }
 
 test "tax that was rounded by the week is refunded as it was collected" {
-  // A week's tax is $21.88, though seven nights at $3.13 come to $21.91.
   authority = Authority { ..state, percent: 6.25 }
   weeks = List.filled_by(
     4,
@@ -111,6 +110,14 @@ test "tax that was rounded by the week is refunded as it was collected" {
   unpaid = with_collected(booking("Ann", "4", 29, 36), town, 35)
   book = Book { authorities: [authority, town], bookings: weeks + [unpaid] }
   expect assess(book, day(99)).accounts[0].refunded() == 87.52
+}
+
+test "the extra cents of a desk that rounds another way count as collected on the next night" {
+  // This desk took $3.13 for each of 30 nights.
+  entry = with_collected(ann_pays(:weekly(350), 4, 44), city, 93.90)
+  expect account(city, [entry]).refunded() == 93.90
+  expect account(without_refunds(city), [entry]).refunds.map(it => (it.amount, it.first_night))
+    == [(0.13, day(34))]
 }
 
 test "tax that was wrongly taken after the threshold goes back, but earlier nights' doesn't" {

@@ -1,7 +1,7 @@
 // A state or a town that taxes lodging: its rates, and its rule for long stays.
 import json { Json }
 import time { Date }
-import ./money { Amount, Percent, Usd }
+import ./money { Amount, Percent }
 
 pub data Authority {
   name: Text,
@@ -32,23 +32,23 @@ pub data Exemption {
 
 pub Authority is Json
 
-// Returns the tax on a night that isn't exempt.
-pub fn Authority.tax_on(self, date: Date, rent: Amount) -> Usd {
-  claim result >= 0
+internal data Rate { percent: Percent, per_night: Amount }
 
+internal fn Authority.rate_on(self, date: Date) -> Rate {
   // The rate is that of the latest change on or before the date, or else the first rate.
   claim if every change in @rate_changes { date < change.on } {
-    result == money.percent_of(rent, @percent) + @per_night
+    result.percent == @percent and result.per_night == @per_night
   } else {
     any change in @rate_changes {
       change.on <= date
-        and result == money.percent_of(rent, change.percent) + change.per_night
+        and result.percent == change.percent
+        and result.per_night == change.per_night
         and not any later in @rate_changes { change.on < later.on <= date }
     }
   }
 
   match @rate_changes.filter(change => change.on <= date).max_by(change => change.on) {
-    some(change) => money.percent_of(rent, change.percent) + change.per_night
-    none => money.percent_of(rent, @percent) + @per_night
+    some(change) => Rate { percent: change.percent, per_night: change.per_night }
+    none => Rate { percent: @percent, per_night: @per_night }
   }
 }

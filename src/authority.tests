@@ -11,5 +11,6 @@ test "a night is taxed at the rate of its own date" {
     filing: :monthly,
   }
 
-  expect [9, 10, 19, 20].map(number => town.tax_on(day(number), 100)) == [6, 7, 7, 9.50]
+  rates = [9, 10, 19, 20].map(number => town.rate_on(day(number)))
+  expect rates.map(rate => (rate.percent, rate.per_night)) == [(6, 0), (7, 0), (7, 0), (8, 1.50)]
 }

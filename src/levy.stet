@@ -2,20 +2,22 @@
 import time { DayNumber }
 import ./agreements
 import ./authority { Authority, Exemption }
+import ./bills
 import ./book { Booking, Party }
 import ./exemption { Standing, Status }
 import ./facts { Facts }
 import ./money { Usd }
 import ./night_tax { NightTax }
 import ./nights { Night }
-import ./promises { is_shared_in_turn, is_within_cap, nights_of }
+import ./promises { is_billed_right, is_shared_in_turn, is_within_cap, nights_of }
 import ./stays
 
 // The result is in the order of `facts.nights`.
 pub fn tax_nights(authority: Authority, facts: Facts) -> List<NightTax> {
   claim promises.are_fair(result, authority, facts)
   claim every index, booking in facts.bookings {
-    is_within_cap(nights_of(result, index), booking, authority)
+    is_billed_right(nights_of(result, index), booking, authority)
+      and is_within_cap(nights_of(result, index), booking, authority)
       and is_shared_in_turn(nights_of(result, index), booking, authority)
   }
 
@@ -27,7 +29,8 @@ pub fn tax_nights(authority: Authority, facts: Facts) -> List<NightTax> {
 
     // Later bookings add nothing to the nights of one that's done.
     invariant every done in 0..index {
-      is_within_cap(nights_of(taxed, done), facts.bookings[done], authority)
+      is_billed_right(nights_of(taxed, done), facts.bookings[done], authority)
+        and is_within_cap(nights_of(taxed, done), facts.bookings[done], authority)
         and is_shared_in_turn(nights_of(taxed, done), facts.bookings[done], authority)
     }
 
@@ -101,16 +104,11 @@ fn tax_booking(
   require statuses.size == nights.size
 
   claim result.size == nights.size
-  claim every at, it in result {
-    it.night == nights[at]
-      and it.status == statuses[at]
-      and it.full_tax == authority.tax_on(it.night.date, it.night.rent)
-  }
-
+  claim every at, it in result { it.night == nights[at] and it.status == statuses[at] }
+  claim is_billed_right(result, booking, authority)
   claim is_within_cap(result, booking, authority)
   claim is_shared_in_turn(result, booking, authority) by {
-    prove result.map(it => it.full_tax)
-      == nights.map(night => authority.tax_on(night.date, night.rent))
+    prove result.map(it => it.full_tax) == bills.full_taxes(authority, booking.rent, nights)
   }
 
   // A booking's refunds never exceed what the owners entered as collected on it.
@@ -125,7 +123,7 @@ fn tax_booking(
     }
   }
 
-  full_taxes = nights.map(night => authority.tax_on(night.date, night.rent))
+  full_taxes = bills.full_taxes(authority, booking.rent, nights)
   collected: List<Usd> = match booking.tax_collected {
     some(entered) => {
       is_over = nights.last()?.date == booking.last_night()

@@ -51,7 +51,7 @@ fn Clerk.work(edit self, today: Date) {
   first_line = @lines.size
   for index in 0..@book.bookings.size {
     night = night_of(@book.bookings[index], index, today) else continue
-    @lines.push(Line { night, full_tax: tax_on(@authority, night) })
+    @lines.push(Line { night, full_tax: @full_tax(night) })
   }
 
   if @lines.is_empty() { return }
@@ -93,14 +93,39 @@ fn night_of(booking: Booking, index: Size, date: Date) -> Night? {
   Night { date, room, guest: booking.guest, payer, rent, booking: index }
 }
 
-fn tax_on(authority: Authority, night: Night) -> Usd {
-  var percent = authority.percent, flat = authority.per_night
-  for change in authority.rate_changes.sorted_by(change => change.on) {
-    if change.on <= night.date { (percent, flat) = (change.percent, change.per_night) }
+// Tonight's tax is what it adds to its bill.
+fn Clerk.full_tax(self, night: Night) -> Usd {
+  booking = @book.bookings[night.booking]
+  earlier = @lines.map(line => line.night).filter(other => {
+    other.booking == night.booking and bill_number(booking, other) == bill_number(booking, night)
+  })
+
+  tax_on(@authority, earlier + [night]) - tax_on(@authority, earlier)
+}
+
+fn bill_number(booking: Booking, night: Night) -> Int {
+  nights_before = time.days_between(booking.check_in, night.date)
+  match booking.rent {
+    :nightly(_) => nights_before
+    :weekly(_) => nights_before / 7
+    :total(_) => 0
+  }
+}
+
+fn tax_on(authority: Authority, bill: [Night]) -> Usd {
+  var exact = 0, flat_taxes: Usd = 0
+  for night in bill {
+    var percent = authority.percent, flat = authority.per_night
+    for change in authority.rate_changes.sorted_by(change => change.on) {
+      if change.on <= night.date { (percent, flat) = (change.percent, change.per_night) }
+    }
+
+    exact += night.rent.units * percent.units
+    flat_taxes += flat
   }
 
-  half_cents = night.rent.units * percent.units / 500_000
-  Usd.units(half_cents.ceil_div(2)) + flat
+  half_cents = exact / 500_000
+  Usd.units(half_cents.ceil_div(2)) + flat_taxes
 }
 
 fn Clerk.open_period(edit self, today: Date) {

@@ -8,13 +8,20 @@ pub type Amount = Usd where 0 <= it <= 1_000_000_000
 pub type FourPlaces = Decimal(4)
 pub type Percent = FourPlaces where 0 <= it <= 100
 
+// Dollars, with enough places for any percentage of an amount.
+pub type Unrounded = Decimal(8)
+
+pub fn percent_of(amount: Amount, percent: Percent) -> Unrounded {
+  Unrounded.units(amount.units * percent.units)
+}
+
 // Rounds to the nearest cent, and half a cent up.
-pub fn percent_of(amount: Amount, percent: Percent) -> Amount {
-  spec exact_millionths = amount.units * percent.units
+pub fn to_cents(exact: Unrounded) -> Usd {
+  require exact >= 0
 
-  claim -500_000 < result.units * 1_000_000 - exact_millionths <= 500_000
+  claim -500_000 < result.units * 1_000_000 - exact.units <= 500_000
 
-  Usd.units((amount.units * percent.units + 500_000) / 1_000_000)
+  Usd.units((exact.units + 500_000) / 1_000_000)
 }
 
 // Returns one of `count` shares that add up to `amount`. The first shares take the odd cents.
@@ -25,9 +32,9 @@ pub fn share(amount: Amount, count: Int, index: Int) -> Amount {
   Usd.units(amount.units / count + odd_cent)
 }
 
-expect percent_of(50, 6.25) == 3.13
-expect percent_of(49.99, 6.25) == 3.12
-expect percent_of(1_000_000_000, 100) == 1_000_000_000
+expect to_cents(percent_of(50, 6.25)) == 3.13
+expect to_cents(percent_of(49.99, 6.25)) == 3.12
+expect to_cents(percent_of(1_000_000_000, 100)) == 1_000_000_000
 expect share(300, 7, 4) == 42.86
 expect share(300, 7, 5) == 42.85
 

@@ -2,6 +2,7 @@
 import time { Date }
 import ./agreements { may_cover }
 import ./authority { Authority, Exemption }
+import ./bills
 import ./book { Booking, Party }
 import ./exemption { Status }
 import ./facts { Facts }
@@ -10,17 +11,21 @@ import ./night_tax { NightTax, share_in_turn }
 import ./nights { room_count }
 import ./stays { Stay }
 
-// Whether `taxed` has the motel's nights, each with its own full tax and a fair status.
+// Whether `taxed` has the motel's nights, each with a fair status.
 pub spec fn are_fair(taxed: [NightTax], authority: Authority, facts: Facts) -> Bool {
   taxed.size == facts.nights.size and every index, it in taxed {
-    it.night == facts.nights[index]
-      and it.full_tax == authority.tax_on(it.night.date, it.night.rent)
-      and is_fair(it.status, authority, facts, index)
+    it.night == facts.nights[index] and is_fair(it.status, authority, facts, index)
   }
 }
 
 pub spec fn nights_of(taxed: [NightTax], booking: Int) -> [NightTax] {
   taxed.filter(it => it.night.booking == booking)
+}
+
+// Whether a booking's full taxes are at the rates of their dates, and rounded once for each bill.
+pub spec fn is_billed_right(own: [NightTax], booking: Booking, authority: Authority) -> Bool {
+  opaque
+  bills.are_full_taxes(own.map(it => it.full_tax), authority, booking.rent, own.map(it => it.night))
 }
 
 spec fn charged(taxed: NightTax) -> Usd {

@@ -21,4 +21,4 @@ fn main() { print_refunds(motel, Date { year: 2027, month: 2, day: 28 }) }
 STET
 
 stet run src/main.stet > refunds.out
-printf '%s\n' 'Joan Lee 21.88' 'Ann Lee 71.99' 'Acme Paving 112.50' | diff - refunds.out
+printf '%s\n' 'Joan Lee 21.88' 'Ann Lee 71.89' 'Acme Paving 112.50' | diff - refunds.out

@@ -45,7 +45,7 @@ test "the example's nights" with scenarios {
       State: nights
       Night       Room  Guest    Paid by    Rent   Tax  Collected  Refund  Status
       2027-01-04  4     Ann Lee  Joan Lee  50.00  3.13       3.13    0.00  taxable
-      2027-01-05  4     Ann Lee  Joan Lee  50.00  3.13       3.13    0.00  taxable
+      2027-01-05  4     Ann Lee  Joan Lee  50.00  3.12       3.12    0.00  taxable
 
       Town: nights
       Night       Room  Guest    Paid by    Rent   Tax  Collected  Refund  Status
@@ -65,12 +65,12 @@ test "the example's refunds" with scenarios {
       State: refunds
       Due         Payer        Amount  Nights  First night  Last night
       2027-02-02  Joan Lee      21.88       7  2027-01-04   2027-01-10
-      2027-02-02  Ann Lee       71.99      23  2027-01-11   2027-02-02
+      2027-02-02  Ann Lee       71.89      23  2027-01-11   2027-02-02
       2027-02-08  Acme Paving  112.50      30  2027-01-10   2027-02-08
 
       State: tax to collect for broken agreements
       Due         Payer     Amount  Nights  First night  Last night
-      2027-02-06  Dee Park   37.56      12  2027-01-25   2027-02-05
+      2027-02-06  Dee Park   37.50      12  2027-01-25   2027-02-05
 
       Town: refunds
       None.
@@ -87,8 +87,8 @@ test "the example's filings" with scenarios {
 
       State: filing periods
       From        To             Rent  Taxable rent  Charged  Credited  Taxable again  Tax due  Collected  Refunded
-      2027-01-01  2027-01-31  3070.00       2720.00   170.14      0.00           0.00   170.14     170.11      0.00
-      2027-02-01  2027-02-28  2490.00      -2120.00    36.26    206.40          37.56  -132.58      36.26    206.37
+      2027-01-01  2027-01-31  3070.00       2720.00   170.02      0.00           0.00   170.02     170.02      0.00
+      2027-02-01  2027-02-28  2490.00      -2120.00    36.25    206.27          37.50  -132.52      36.25    206.27
 
       Town: filing periods
       From        To         Rent  Taxable rent  Charged  Credited  Taxable again  Tax due  Collected  Refunded

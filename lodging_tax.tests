@@ -273,6 +273,51 @@ test "nor does a renewal with a space added, left out or pasted in from elsewher
     == [(:person("Ann De Luca"), 300)]
 }
 
+// Twenty nights in room 4 at $80, and then twenty more.
+fn renewed_as(first: Str, second: Str) -> List<Booking> {
+  [booking(first, "4", 1, 21), booking(second, "4", 21, 41)].map(entry => Booking {
+    ..entry,
+    rent: :nightly(80),
+  })
+}
+
+test "nor does a renewal with other punctuation or accents" {
+  (first, second) =
+    each(("Pat O'Neil", "Pat O’Neil"), ("José Peña", "Jose Pena"), ("Mary-Jo Lee", "Mary Jo Lee"))
+
+  result = account(city, renewed_as(first, second), as_of: 120)
+  expect result.stays.map(it => it.nights) == [40]
+  expect result.refunds.map(it => (it.payer, it.amount, it.due_on))
+    == [(:person(first), 150, day(30))]
+}
+
+test "a company's stay goes on when its name is punctuated another way" {
+  var bookings = renewed_as("Bob", "Cy")
+  bookings[0].paid_by = :company("Acme Paving, Inc.")
+  bookings[1].paid_by = :company("Acme Paving Inc")
+  result = account(city, bookings, as_of: 120)
+  expect result.stays.filter(it => it.holder is :company(_)).map(it => it.nights) == [40]
+  expect result.refunds.map(it => (it.payer, it.amount, it.due_on))
+    == [(:company("Acme Paving, Inc."), 150, day(30))]
+}
+
+test "marks in other scripts tell guests apart, and so do symbols that are a whole name" {
+  (first, second) = each(("रमा", "रीमा"), ("?", "-"))
+  result = account(city, renewed_as(first, second), as_of: 120)
+  expect result.stays.map(it => it.nights) == [20, 20]
+  expect result.refunds.is_empty()
+}
+
+test "punctuation tells rooms apart, and authorities" {
+  book = Book {
+    authorities: [Authority { ..city, name: "St. Paul" }, Authority { ..city, name: "St Paul" }],
+    bookings: [booking("Ann", "1-12", 1, 2), booking("Bob", "11-2", 1, 2)],
+  }
+
+  expect assess(book, day(120)).accounts.map(it => it.authority) == ["St. Paul", "St Paul"]
+  expect assess(book, day(120)).accounts[0].nights.map(it => it.night.room) == ["1-12", "11-2"]
+}
+
 test "a book with a mistake gets no assessment" {
   expect account(state, [
     with_collected(booking("Ann", "4", 1, 8), town, 35),

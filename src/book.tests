@@ -23,3 +23,45 @@ test "a person who pays for a guest's room doesn't hold it" {
   expect gift.holders() == [:person("Ann")]
   expect acme("Ann", "4", 1, 8).holders() == [:person("Ann"), :company("Acme")]
 }
+
+fn are_one_guest(first: Str, second: Str) -> Bool {
+  bookings: List<Booking> = [booking(first, "4", 1, 2), booking(second, "4", 2, 3)]
+  respelled(bookings, []).0[1].guest == first
+}
+
+test "any accent on a Latin letter is ignored, in either case" {
+  (accented, plain) = each(
+    ("Nguyễn Thị Đặng", "nguyen thi dang"),
+    ("İPEK ÇAĞLAR", "Ipek Caglar"),
+    ("Łukasz Søren Ħili Ŧ", "LUKASZ SOREN HILI T"),
+    ("Ǿ Ǣ", "O Æ"),
+    ("Zoë Иван", "Zoe Иван"),
+  )
+
+  expect are_one_guest(accented, plain) and are_one_guest(plain, accented)
+}
+
+test "other letters, digits and the marks of other scripts all count" {
+  (first, second) = each(
+    ("Андрей", "Андреи"),
+    ("Ann Андрей", "Ann Андреи"),
+    ("Ann-й", "Ann-и"),
+    ("Μαρία", "Μαρια"),
+    ("かとう", "がとう"),
+    ("ユーキ", "ユキ"),
+    ("عَلي", "علي"),
+    ("कमल", "कमला"),
+    ("कमल-", "कमल-\u{93E}"),
+    ("Crew #1", "Crew #2"),
+    ("Cæsar", "Casar"),
+  )
+
+  expect not are_one_guest(first, second)
+}
+
+test "a name that's all symbols is matched without its spaces, but with those symbols" {
+  expect are_one_guest("? ?", "??")
+  expect not are_one_guest("??", "?")
+  expect not are_one_guest("≠", "≮")
+  expect not are_one_guest("#\u{FE0F}\u{20E3}", "*\u{FE0F}\u{20E3}")
+}

@@ -1,4 +1,5 @@
 // Checks the whole library on generated motels, against a plain model and the rules in NOTES.md.
+import unicode
 import ./book { Book, Booking, Name, Party, RoomChange }
 import ./exemption { Status }
 import ../lodging_tax { Account, assess }
@@ -241,5 +242,59 @@ test "case and spacing in any name change nothing" (motel: Motel, slips: List<Sl
   }
 
   for edit agreement in book.agreements { typist.retype_party(edit agreement.signed_by) }
+  expect account(motel, book) == account(motel, motel.book())
+}
+
+fn chars_in(category: Str) -> List<Char> {
+  ranges = unicode.category_ranges(category) else panic("that's a category")
+  var chars = List<Char>()
+  for range in ranges.chunks(2) {
+    for code in range[0]..=range[1] { chars.push(Char.of(u32(code)) else panic("that's a char")) }
+  }
+
+  chars
+}
+
+// All of Unicode's punctuation and symbols, and two apostrophes that it counts as letters.
+const signs: List<Char> = chars_in("P") + chars_in("S") + "ʻʼ".char_list()
+
+type AccentCode = Int where 0x300 <= it <= 0x33F
+
+// Something to type after one of a name's letters.
+type Ornament = sign(u16) | accent(AccentCode)
+type Flourish { at: u8, ornaments: List<Ornament>, is_composed: Bool }
+
+// Types each party's name plainly the first time, and with the next of its flourishes after that.
+type Scribe { flourishes: List<Flourish>, known: Set<Text> = Set() }
+
+fn Scribe.adorn(edit self, edit name: Name) {
+  if @known.add(name) { return }
+
+  flourish = @flourishes.pop() else return
+  added = flourish.ornaments.map(ornament => match ornament {
+    :sign(number) => signs[Int(number) % signs.size]
+    :accent(code) => Char.of(u32(code)) else panic("that's a char")
+  })
+
+  letters = name.char_list()
+  at = 1 + Int(flourish.at) % letters.size
+  typed = Text.from_chars(letters[..at] + added + letters[at..])
+  name = if flourish.is_composed { unicode.nfc(typed) } else { unicode.nfd(typed) }
+}
+
+fn Scribe.adorn_party(edit self, edit party: Party) {
+  match edit party {
+    :person(name) | :company(name) => @adorn(edit name)
+  }
+}
+
+test "nor do a party's punctuation and accents" (motel: Motel, flourishes: List<Flourish>) {
+  var book = motel.book(), scribe = Scribe { flourishes }
+  for edit booking in book.bookings {
+    if edit booking.guest is some(name) { scribe.adorn(edit name) }
+    if edit booking.paid_by is some(party) { scribe.adorn_party(edit party) }
+  }
+
+  for edit agreement in book.agreements { scribe.adorn_party(edit agreement.signed_by) }
   expect account(motel, book) == account(motel, motel.book())
 }

@@ -29,9 +29,6 @@ SPEC.md is a short brief, so these were decided here. Check them against the rea
    Her old room if she keeps it, or else the cheaper. So her own may be taxed while the visitor's is
    exempt. Entering the move in `room_changes` avoids that. The alternative is for a booking to name
    the one that it continues.
-9. **Are "O'Neil" and "O’Neil", or "José" and "Jose", one guest?** No. Punctuation and accents
-   count, so a renewal under the other spelling starts a new stay, with no warning. The alternative
-   is to ignore them, at the risk of joining two people's stays.
 
 ## Rules that must always hold
 1. Changing rooms or renewing weekly never breaks a stay. Only a night away does.
@@ -46,6 +43,10 @@ SPEC.md is a short brief, so these were decided here. Check them against the rea
 - Guests, companies and rooms are known by name, ignoring case, all spaces and characters that
   don't show. So "De Luca" is "DeLuca", and "Li Nan" is "Lin An". Two guests with the same name need
   to be told apart in the book.
+- In the names of people and companies, wherever they appear, punctuation, symbols and the accents
+  on Latin letters are ignored too. Marks in other scripts count. A name of which nothing would be
+  left, such as "?", is matched as a room's is. An authority's name has to match exactly. Reports
+  show the first spelling in the book.
 - A guest's stay goes on whoever pays, and even if a bill is unpaid. A company's stay goes on only
   while the company pays. Either stay can exempt a night, but the two are never joined end to end.
 - Among a holder's several rooms, each stay keeps its booking if it can, or else its guest, or else

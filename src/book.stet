@@ -1,9 +1,9 @@
 // All that the owners enter: the authorities, the bookings and the written agreements.
 import json { Json }
 import time { Date }
-import unicode
 import ./authority { Authority }
 import ./money { Amount }
+import ./names
 
 pub data Book {
   authorities: List<Authority>,
@@ -67,12 +67,11 @@ pub fn Booking.holders(self) -> List<Party> {
   holders
 }
 
-// Remembers how each name was first written, ignoring case, spaces and characters that don't show.
-type Spellings { first: Map<Text, Name> = Map() }
+// Remembers how each name was first written.
+type Spellings { key_of: fn(Str) -> Text, first: Map<Text, Name> = Map() }
 
 fn Spellings.respell(edit self, edit name: Name) {
-  letters = name.char_list().filter(c => not c.is_space() and not unicode.is_default_ignorable(c))
-  name = @first.get_or_insert(unicode.name_key(Text.from_chars(letters)), name)
+  name = @first.get_or_insert(@key_of(name), name)
 }
 
 fn Spellings.respell_party(edit self, edit party: Party) {
@@ -104,7 +103,8 @@ pub fn respelled(
       and agreement.signed_by.is_company() == (old agreements)[index].signed_by.is_company()
   }
 
-  var parties = Spellings {}, rooms = Spellings {}
+  var parties = Spellings { key_of: names.loose_key }
+  var rooms = Spellings { key_of: names.strict_key }
   for edit booking in bookings {
     if edit booking.guest is some(name) { parties.respell(edit name) }
     if edit booking.paid_by is some(party) { parties.respell_party(edit party) }

@@ -168,6 +168,38 @@ test "a crew that comes back is covered by the longer agreement, whichever was e
   expect result.nights.filter(it => it.night.booking == 2).all(it => it.status == :exempt_for_now)
 }
 
+// Acme has had Bob's room since January 1. On February 25 it signs for one room from March 1, and
+// Cy arrives on March 2.
+fn with_a_late_worker(check_out: Int, earlier: List<Agreement> = []) -> Account {
+  bob = Booking { ..acme("Bob", "1", 1, 2), check_out: none, rent: :nightly(80) }
+  cy = Booking { ..acme("Cy", "2", 61, check_out), rent: :nightly(80) }
+  signed = Agreement { ..agreement(:company("Acme"), 60, 105), signed_on: day(56) }
+  account(without_refunds(city), [bob, cy], earlier + [signed], as_of: 120)
+}
+
+test "an agreement waits for a late worker, and isn't spent on a room that's already exempt" {
+  result = with_a_late_worker(105)
+  expect result.nights
+    .filter(it => it.night.guest == "Cy")[..30]
+    .all(it => it.status == :exempt_as_agreed(day(90)))
+  expect result.filings.map(it => it.tax_due) == [150, 0, 0, 0]
+}
+
+test "if the late worker leaves early, the company owes his tax" {
+  result = with_a_late_worker(71)
+  expect result.nights.filter(it => it.night.guest == "Cy").map(it => it.status)
+    == List.filled(10, Status.taxable_again(day(71)))
+  expect result.back_taxes.map(it => (it.payer, it.amount, it.due_on))
+    == [(:company("Acme"), 50, day(71))]
+}
+
+test "an agreement renews an exempt room only if that room's last one lasts until it begins" {
+  expect with_a_late_worker(105, [agreement(:company("Acme"), 1, 60)]).filings.map(it => it.tax_due)
+    == [0, 0, 150, 0]
+  expect with_a_late_worker(105, [agreement(:company("Acme"), 1, 59)]).filings.map(it => it.tax_due)
+    == [0, 0, 0, 0]
+}
+
 test "a guest who comes back after a night away is taxed from the start" {
   expect account(town, [booking("Ann", "4", 1, 21), booking("Ann", "4", 22, 27)]).tax() == 75
 }

@@ -35,6 +35,11 @@ pub spec fn are_backed(
 pub fn covered_from(rule: Exemption, agreements: [Agreement], stays: [Stay]) -> List<DayNumber?> {
   claim are_backed(result, rule, agreements, stays)
 
+  // No stay's cover begins on a night that's exempt anyway.
+  claim every index, stay in stays {
+    if result[index] is some(day) { day - stay.first < rule.after_nights }
+  }
+
   var covered = List<DayNumber?>.filled(stays.size, none)
   if not rule.honors_agreements { return covered }
 

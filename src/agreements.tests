@@ -1,3 +1,4 @@
+import ./book { Booking }
 import ./facts { Facts }
 import ./motels { Length }
 import ./samples { agreement, booking, day }
@@ -93,13 +94,13 @@ fn Holding.agreements(self) -> List<Agreement> {
   })
 }
 
-fn Holding.cover(self, agreements: [Agreement]) -> List<DayNumber?> {
+fn Holding.cover(self, agreements: [Agreement], older: List<Booking> = []) -> List<DayNumber?> {
   bookings = List.filled_by(@visits.size, room => {
     Visit { start, nights } = @visits[room]
     booking("Ann", "{room}", start, start + nights)
   })
 
-  stays = Facts(bookings, [], day(99)).occupancy.stays
+  stays = Facts(older + bookings, [], day(99)).occupancy.stays
   covered_from(Exemption { ..rule, after_nights: @threshold }, agreements, stays)
 }
 
@@ -112,4 +113,11 @@ test "it makes no difference how rooms are divided among agreements" (holding: H
 test "it makes no difference in which order agreements are entered" (holding: Holding) {
   agreements = holding.agreements()
   expect holding.cover(agreements.reversed()) == holding.cover(agreements)
+}
+
+test "a room that was exempt before any agreement costs no other its cover" (holding: Holding) {
+  agreements = holding.agreements()
+  resident = booking("Ann", "old", 1 - holding.threshold, 99)
+  with_resident = holding.cover(agreements, older: [resident])
+  expect with_resident[1..] == holding.cover(agreements)
 }

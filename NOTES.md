@@ -21,10 +21,6 @@ SPEC.md is a short brief, so these were decided here. Check them against the rea
    one that was filed. The alternative is to enter a date with each payment.
 5. **Can a threshold be in months, or change on a date?** No. It's a number of nights, and only
    rates have dates.
-7. **Which room is an agreement for?** It doesn't say, so the rules below choose. A company that
-   signs for a new room loses the cover to a room of its own that's already exempt, if the new one
-   starts a day late, or to a room whose guest is exempt by their own stay. The alternative is for
-   an agreement to name its guest or booking.
 8. **Which room follows on, if a guest moves by a new booking and takes a second room that day?**
    Her old room if she keeps it, or else the cheaper. So her own may be taxed while the visitor's is
    exempt. Entering the move in `room_changes` avoids that. The alternative is for a booking to name
@@ -55,6 +51,10 @@ SPEC.md is a short brief, so these were decided here. Check them against the rea
 - An agreement has to promise the threshold's number of nights, counted from its own check-in or
   the start of the stay, whichever is later. If the holder has more rooms than it's for, it goes
   to the longest held of those that the holder's own stays and agreements haven't freed.
+- An agreement names no room. A stay can't take one if the first night that it would cover is after
+  the stay's threshold night, except as a renewal: the stay has used an agreement whose check-out
+  is on or after the day that the new one takes effect (the later of its signing and its check-in).
+  An agreement that isn't taken waits for another of its holder's stays.
 - A room uses one agreement at a time, so a holder's agreements add up while they overlap. Of those
   that begin together, the shortest is used first. If no room has taken an agreement by the time
   that an earlier one runs out, it renews that one.

@@ -31,14 +31,17 @@ pub spec fn are_backed(
   }
 }
 
+// Whether no stay's cover begins on a night that's exempt anyway.
+spec fn begin_by_threshold(covered: [DayNumber?], rule: Exemption, stays: [Stay]) -> Bool {
+  covered.size == stays.size and every index, stay in stays {
+    if covered[index] is some(day) { day - stay.first < rule.after_nights }
+  }
+}
+
 // Returns the first night of each stay that an agreement covers. The cover lasts to the stay's end.
 pub fn covered_from(rule: Exemption, agreements: [Agreement], stays: [Stay]) -> List<DayNumber?> {
   claim are_backed(result, rule, agreements, stays)
-
-  // No stay's cover begins on a night that's exempt anyway.
-  claim every index, stay in stays {
-    if result[index] is some(day) { day - stay.first < rule.after_nights }
-  }
+  claim begin_by_threshold(result, rule, stays)
 
   var covered = List<DayNumber?>.filled(stays.size, none)
   if not rule.honors_agreements { return covered }
@@ -53,6 +56,7 @@ pub fn covered_from(rule: Exemption, agreements: [Agreement], stays: [Stay]) -> 
   // that starts later.
   for agreement in agreements.sorted_by(it => (takes_effect(it), it.check_out)) {
     invariant are_backed(covered, rule, agreements, stays)
+    invariant begin_by_threshold(covered, rule, stays)
 
     prove agreements.has(agreement)
     own_stays = by_holder.get(agreement.signed_by) else continue  // They haven't arrived yet.
@@ -62,10 +66,14 @@ pub fn covered_from(rule: Exemption, agreements: [Agreement], stays: [Stay]) -> 
 
     var offers = own_stays.filter_map(index => {
       day = try first_covered(rule, agreement, stays[index], free_from[index])
-      is_tax_free = day - stays[index].first >= rule.after_nights
-        or (covered[index] is some(since) and since <= day)
-      is_renewal = day > max(takes_effect(agreement), stays[index].first)
-      Offer { day, is_tax_free, is_renewal, index }
+      is_tax_free = covered[index] is not none
+
+      // Once a stay is past its threshold, it can only renew an agreement that it has.
+      is_renewal = is_tax_free and takes_effect(agreement) <= free_from[index]
+      if day - stays[index].first >= rule.after_nights and not is_renewal { return none }
+
+      has_waited = day > max(takes_effect(agreement), stays[index].first)
+      Offer { day, is_tax_free, has_waited, index }
     })
 
     // With more rooms than it's for, an agreement goes to the longest held of those that need it.
@@ -78,10 +86,14 @@ pub fn covered_from(rule: Exemption, agreements: [Agreement], stays: [Stay]) -> 
     var taken = List<Size>()
     for offer in offers {
       invariant are_backed(covered, rule, agreements, stays)
+      invariant begin_by_threshold(covered, rule, stays)
+      invariant every it in offers {
+        covered[it.index] is not none or it.day - stays[it.index].first < rule.after_nights
+      }
 
-      // A room that was given up is kept for a guest who comes back, so a renewal can't have it.
+      // A room that was given up is kept for a guest who comes back, and not for one who waited.
       vacated = taken.find_where(index => stays[index].last < offer.day)
-      if vacated is some(room) and not offer.is_renewal {
+      if vacated is some(room) and not offer.has_waited {
         taken[room] = offer.index
       } else if taken.size < agreement.rooms {
         taken.push(offer.index)
@@ -97,9 +109,9 @@ pub fn covered_from(rule: Exemption, agreements: [Agreement], stays: [Stay]) -> 
   covered
 }
 
-// The stay at `index` could be covered from `day`. It's a renewal if the stay has to wait until
-// then for an earlier agreement to run out.
-type Offer { day: DayNumber, is_tax_free: Bool, is_renewal: Bool, index: Size }
+// The stay at `index` could be covered from `day`. It `has_waited` if that's when its earlier
+// agreement runs out, after this one took effect.
+type Offer { day: DayNumber, is_tax_free: Bool, has_waited: Bool, index: Size }
 
 fn takes_effect(agreement: Agreement) -> DayNumber {
   max(agreement.signed_on.day_number(), agreement.check_in.day_number())

@@ -63,14 +63,27 @@ test "a new agreement goes to the new room, and not to one that's already tax-fr
   expect starts([signed(40, 80)], [stay(1, 90), stay(40, 79, rank: 1)]) == [none, 40]
 }
 
-test "a resident's agreement doesn't cover a visitor's room" {
-  expect starts([signed(40, 200)], [stay(1, 90), stay(50, 51, rank: 1)]) == [40, none]
+test "a resident's agreement doesn't cover a visitor's room, if it begins by her threshold night" {
+  stays = [stay(1, 90), stay(50, 51, rank: 1)]
+  expect starts([signed(30, 200)], stays) == [30, none]
+  expect starts([signed(31, 200)], stays) == [none, 50]
+  expect starts([Agreement { ..signed(30, 200), signed_on: day(31) }], stays) == [none, 50]
 }
 
 test "nor does the renewal of one, once the first has run out" {
   overlapping = [signed(1, 41), signed(35, 200)]
   expect starts(overlapping, [stay(1, 90), stay(41, 42, rank: 1)]) == [1, 41]
   expect starts(overlapping, [stay(1, 90), stay(42, 43, rank: 1)]) == [1, none]
+}
+
+test "a renewal has to take effect by the check-out of an agreement that the stay itself used" {
+  stays = [stay(1, 90), stay(50, 51, rank: 1)]
+  expect starts([signed(1, 41), signed(41, 200)], stays) == [1, none]
+  expect starts([signed(1, 41), Agreement { ..signed(41, 200), signed_on: day(42) }], stays)
+    == [1, 50]
+
+  // The first of these was never the resident's.
+  expect starts([signed(31, 70), signed(40, 200)], stays) == [none, 50]
 }
 
 test "a crew keeps its agreement if another room's runs out while it's away" {

@@ -196,6 +196,8 @@ fn Clerk.apply_agreements(edit self, today: Date) {
       if today != (waits + [start_of(agreement), run.first]).max() { continue }
       promised = time.days_between(max(agreement.check_in, run.first), agreement.check_out)
       if today >= agreement.check_out or promised < @rule.after_nights { continue }
+      renews = run.agreements.any(other => in_order[other].check_out >= start_of(agreement))
+      if run.nights > @rule.after_nights and not renews { continue }
       if @is_tax_free(run) { others.push(index) } else { needy.push(index) }
     }
 

@@ -1,30 +1,10 @@
 # Notes
 
 ## Open questions
-SPEC.md is a short brief, so these were decided here. Check them against the real ordinances.
-
-1. **Is the threshold night itself taxed?** Yes. With a threshold of 30, nights 1 to 30 are
-   charged, and night 31 is the first that isn't. Where earlier nights are refunded, all 30 fall
-   due on the date of night 30.
-2. **How are a company's several rooms counted?** By how many it pays for each night, whichever
-   rooms they are. One room for 40 nights and a second for 5 of them are a stay of 40 and a stay of
-   5. The same goes for a guest with several rooms. So if a company has one room on nights 1 to 20
-   and another on nights 15 to 69, the second is taxed on nights 15 to 20, though it's kept for 55.
-3. **What does a written agreement do?** Where the rule honors it, tax stops from the day it's
-   signed, if it promises as many nights as the threshold. A guest who signs on night 20 for just
-   20 more gets nothing from it. If the stay then ends short, the nights that it covered are taxable
-   again on the day of check-out. No rule makes an agreement compulsory. One that's signed by a
-   relative who pays doesn't cover the guest.
-4. **Which return takes a refund, or tax that's owed again?** The one for the period in which that
-   happens. An earlier return's tax due is never amended. But the book has no dates of payment, so
-   back tax that's entered in `tax_collected` shows as collected in the period of its nights, even
-   one that was filed. The alternative is to enter a date with each payment.
-5. **Can a threshold be in months, or change on a date?** No. It's a number of nights, and only
-   rates have dates.
-8. **Which room follows on, if a guest moves by a new booking and takes a second room that day?**
-   Her old room if she keeps it, or else the cheaper. So her own may be taxed while the visitor's is
-   exempt. Entering the move in `room_changes` avoids that. The alternative is for a booking to name
-   the one that it continues.
+1. **Which marks are accents, and which are punctuation?** The strokes of ø, ł, đ, ħ and ŧ are taken
+   for accents, so "Łukasz" is "Lukasz". The apostrophes ʻ and ʼ are taken for punctuation, though
+   Unicode calls them letters. Letters of their own, such as æ, ð and ı, still count, so "Cæsar"
+   isn't "Caesar".
 
 ## Rules that must always hold
 1. Changing rooms or renewing weekly never breaks a stay. Only a night away does.
@@ -36,6 +16,9 @@ SPEC.md is a short brief, so these were decided here. Check them against the rea
 7. The full taxes of a bill's first nights, however many, add up to their tax rounded once.
 
 ## Other rules
+- With a threshold of 30, nights 1 to 30 are charged, and night 31 is the first that isn't. Where
+  earlier nights are refunded, all 30 fall due on the date of night 30.
+- A threshold is a number of nights. It can't be in months or change on a date, as a rate can.
 - Guests, companies and rooms are known by name, ignoring case, all spaces and characters that
   don't show. So "De Luca" is "DeLuca", and "Li Nan" is "Lin An". Two guests with the same name need
   to be told apart in the book.
@@ -45,19 +28,29 @@ SPEC.md is a short brief, so these were decided here. Check them against the rea
   show the first spelling in the book.
 - A guest's stay goes on whoever pays, and even if a bill is unpaid. A company's stay goes on only
   while the company pays. Either stay can exempt a night, but the two are never joined end to end.
+- A company's several rooms are counted by how many it pays for each night, whichever rooms they
+  are. One room for 40 nights and a second for 5 of them are a stay of 40 and a stay of 5. The same
+  goes for a guest with several rooms. So if a company has one room on nights 1 to 20 and another
+  on nights 15 to 69, the second is taxed on nights 15 to 20, though it's kept for 55.
 - Among a holder's several rooms, each stay keeps its booking if it can, or else its guest, or else
   its room. Other rooms go to the longest stay cheapest first. When a room is given up, the newest
   stay ends.
+- So if a guest moves by a new booking and takes a second room that day, her stay goes on in her old
+  room if she keeps it, or else in the cheaper. A move in `room_changes` keeps its stay.
+- Where the rule honors a written agreement, tax stops from the day it takes effect. If the stay
+  then ends short, the nights that it covered are taxable again on the day of check-out. No rule
+  makes an agreement compulsory. One that's signed by a relative who pays doesn't cover the guest.
 - An agreement has to promise the threshold's number of nights, counted from its own check-in or
-  the start of the stay, whichever is later. If the holder has more rooms than it's for, it goes
-  to the longest held of those that the holder's own stays and agreements haven't freed.
+  the start of the stay, whichever is later. So a guest who signs on night 20 for just 20 more gets
+  nothing from it. If the holder has more rooms than it's for, it goes to the longest held of those
+  that the holder's own stays and agreements haven't freed.
 - An agreement names no room. A stay can't take one if the first night that it would cover is after
   the stay's threshold night, except as a renewal: the stay has used an agreement whose check-out
   is on or after the day that the new one takes effect (the later of its signing and its check-in).
   An agreement that isn't taken waits for another of its holder's stays.
 - A room uses one agreement at a time, so a holder's agreements add up while they overlap. Of those
   that begin together, the shortest is used first. If no room has taken an agreement by the time
-  that an earlier one runs out, it renews that one.
+  that an earlier one runs out, it renews that one, if the rule above allows.
 - If an agreement is broken while the night's other stay could still refund it, the night stays
   exempt for now, until that stay reaches the threshold or ends.
 - Tax is rounded once for each bill and each authority. A bill is one night of a nightly rent, each
@@ -71,6 +64,10 @@ SPEC.md is a short brief, so these were decided here. Check them against the rea
   says of earlier nights. An excess on a taxable night is shown as collected, and isn't refunded.
 - A refund goes to whoever paid for the night. The book doesn't record which refunds were paid out,
   so the list has all that have fallen due. Back tax leaves the list once it's in `tax_collected`.
+- A refund, or tax that's owed again, goes in the return for the period in which that happens. An
+  earlier return's tax due is never amended. But the book has no dates of payment, so back tax
+  that's entered in `tax_collected` shows as collected in the period of its nights, even one that
+  was filed.
 - A period's tax due may be negative, and isn't carried forward. Quarters and years follow the
   calendar. Correcting the book does change earlier periods.
 - A book is refused if a room is booked twice on a night so far, or if an agreement's party has no

@@ -3,7 +3,7 @@
 A library and a small command for a motel whose guests may stay for months. From a book of
 bookings, written agreements and each state's or town's rule, it finds when each stay crosses each
 threshold, each night's tax, the refunds that fall due and the totals for each filing period.
-[NOTES.md](NOTES.md) has the decisions to check against your own ordinances.
+[NOTES.md](NOTES.md) has the rules to check against your own ordinances.
 
 ## Running it
 
@@ -65,10 +65,26 @@ out. A *party* is `{"person": NAME}` or `{"company": NAME}`.
 | `agreements`? | `signed_by`, `signed_on` | A party, and a date |
 | | `check_in`, `check_out`, `rooms`? | The stay that was promised, for one room unless it says more |
 
+## What the book can't settle
+- **A desk that rounds in some other way.** Tax is rounded once for each bill: a night, a week or
+  the whole booking, as the rent is given. If your desk does otherwise, enter `tax_collected`, or a
+  refund may be more than it took. Its extra cents count as collected on the next night. If that
+  night is exempt they're refunded, even under a rule that doesn't refund earlier nights.
+- **Two guests with nearly the same name.** Names that differ only in case, spaces, punctuation,
+  symbols or the accents on Latin letters are taken for one guest, or one company. Tell them apart
+  with letters or digits, as in "Jose Pena 2". A mark such as * won't do.
+- **Which room an agreement is for.** It names no room, so it may still renew an old one, or go to a
+  room whose guest is exempt by their own stay. Have it signed for enough `rooms` to cover those
+  too, or have the new guest sign one in their own name.
+- **A move that's entered as a new booking.** On the day that a second room is taken, it may give
+  the long stay to the wrong room. Enter the move in the old booking's `room_changes` instead. If
+  the rent or the payer changes too, start the new booking on a later day.
+
 ## What's proved, and what's tested
 Proved of every answer that `assess` gives, taking names as it has matched them:
-- **Nights.** Each booked night so far is listed once, with its booking's guest and payer. Its full
-  tax is at the rate of its own date, with the percentage rounded to the nearest cent.
+- **Nights.** Each booked night so far is listed once, with its booking's guest and payer.
+- **Bills.** The full taxes of a bill's first nights, however many, add up to their percentage tax
+  rounded once, half a cent up, plus their flat taxes. Each night is at the rate of its own date.
 - **Stays.** Each night is in exactly one stay of its guest, and one of the company that pays, if it
   has those. A stay lasts just as long as its holder has enough rooms each night, whichever rooms
   and bookings they are, so changing rooms or renewing never breaks it. Two rooms on one night never
@@ -80,7 +96,7 @@ Proved of every answer that `assess` gives, taking names as it has matched them:
   reached the threshold.
 - **Agreements.** No other night goes uncharged unless the rule honors agreements, and the night's
   guest or company had by then signed one for enough nights. It's exempt for now only while one of
-  its stays goes on.
+  its stays goes on. No stay's cover begins after its threshold night.
 - **Refunds.** A night's refund is never more than was collected on it, and a booking's never more
   than the `tax_collected` that was entered, or else the tax charged. What was entered goes to the
   booking's nights in order, so none reaches a night before the earlier ones have their full tax.
@@ -92,23 +108,27 @@ Proved of every answer that `assess` gives, taking names as it has matched them:
   Over all periods, the tax due and the refunds add up to those of the nights.
 - **Authorities.** An account depends on no other authority's rates or rule.
 
-Those claims are on `assess`, and on the types `Facts` and `NightTax`. Most of their terms are in
-[src/promises.stet](src/promises.stet).
+Those claims are on `assess` and `covered_from`, and on the types `Facts` and `NightTax`. Most of
+their terms are in [src/promises.stet](src/promises.stet).
 
 The proofs stop short of these, which are only tested:
 - On generated motels, against a [model](src/model.tests) that works one night at a time: that a
   valid book gets an answer, with no refusal or panic; each night's room and share of the rent;
   which of a holder's several rooms gets the longest stay; that no stay is listed twice; that an
-  agreement covers all that it should, and no more rooms than it's for; which of a night's two stays
-  decides whether its agreement was kept, and sets the date that it falls due; and the count and
-  dates of the nights beside a refund or back tax.
+  agreement covers all that it should, and no more rooms than it's for; when it renews a room that's
+  past its threshold; which of a night's two stays decides whether its agreement was kept, and sets
+  the date that it falls due; and the count and dates of the nights beside a refund or back tax.
 - On generated motels, by their own tests: that later nights never change an ended period or a
   refund that was due; that renewing in the same room changes no night's status; that a booking
   is never charged again once its tax has stopped, so that entering just the tax that was charged
-  changes nothing; that case and spacing in names change nothing; and that neither the order of
-  agreements, nor how rooms are divided among them, changes what's covered.
-- By examples: reading the book, refusing its mistakes, adding the library to another project, and
-  all that the command prints.
+  changes nothing; that case and spacing in names change nothing, nor punctuation, symbols and
+  accents in a party's; that neither the order of agreements, nor how rooms are divided among them,
+  changes what's covered; and that a room that was exempt before any agreement costs no other room
+  its cover.
+- On generated rents and rates: that a long stay gets back just what a desk that rounds by the bill
+  would have taken.
+- By examples: which names stay apart, reading the book, refusing its mistakes, adding the library
+  to another project, and all that the command prints.
 
 The limits on amounts, rates and thresholds are checked as the book is read. Overflow and indexes
 are checked at run time where they aren't proved safe, and would stop the program.

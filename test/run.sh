@@ -21,7 +21,7 @@ def authority(name, percent, nights, allows):
 print(json.dumps({
     "authorities": [authority("State", 10, 30, True), authority("Town", 5, 21, False)],
     "bookings": [
-        {"guest": f"Guest {place}-{week // 5}", "room": str((place + week) % 40),
+        {"guest": f"Guest {place} of group {week // 5}", "room": str((place + week) % 40),
          "paid_by": {"company": "Acme"} if place < 20 else None,
          "check_in": day(week * 7), "check_out": day(week * 7 + 7), "rent": {"nightly": 100}}
         for week in range(520) for place in range(40)],
@@ -38,6 +38,7 @@ import json
 state, town = json.load(open("json.out"))["accounts"]
 stays_in_a_room = 520 // 5
 assert len(state["nights"]) == 40 * 520 * 7
+assert len({night["night"]["guest"] for night in state["nights"]}) == 40 * stays_in_a_room
 assert sum(filing["tax_due"] for filing in state["filings"]) == 0
 assert sum(refund["amount"] for refund in state["refunds"]) == (20 * stays_in_a_room + 20) * 30 * 10
 assert sum(filing["tax_due"] for filing in town["filings"]) == 40 * stays_in_a_room * 21 * 5

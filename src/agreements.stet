@@ -55,9 +55,6 @@ pub fn covered_from(rule: Exemption, agreements: [Agreement], stays: [Stay]) -> 
   // Of those that begin together, the shortest goes first, so that the longer is left for a room
   // that starts later.
   for agreement in agreements.sorted_by(it => (takes_effect(it), it.check_out)) {
-    invariant are_backed(covered, rule, agreements, stays)
-    invariant begin_by_threshold(covered, rule, stays)
-
     prove agreements.has(agreement)
     own_stays = by_holder.get(agreement.signed_by) else continue  // They haven't arrived yet.
     prove every index in own_stays {

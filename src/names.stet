@@ -12,7 +12,7 @@ pub fn loose_key(name: Str) -> Text {
   strict = strict_key(name)
   var key = "", keeps_marks = true
   for c in unicode.nfd(strict).chars {
-    if unicode.script(c) is :inherited {
+    if is_shared_mark(c) {
       // This mark belongs to the character before it, as in é, й or ≠.
       if keeps_marks { key.push_char(c) }
     } else if is_sign(c) {
@@ -24,6 +24,12 @@ pub fn loose_key(name: Str) -> Text {
   }
 
   if key.is_empty() { strict } else { key }
+}
+
+// Whether it's a mark with no script of its own.
+fn is_shared_mark(c: Char) -> Bool {
+  script = unicode.script(c)
+  script is :inherited or (script is :common and unicode.category(c) is :spacing_mark)
 }
 
 // Unicode counts the apostrophes of Kaʻiulani and OʼNeil as letters, but they look like any other.

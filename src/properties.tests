@@ -5,6 +5,7 @@ import ./exemption { Status }
 import ../lodging_tax { Account, assess }
 import ./money { Amount }
 import ./motels { Motel, Offset, Rule, last_offset }
+import ./names
 import ./night_tax { NightTax }
 import ./nights { Night }
 import ./samples { day }
@@ -257,6 +258,13 @@ fn chars_in(category: Str) -> List<Char> {
 
 // All of Unicode's punctuation and symbols, and two apostrophes that it counts as letters.
 const signs: List<Char> = chars_in("P") + chars_in("S") + "ʻʼ".char_list()
+
+test "every sign is ignored, even a musical note, which comes apart into a sign and a mark" {
+  for sign in signs {
+    expect names.loose_key("b{sign}ob") == names.loose_key("bob")
+    expect names.loose_key("र{sign}मा") == names.loose_key("रमा")
+  }
+}
 
 type AccentCode = Int where 0x300 <= it <= 0x33F
 

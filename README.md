@@ -115,9 +115,9 @@ The proofs stop short of these, which are only tested:
 - On generated motels, against a [model](src/model.tests) that works one night at a time: that a
   valid book gets an answer, with no refusal or panic; each night's room and share of the rent;
   which of a holder's several rooms gets the longest stay; that no stay is listed twice; that an
-  agreement covers all that it should, and no more rooms than it's for; when it renews a room that's
-  past its threshold; which of a night's two stays decides whether its agreement was kept, and sets
-  the date that it falls due; and the count and dates of the nights beside a refund or back tax.
+  agreement covers all that it should, and no more rooms than it's for; which of a night's two stays
+  decides whether its agreement was kept, and sets the date that it falls due; and the count and
+  dates of the nights beside a refund or back tax.
 - On generated motels, by their own tests: that later nights never change an ended period or a
   refund that was due; that renewing in the same room changes no night's status; that a booking
   is never charged again once its tax has stopped, so that entering just the tax that was charged
@@ -127,8 +127,9 @@ The proofs stop short of these, which are only tested:
   its cover.
 - On generated rents and rates: that a long stay gets back just what a desk that rounds by the bill
   would have taken.
-- By examples: which names stay apart, reading the book, refusing its mistakes, adding the library
-  to another project, and all that the command prints.
+- By examples: just when an agreement renews a room that's past its threshold, which names stay
+  apart, reading the book, refusing its mistakes, adding the library to another project, and all
+  that the command prints.
 
 The limits on amounts, rates and thresholds are checked as the book is read. Overflow and indexes
 are checked at run time where they aren't proved safe, and would stop the program.

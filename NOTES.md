@@ -1,10 +1,11 @@
 # Notes
 
 ## Open questions
-1. **Which marks are accents, and which are punctuation?** The strokes of ø, ł, đ, ħ and ŧ are taken
-   for accents, so "Łukasz" is "Lukasz". The apostrophes ʻ and ʼ are taken for punctuation, though
-   Unicode calls them letters. Letters of their own, such as æ, ð and ı, still count, so "Cæsar"
-   isn't "Caesar".
+1. **Under `credits_when_paid`, should tax that's collected late move a credit that was filed?** A
+   refundable night on which nothing was collected is credited at once. If `tax_collected` is raised
+   afterwards and reaches that night, its credit waits for the refund instead, which changes the tax
+   due of a period that has ended. `tax_collected` has no date, so this is taken for a correction of
+   the book.
 
 ## Rules that must always hold
 1. Changing rooms or renewing weekly never breaks a stay. Only a night away does.
@@ -12,8 +13,13 @@
 3. Earlier nights are refunded only where the authority's rule allows it.
 4. A refund is never more than the tax collected on those nights, even by a cent.
 5. No night ends up tax-free unless its stay reaches the threshold.
-6. Each night's tax is filed exactly once, and later nights never change a period that has ended.
+6. Each night's tax is filed exactly once. Later nights and later payments never change a period
+   that has ended.
 7. The full taxes of a bill's first nights, however many, add up to their tax rounded once.
+8. For each payer, authority and kind, what's paid plus what's owed is exactly what has fallen due,
+   and neither is ever negative.
+9. Each credit is used once: all periods' To pay, less the last Carried forward, is the nights' tax
+   plus the credits still waiting for a refund to be paid.
 
 ## Other rules
 - With a threshold of 30, nights 1 to 30 are charged, and night 31 is the first that isn't. Where
@@ -25,7 +31,10 @@
 - In the names of people and companies, wherever they appear, punctuation, symbols and the accents
   on Latin letters are ignored too. Marks in other scripts count. A name of which nothing would be
   left, such as "?", is matched as a room's is. An authority's name has to match exactly. Reports
-  show the first spelling in the book.
+  show the first spelling in the bookings.
+- The strokes of ø, ł, đ, ħ and ŧ are accents, so "Łukasz" is "Lukasz". The apostrophes ʻ and ʼ are
+  punctuation, though Unicode calls them letters. Letters of their own, such as æ, ð and ı, still
+  count, so "Cæsar" isn't "Caesar".
 - A guest's stay goes on whoever pays, and even if a bill is unpaid. A company's stay goes on only
   while the company pays. Either stay can exempt a night, but the two are never joined end to end.
 - A company's several rooms are counted by how many it pays for each night, whichever rooms they
@@ -62,13 +71,25 @@
 - `tax_collected` is applied to a booking's nights in order, each up to its full tax, and any excess
   goes to its last night. Tax that was collected on an exempt night is refundable whatever the rule
   says of earlier nights. An excess on a taxable night is shown as collected, and isn't refunded.
-- A refund goes to whoever paid for the night. The book doesn't record which refunds were paid out,
-  so the list has all that have fallen due. Back tax leaves the list once it's in `tax_collected`.
-- A refund, or tax that's owed again, goes in the return for the period in which that happens. An
-  earlier return's tax due is never amended. But the book has no dates of payment, so back tax
-  that's entered in `tax_collected` shows as collected in the period of its nights, even one that
-  was filed.
-- A period's tax due may be negative, and isn't carried forward. Quarters and years follow the
-  calendar. Correcting the book does change earlier periods.
+- A refund goes to whoever paid for the night. Every line of refunds or back tax stays listed once
+  it's paid. But back tax leaves the list once it's in `tax_collected`, so the same money can't be a
+  payment too.
+- A payment settles its payer's lines of its kind and authority that are due by its date, oldest
+  first. Nothing is set off between refunds and back tax, or between authorities. A payment after
+  the as-of date doesn't count. Payments change no night's figures, nor Collected or Refunded.
+- A refund, or tax that's owed again, goes in the return for the period in which it falls due, paid
+  or not. An earlier return's tax due is never amended. But `tax_collected` has no dates, so back
+  tax that's entered there shows as collected in the period of its nights, even one that was filed.
+- Under `credits_when_paid`, a refundable night's full tax is credited, and its rent comes off
+  Taxable rent, in the period in which its refund line is paid in full. Part of a line earns
+  nothing, even if the rest is only tax that was wrongly taken on exempt nights. A night on which
+  nothing was collected is credited when it becomes refundable.
+- A period's tax due may be negative. It's then carried forward against that authority's later
+  periods, with no time limit. Quarters and years follow the calendar. Correcting the book does
+  change earlier periods, and so does changing `credits_when_paid`.
 - A book is refused if a room is booked twice on a night so far, or if an agreement's party has no
   booking. An amount can't be negative or above $1,000,000,000, which keeps totals within 64 bits.
+- A book is refused if a payment of any date has an unknown authority, a payer who paid for no
+  booking, or an amount of zero. If it has no other mistake, it's refused if a payment that counts
+  is more than was still owed on its date. Either way, the payment that's named is the first by
+  date, and then in the book's order, whatever its authority and kind.

@@ -28,6 +28,8 @@ pub type RoomChange = books.RoomChange
 pub type Rent = books.Rent
 pub type Agreement = books.Agreement
 pub type RoomCount = books.RoomCount
+pub type Payment = books.Payment
+pub type PaymentKind = books.PaymentKind
 pub type Party = books.Party
 pub type Name = books.Name
 pub type Authority = authorities.Authority
@@ -78,7 +80,7 @@ pub fn assess(take book: Book, as_of: Date) -> Assessment fails Mistake {
 
   // Each account follows from its own authority and the facts, which no authority can affect.
   claim if succeeds {
-    facts = facts_of(entered.bookings, entered.agreements, as_of)
+    facts = facts_of(entered.bookings, entered.agreements, entered.payments, as_of)
     result.as_of == as_of
       and result.accounts.size == entered.authorities.size
       and every index, authority in entered.authorities {
@@ -113,15 +115,19 @@ pub fn assess(take book: Book, as_of: Date) -> Assessment fails Mistake {
   book.unify_spellings()
   mistakes.check(book)
 
-  Book { authorities, bookings, agreements } = take book
+  Book { authorities, bookings, agreements, .. } = take book
   facts = Facts(bookings, agreements, as_of)
   Assessment { as_of, accounts: authorities.map(authority => account_for(authority, facts)) }
 }
 
 // The facts that `assess` finds in a book's entries.
-spec fn facts_of(bookings: List<Booking>, agreements: List<Agreement>, as_of: Date) -> Facts
-    fails Mistake {
-  unified = respelled(bookings, agreements)
+spec fn facts_of(
+  bookings: List<Booking>,
+  agreements: List<Agreement>,
+  payments: List<Payment>,
+  as_of: Date,
+) -> Facts fails Mistake {
+  unified = respelled(bookings, agreements, payments)
   Facts(unified.0, unified.1, as_of)
 }
 

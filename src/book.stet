@@ -1,4 +1,5 @@
-// All that the owners enter: the authorities, the bookings and the written agreements.
+// All that the owners enter: the authorities, the bookings, the written agreements and the
+// payments.
 import json { Json }
 import time { Date }
 import ./authority { Authority }
@@ -9,6 +10,7 @@ pub data Book {
   authorities: List<Authority>,
   bookings: List<Booking>,  // in any order
   agreements: List<Agreement> = [],
+  payments: List<Payment> = [],  // in any order
 }
 
 pub type Name = Text where not it.is_blank(), "can't be blank"
@@ -42,6 +44,17 @@ pub data Agreement {
   check_in: Date,
   check_out: Date,
   rooms: RoomCount = 1,
+}
+
+// The motel pays a refund out, and takes back tax in.
+pub type PaymentKind = refund | back_tax
+
+pub data Payment {
+  on: Date,
+  authority: Text,
+  payer: Party,  // who paid for the nights, whichever way this money went
+  kind: PaymentKind,
+  amount: Amount,
 }
 
 pub Book is Json
@@ -86,21 +99,35 @@ fn Spellings.respell_party(edit self, edit party: Party) {
 // stay. After this, names can be compared with ==.
 pub fn Book.unify_spellings(edit self) {
   claim identical(@authorities, old @authorities)
-  claim identical((@bookings, @agreements), respelled(old @bookings, old @agreements))
+  claim identical(
+    (@bookings, @agreements, @payments),
+    respelled(old @bookings, old @agreements, old @payments),
+  )
 
-  (@bookings, @agreements) = respelled(replace(edit @bookings, []), replace(edit @agreements, []))
+  (@bookings, @agreements, @payments) = respelled(
+    replace(edit @bookings, []),
+    replace(edit @agreements, []),
+    replace(edit @payments, []),
+  )
 }
 
 pub fn respelled(
   take bookings: List<Booking>,
   take agreements: List<Agreement>,
-) -> (List<Booking>, List<Agreement>) {
+  take payments: List<Payment>,
+) -> (List<Booking>, List<Agreement>, List<Payment>) {
   // No date or amount changes, no guest or payer comes or goes, and no person becomes a company.
   claim result.0.size == old bookings.size and result.1.size == old agreements.size
   claim every index, booking in result.0 { booking.has_terms_of((old bookings)[index]) }
   claim every index, agreement in result.1 {
     agreement == Agreement { ..(old agreements)[index], signed_by: agreement.signed_by }
       and agreement.signed_by.is_company() == (old agreements)[index].signed_by.is_company()
+  }
+
+  claim result.2.size == old payments.size
+  claim every index, payment in result.2 {
+    payment == Payment { ..(old payments)[index], payer: payment.payer }
+      and payment.payer.is_company() == (old payments)[index].payer.is_company()
   }
 
   var parties = Spellings { key_of: names.loose_key }
@@ -113,7 +140,8 @@ pub fn respelled(
   }
 
   for edit agreement in agreements { parties.respell_party(edit agreement.signed_by) }
-  (bookings, agreements)
+  for edit payment in payments { parties.respell_party(edit payment.payer) }
+  (bookings, agreements, payments)
 }
 
 pub spec fn Booking.has_terms_of(self, other: Booking) -> Bool {

@@ -1,4 +1,4 @@
-import ./samples { acme, agreement, booking }
+import ./samples { acme, agreement, booking, refund }
 
 test "names that differ only in case or spacing get the first spelling" {
   var book = Book {
@@ -17,6 +17,17 @@ test "names that differ only in case or spacing get the first spelling" {
   expect book.agreements[0].signed_by == :person("Ann Lee")
 }
 
+test "a payment's payer gets the bookings' spelling" {
+  var book = Book {
+    authorities: [],
+    bookings: [booking("José Peña", "4", 1, 8), acme("Bob", "5", 1, 8)],
+    payments: [refund(:person("jose  pena"), 9, 5), refund(:company("A.C.M.E."), 9, 5)],
+  }
+
+  book.unify_spellings()
+  expect book.payments == [refund(:person("José Peña"), 9, 5), refund(:company("Acme"), 9, 5)]
+}
+
 test "a person who pays for a guest's room doesn't hold it" {
   gift = Booking { ..booking("Ann", "4", 1, 8), paid_by: :person("Mom") }
   expect gift.payer() == :person("Mom")
@@ -26,7 +37,7 @@ test "a person who pays for a guest's room doesn't hold it" {
 
 fn are_one_guest(first: Str, second: Str) -> Bool {
   bookings: List<Booking> = [booking(first, "4", 1, 2), booking(second, "4", 2, 3)]
-  respelled(bookings, []).0[1].guest == first
+  respelled(bookings, [], []).0[1].guest == first
 }
 
 test "any accent on a Latin letter is ignored, in either case" {

@@ -1,12 +1,13 @@
 // Finds the entries in a book that can't be right, since a guess at them would misstate the tax.
 import time { Date }
 import ./authority { Authority }
-import ./book { Agreement, Book, Booking, Party }
+import ./book { Agreement, Book, Booking, Party, Payment }
+import ./payments
 
 pub data Mistake { entry: Entry, problem: Problem }
 
 // A position in one of the book's lists, counted from 0.
-pub type Entry = authority(Size) | booking(Size) | agreement(Size)
+pub type Entry = authority(Size) | booking(Size) | agreement(Size) | payment(Size)
 
 pub type Problem =
   | repeated_authority(Text)
@@ -18,6 +19,8 @@ pub type Problem =
   | room_taken(room: Text, on: Date, by: Size)
   | unknown_authority(Text)
   | no_bookings_for(Party)
+  | not_a_payer(Party)
+  | zero_amount
 
 Mistake is Shown {
   fn text(self) -> Text {
@@ -25,13 +28,14 @@ Mistake is Shown {
       :authority(index) => "authorities[{index}]"
       :booking(index) => "bookings[{index}]"
       :agreement(index) => "agreements[{index}]"
+      :payment(index) => "payments[{index}]"
     }
 
-    "{place}: {@problem.message()}"
+    "{place}: {@problem.message(@entry)}"
   }
 }
 
-fn Problem.message(self) -> Text {
+fn Problem.message(self, entry: Entry) -> Text {
   match self {
     :repeated_authority(name) => "another authority is named {name}"
     :two_changes_on(date) => "there are two changes on {date}"
@@ -40,9 +44,13 @@ fn Problem.message(self) -> Text {
     :total_without_check_out => "a total rent needs a check_out"
     :room_change_outside(date) => "the room change on {date} isn't between check_in and check_out"
     :room_taken(room, date, other) => "bookings[{other}] already has room {room} on {date}"
+    :unknown_authority(name) if entry is :payment(_) => "{name} isn't an authority"
     :unknown_authority(name) => "tax_collected names {name}, which isn't an authority"
     :no_bookings_for(:person(name)) => "{name} isn't the guest of any booking"
-    :no_bookings_for(:company(name)) => "no booking was paid by the company {name}"
+    :no_bookings_for(:company(name)) | :not_a_payer(:company(name)) =>
+      "no booking was paid by the company {name}"
+    :not_a_payer(:person(name)) => "no booking was paid by the person {name}"
+    :zero_amount => "amount must be more than zero"
   }
 }
 
@@ -64,6 +72,13 @@ pub fn check(book: Book) {
   for index, agreement in book.agreements {
     if agreement_problem(agreement, holders) is some(problem) {
       fail Mistake { entry: :agreement(index), problem }
+    }
+  }
+
+  payers = Set.of(book.bookings.filter_map(booking => booking.payer()))
+  for numbered in payments.in_turn(book.payments) {
+    if payment_problem(numbered.payment, book.authorities, payers) is some(problem) {
+      fail Mistake { entry: :payment(numbered.position), problem }
     }
   }
 }
@@ -103,6 +118,17 @@ fn agreement_problem(agreement: Agreement, holders: Set<Party>) -> Problem? {
 
   // A misspelled name would otherwise cost the guest the exemption, with no warning.
   if not holders.has(agreement.signed_by) { return :no_bookings_for(agreement.signed_by) }
+
+  none
+}
+
+fn payment_problem(payment: Payment, authorities: [Authority], payers: Set<Party>) -> Problem? {
+  if not authorities.any(authority => authority.name == payment.authority) {
+    return :unknown_authority(payment.authority)
+  }
+
+  if not payers.has(payment.payer) { return :not_a_payer(payment.payer) }
+  if payment.amount == 0 { return :zero_amount }
 
   none
 }

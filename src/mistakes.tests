@@ -1,13 +1,14 @@
 import ./authority { RateChange }
 import ./book { RoomChange }
-import ./samples { acme, agreement, booking, day, state }
+import ./samples { acme, agreement, booking, day, refund, state }
 
 fn verdict(
   bookings: List<Booking> = [],
   agreements: List<Agreement> = [],
   authorities: List<Authority> = [state],
+  payments: List<Payment> = [],
 ) -> Text {
-  check(Book { authorities, bookings, agreements }) catch mistake { return "{mistake}" }
+  check(Book { authorities, bookings, agreements, payments }) catch mistake { return "{mistake}" }
   "ok"
 }
 
@@ -54,4 +55,27 @@ test "mistakes in agreements" {
     == "agreements[0]: Acme isn't the guest of any booking"
   expect verdict(bookings, [agreement(:company("Ann"), 1, 40)])
     == "agreements[0]: no booking was paid by the company Ann"
+}
+
+test "mistakes in payments" {
+  bookings: List<Booking> = [
+    acme("Ann", "4", 1, 8),
+    Booking { ..booking("Bob", "5", 1, 8), paid_by: :person("Mom") },
+  ]
+  to_mom = refund(:person("Mom"), 9, 0.01)
+  expect verdict(bookings, payments: [to_mom, refund(:company("Acme"), 9, 5)]) == "ok"
+  expect verdict(bookings, payments: [to_mom, Payment { ..to_mom, authority: "state" }])
+    == "payments[1]: state isn't an authority"
+  expect verdict(bookings, payments: [Payment { ..to_mom, amount: 0 }])
+    == "payments[0]: amount must be more than zero"
+  expect verdict(bookings, payments: [refund(:person("Ann"), 9, 5)])
+    == "payments[0]: no booking was paid by the person Ann"
+  expect verdict(bookings, payments: [refund(:company("Mom"), 9, 5)])
+    == "payments[0]: no booking was paid by the company Mom"
+}
+
+test "payments are checked by date, and then in the book's order" {
+  zeros = [9, 8, 8].map(on => refund(:person("Ann"), on, 0))
+  expect verdict([booking("Ann", "4", 1, 8)], payments: zeros)
+    == "payments[1]: amount must be more than zero"
 }

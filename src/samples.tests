@@ -1,7 +1,8 @@
 // Helpers that several modules' tests share.
 import time { Date }
 import ./authority { Authority, Exemption }
-import ./book { Agreement, Booking, Party }
+import ./book { Agreement, Booking, Party, Payment }
+import ./money { Amount }
 
 // Counts from the start of 2027, so day(1) is January 1 and day(32) is February 1.
 pub fn day(number: Int) -> Date {
@@ -26,6 +27,11 @@ pub fn agreement(signed_by: Party, check_in: Int, check_out: Int) -> Agreement {
     check_in: day(check_in),
     check_out: day(check_out),
   }
+}
+
+// A refund of the state's tax that's paid on the day `on`.
+pub fn refund(payer: Party, on: Int, amount: Amount) -> Payment {
+  Payment { on: day(on), authority: "State", payer, kind: :refund, amount }
 }
 
 // Takes 10%, and allows everything once a stay reaches 30 nights.

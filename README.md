@@ -14,14 +14,14 @@ threshold, each night's tax, the refunds that fall due and the totals for each f
 As of the night of 2027-02-28
 
 State: refunds
-Due         Payer        Amount  Nights  First night  Last night
-2027-02-02  Joan Lee      21.88       7  2027-01-04   2027-01-10
-2027-02-02  Ann Lee       71.89      23  2027-01-11   2027-02-02
-2027-02-08  Acme Paving  112.50      30  2027-01-10   2027-02-08
+Due         Payer        Amount  Nights  First night  Last night  Paid
+2027-02-02  Joan Lee      21.88       7  2027-01-04   2027-01-10  0.00
+2027-02-02  Ann Lee       71.89      23  2027-01-11   2027-02-02  0.00
+2027-02-08  Acme Paving  112.50      30  2027-01-10   2027-02-08  0.00
 
 State: tax to collect for broken agreements
-Due         Payer     Amount  Nights  First night  Last night
-2027-02-06  Dee Park   37.50      12  2027-01-25   2027-02-05
+Due         Payer     Amount  Nights  First night  Last night  Paid
+2027-02-06  Dee Park   37.50      12  2027-01-25   2027-02-05  0.00
 
 Town: refunds
 None.

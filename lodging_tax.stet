@@ -12,6 +12,7 @@ import ./src/crossings
 import ./src/exemption
 import ./src/facts { Facts }
 import ./src/filings
+import ./src/ledger
 import ./src/levy
 import ./src/mistakes
 import ./src/money
@@ -66,8 +67,8 @@ pub data Account {
   authority: Text,
   stays: List<Progress>,         // empty if the authority has no exemption
   nights: List<NightTax>,        // each booking's in turn
-  refunds: List<Settlement>,     // what the motel owes to payers
-  back_taxes: List<Settlement>,  // what payers owe for broken agreements
+  refunds: List<Settlement>,     // what has fallen due to payers, paid or not
+  back_taxes: List<Settlement>,  // what has fallen due from them for broken agreements
   filings: List<Filing>,
 }
 
@@ -115,8 +116,8 @@ pub fn assess(take book: Book, as_of: Date) -> Assessment fails Mistake {
   book.unify_spellings()
   mistakes.check(book)
 
-  Book { authorities, bookings, agreements, .. } = take book
-  facts = Facts(bookings, agreements, as_of)
+  Book { authorities, bookings, agreements, payments } = take book
+  facts = Facts(bookings, agreements, payments, as_of)
   Assessment { as_of, accounts: authorities.map(authority => account_for(authority, facts)) }
 }
 
@@ -128,7 +129,7 @@ spec fn facts_of(
   as_of: Date,
 ) -> Facts fails Mistake {
   unified = respelled(bookings, agreements, payments)
-  Facts(unified.0, unified.1, as_of)
+  Facts(unified.0, unified.1, unified.2, as_of)
 }
 
 spec fn Account.keeps_the_rules(self, authority: Authority, facts: Facts) -> Bool {
@@ -168,13 +169,17 @@ fn account_for(authority: Authority, facts: Facts) -> Account {
   claim result.keeps_the_rules(authority, facts)
 
   taxed = levy.tax_nights(authority, facts)
+  paid_out = facts.payments_of(authority.name, :refund)
+  taken_in = facts.payments_of(authority.name, :back_tax)
+  refunds = ledger.with_paid(settlements.refunds(taxed), paid_out)
+  back_taxes = ledger.with_paid(settlements.back_taxes(taxed), taken_in)
   Account {
     authority: authority.name,
     stays: authority.exemption.map(rule => crossings.list(rule, facts.occupancy.stays, facts.as_of))
       else [],
-    refunds: settlements.refunds(taxed),
-    back_taxes: settlements.back_taxes(taxed),
     filings: filings.totals(authority.filing, taxed, facts.as_of),
     nights: taxed,
+    refunds,
+    back_taxes,
   }
 }

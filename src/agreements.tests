@@ -113,7 +113,7 @@ fn Holding.cover(self, agreements: [Agreement], older: List<Booking> = []) -> Li
     booking("Ann", "{room}", start, start + nights)
   })
 
-  stays = Facts(older + bookings, [], day(99)).occupancy.stays
+  stays = Facts(older + bookings, [], [], day(99)).occupancy.stays
   covered_from(Exemption { ..rule, after_nights: @threshold }, agreements, stays)
 }
 

@@ -1,14 +1,16 @@
 // What happened at the motel up to the night of `as_of`. It's the same for every authority.
 import time { Date }
-import ./book { Agreement, Booking }
+import ./book { Agreement, Booking, Payment, PaymentKind }
 import ./nights { Night, are_all }
+import ./payments { NumberedPayment, counted }
 import ./stays { Occupancy }
 
 pub type Facts {
   pub readonly as_of: Date,
   pub readonly bookings: List<Booking>,
   pub readonly agreements: List<Agreement>,
-  pub readonly nights: List<Night>,  // each booking's in turn
+  pub readonly payments: List<Payment>,  // as in the book, so some may be after `as_of`
+  pub readonly nights: List<Night>,      // each booking's in turn
   pub readonly occupancy: Occupancy,
 }
   // Every booked night so far is listed once, and is in one whole stay of each of its holders.
@@ -19,17 +21,19 @@ pub type Facts {
 pub fn Facts.new(
   take bookings: List<Booking>,
   take agreements: List<Agreement>,
+  take payments: List<Payment>,
   as_of: Date,
 ) -> Facts {
   claim if succeeds {
     identical(result.bookings, old bookings)
       and result.agreements == old agreements
+      and result.payments == old payments
       and result.as_of == as_of
   }
 
   all_nights = nights.list(bookings, as_of)
   occupancy = stays.find(bookings, all_nights)
-  Facts { as_of, bookings, agreements, nights: all_nights, occupancy }
+  Facts { as_of, bookings, agreements, payments, nights: all_nights, occupancy }
 }
 
 // Returns where the nights of the booking at `index` end.
@@ -38,4 +42,8 @@ pub fn Facts.end_of(self, index: Size) -> Size {
   claim every at, night in @nights { (at < result) == (night.booking <= index) }
 
   @nights.partition_point(night => night.booking <= index)
+}
+
+pub fn Facts.payments_of(self, authority: Str, kind: PaymentKind) -> List<NumberedPayment> {
+  counted(@payments, authority, kind, @as_of)
 }

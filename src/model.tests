@@ -2,7 +2,8 @@
 // back over whole stays. The model is a clerk who works one night at a time, and never looks ahead.
 import time { Date }
 import ./authority { Authority, Exemption }
-import ./book { Agreement, Book, Booking, Party }
+import ./book { Agreement, Book, Booking, Party, Payment }
+import ./cashiers { Cashier }
 import ./crossings { Outcome, Progress }
 import ./exemption { Status }
 import ./filings { Filing }
@@ -33,7 +34,7 @@ type Run {
 }
 
 // Money that falls due for one night.
-type Due { night: Night, on: Date, amount: Usd }
+type Due { night: Night, on: Date, amount: Usd, paid: Usd = 0 }
 
 type Clerk {
   book: Book,
@@ -71,6 +72,9 @@ fn Clerk.work(edit self, today: Date) {
   if @rule.honors_agreements { @apply_agreements(today) }
   for line in first_line..@lines.size { @bill(line) }
   for line in 0..@lines.size { @review(line, today) }
+  for payment in @book.payments.filter(it => it.on == today and it.authority == @authority.name) {
+    @pay(payment)
+  }
 }
 
 fn night_of(booking: Booking, index: Size, date: Date) -> Night? {
@@ -276,6 +280,18 @@ fn Clerk.review(edit self, index: Size, today: Date) {
   }
 }
 
+// The dues are in the order in which they arose, and none is after today.
+fn Clerk.pay(edit self, payment: Payment) {
+  edit dues = if payment.kind is :refund { @refunds } else { @back_taxes }
+  var left: Usd = payment.amount
+  for edit due in dues {
+    if due.night.payer != payment.payer or due.amount <= 0 { continue }
+    part = min(left, due.amount - due.paid)
+    due.paid += part
+    left -= part
+  }
+}
+
 fn Clerk.progress(self, run: Run, today: Date) -> Progress {
   outcome: Outcome = match run.crossed {
     some(on) => :crossed(on)
@@ -303,6 +319,7 @@ fn add_up(dues: [Due]) -> List<Settlement> {
       nights: group.size,
       first_night: dates[0],
       last_night: dates[dates.size - 1],
+      paid: group.sum(due => due.paid),
     }
   })
 }
@@ -313,8 +330,7 @@ fn tally<T: Key + Copy>(items: [T]) -> Map<T, Int> {
   counts
 }
 
-fn expect_the_clerks_account(motel: Motel, offset: Int) {
-  book = motel.book()
+fn expect_the_clerks_account(motel: Motel, book: Book, offset: Int) {
   as_of = motel.date(offset)
   authority = book.authorities[0]
   var clerk = Clerk { book, authority, rule: authority.exemption else panic("a motel has a rule") }
@@ -336,9 +352,15 @@ fn expect_the_clerks_account(motel: Motel, offset: Int) {
 }
 
 test "an account is the clerk's, once every stay is settled" (motel: Motel) {
-  expect_the_clerks_account(motel, last_offset)
+  expect_the_clerks_account(motel, motel.book(), last_offset)
 }
 
 test "an account is the clerk's, on any day before that" (motel: Motel, offset: Offset) {
-  expect_the_clerks_account(motel, offset)
+  expect_the_clerks_account(motel, motel.book(), offset)
+}
+
+test "an account with payments is the clerk's" (motel: Motel, cashier: Cashier, offset: Offset) {
+  book = cashier.pay(motel, motel.book())
+  expect_the_clerks_account(motel, book, offset)
+  expect_the_clerks_account(motel, book, last_offset)
 }

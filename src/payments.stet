@@ -1,5 +1,6 @@
-// Puts the book's payments in the order in which they're taken.
-import ./book { Payment }
+// Says which of the book's payments count, and in what order they're taken.
+import time { Date }
+import ./book { Payment, PaymentKind }
 
 pub data NumberedPayment {
   payment: Payment,
@@ -15,4 +16,16 @@ pub fn in_turn(payments: [Payment]) -> List<NumberedPayment> {
 
   numbered.sort_by(it => it.payment.on)
   numbered
+}
+
+// Returns one authority's payments of one kind up to `as_of`, in turn.
+pub fn counted(
+  payments: [Payment],
+  authority: Str,
+  kind: PaymentKind,
+  as_of: Date,
+) -> List<NumberedPayment> {
+  in_turn(payments).filter(
+    it => it.payment.authority == authority and it.payment.kind == kind and it.payment.on <= as_of
+  )
 }

@@ -13,6 +13,7 @@ pub data Settlement {
   nights: Size,  // how many it's for
   first_night: Date,
   last_night: Date,
+  paid: Usd = 0,  // how much of the amount the payments have settled
 }
 
 pub Settlement is Json

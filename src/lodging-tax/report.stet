@@ -109,6 +109,7 @@ fn settlement_section(title: Str, settlements: [Settlement]) -> Text {
       right("Nights"),
       left("First night"),
       left("Last night"),
+      right("Paid"),
     ],
     settlements.map(settlement => [
       "{settlement.due_on}",
@@ -117,6 +118,7 @@ fn settlement_section(title: Str, settlements: [Settlement]) -> Text {
       "{settlement.nights}",
       "{settlement.first_night}",
       "{settlement.last_night}",
+      "{settlement.paid}",
     ]),
   )
 }

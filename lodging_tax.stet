@@ -118,7 +118,24 @@ pub fn assess(take book: Book, as_of: Date) -> Assessment fails Mistake {
 
   Book { authorities, bookings, agreements, payments } = take book
   facts = Facts(bookings, agreements, payments, as_of)
-  Assessment { as_of, accounts: authorities.map(authority => account_for(authority, facts)) }
+  accounts = authorities.map(authority => account_for(authority, facts))
+  refuse_overpayments(accounts, facts)
+  Assessment { as_of, accounts }
+}
+
+// Fails with the first payment that's too large, whichever authority and kind it has.
+fn refuse_overpayments(accounts: [Account], facts: Facts) {
+  var overpayments = List<ledger.Overpayment>()
+  for account in accounts {
+    paid_out = facts.payments_of(account.authority, :refund)
+    taken_in = facts.payments_of(account.authority, :back_tax)
+    if ledger.first_overpayment(account.refunds, paid_out) is some(it) { overpayments.push(it) }
+    if ledger.first_overpayment(account.back_taxes, taken_in) is some(it) { overpayments.push(it) }
+  }
+
+  if overpayments.min_by(it => (it.on, it.position)) is some(first) {
+    fail Mistake { entry: :payment(first.position), problem: :overpaid(first.owed, first.on) }
+  }
 }
 
 // The facts that `assess` finds in a book's entries.

@@ -1,8 +1,10 @@
 // Sets payments against the lines that have fallen due. Each function is given the lines and the
 // payments of just one authority and kind, both in order of date, so nothing can be set off.
+import time { Date }
 import ./book { Party }
 import ./money { Usd }
 import ./payments { NumberedPayment }
+import ./running_totals { RunningTotals }
 import ./settlements { Settlement }
 
 // Shares each payer's payments among their lines, oldest first.
@@ -19,4 +21,27 @@ pub fn with_paid(take lines: List<Settlement>, payments: [NumberedPayment]) -> L
   }
 
   lines
+}
+
+// A payment that's more than the `owed` that was left on its date.
+pub data Overpayment { on: Date, position: Size, owed: Usd }
+
+pub fn first_overpayment(lines: [Settlement], payments: [NumberedPayment]) -> Overpayment? {
+  due = running_due(lines)
+  var paid_so_far = Map<Party, Usd>()
+  for numbered in payments {
+    NumberedPayment { payment, position } = numbered
+    edit paid = paid_so_far.get_or_insert(payment.payer, 0)
+    owed = due.through(payment.payer, payment.on) - paid
+    if payment.amount > owed { return Overpayment { on: payment.on, position, owed } }
+    paid += payment.amount
+  }
+
+  none
+}
+
+fn running_due(lines: [Settlement]) -> RunningTotals {
+  var due = RunningTotals()
+  for line in lines { due.add(line.payer, line.due_on, line.amount) }
+  due
 }

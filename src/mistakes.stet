@@ -3,6 +3,7 @@ import time { Date }
 import ./authority { Authority }
 import ./book { Agreement, Book, Booking, Party, Payment }
 import ./payments
+import ./money { Usd }
 
 pub data Mistake { entry: Entry, problem: Problem }
 
@@ -21,6 +22,7 @@ pub type Problem =
   | no_bookings_for(Party)
   | not_a_payer(Party)
   | zero_amount
+  | overpaid(owed: Usd, on: Date)
 
 Mistake is Shown {
   fn text(self) -> Text {
@@ -51,6 +53,7 @@ fn Problem.message(self, entry: Entry) -> Text {
       "no booking was paid by the company {name}"
     :not_a_payer(:person(name)) => "no booking was paid by the person {name}"
     :zero_amount => "amount must be more than zero"
+    :overpaid(owed, date) => "amount is more than the {owed} that was still owed on {date}"
   }
 }
 

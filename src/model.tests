@@ -8,8 +8,9 @@ import ./crossings { Outcome, Progress }
 import ./exemption { Status }
 import ./filings { Filing }
 import ../lodging_tax { assess }
+import ./mistakes { Mistake }
 import ./money { Usd }
-import ./motels { Motel, Offset, last_offset }
+import ./motels { Motel, Offset, Rule, last_offset }
 import ./nights { Night }
 import ./settlements { Settlement }
 
@@ -36,6 +37,8 @@ type Run {
 // Money that falls due for one night.
 type Due { night: Night, on: Date, amount: Usd, paid: Usd = 0 }
 
+type Refusal { on: Date, position: Size, owed: Usd }
+
 type Clerk {
   book: Book,
   authority: Authority,
@@ -46,9 +49,18 @@ type Clerk {
   refunds: List<Due> = [],
   back_taxes: List<Due> = [],
   filings: List<Filing> = [],
+  refusals: List<Refusal> = [],
 }
 
 fn Clerk.work(edit self, today: Date) {
+  @enter_nights(today)
+  for position in 0..@book.payments.size {
+    payment = @book.payments[position]
+    if payment.on == today and payment.authority == @authority.name { @pay(payment, position) }
+  }
+}
+
+fn Clerk.enter_nights(edit self, today: Date) {
   first_line = @lines.size
   for index in 0..@book.bookings.size {
     night = night_of(@book.bookings[index], index, today) else continue
@@ -72,9 +84,6 @@ fn Clerk.work(edit self, today: Date) {
   if @rule.honors_agreements { @apply_agreements(today) }
   for line in first_line..@lines.size { @bill(line) }
   for line in 0..@lines.size { @review(line, today) }
-  for payment in @book.payments.filter(it => it.on == today and it.authority == @authority.name) {
-    @pay(payment)
-  }
 }
 
 fn night_of(booking: Booking, index: Size, date: Date) -> Night? {
@@ -281,7 +290,7 @@ fn Clerk.review(edit self, index: Size, today: Date) {
 }
 
 // The dues are in the order in which they arose, and none is after today.
-fn Clerk.pay(edit self, payment: Payment) {
+fn Clerk.pay(edit self, payment: Payment, position: Size) {
   edit dues = if payment.kind is :refund { @refunds } else { @back_taxes }
   var left: Usd = payment.amount
   for edit due in dues {
@@ -289,6 +298,10 @@ fn Clerk.pay(edit self, payment: Payment) {
     part = min(left, due.amount - due.paid)
     due.paid += part
     left -= part
+  }
+
+  if left > 0 {
+    @refusals.push(Refusal { on: payment.on, position, owed: payment.amount - left })
   }
 }
 
@@ -330,12 +343,17 @@ fn tally<T: Key + Copy>(items: [T]) -> Map<T, Int> {
   counts
 }
 
+fn clerk_after(motel: Motel, book: Book, authority: Authority, as_of: Date) -> Clerk {
+  var clerk = Clerk { book, authority, rule: authority.exemption else panic("a motel has a rule") }
+
+  // A payment may be dated the day before the first night.
+  for today in motel.date(-1).through(as_of) { clerk.work(today) }
+  clerk
+}
+
 fn expect_the_clerks_account(motel: Motel, book: Book, offset: Int) {
   as_of = motel.date(offset)
-  authority = book.authorities[0]
-  var clerk = Clerk { book, authority, rule: authority.exemption else panic("a motel has a rule") }
-  for today in motel.date(0).through(as_of) { clerk.work(today) }
-
+  clerk = clerk_after(motel, book, book.authorities[0], as_of)
   account = assess(book, as_of).accounts[0]
   lines = clerk.lines.sorted_by(line => line.night.booking)
   expect account.nights.map(it => (it.night, it.status, it.full_tax, it.collected))
@@ -359,8 +377,46 @@ test "an account is the clerk's, on any day before that" (motel: Motel, offset: 
   expect_the_clerks_account(motel, motel.book(), offset)
 }
 
-test "an account with payments is the clerk's" (motel: Motel, cashier: Cashier, offset: Offset) {
-  book = cashier.pay(motel, motel.book())
+test "so is one with payments" (motel: Motel, town: Rule, cashier: Cashier, offset: Offset) {
+  book = cashier.pay(motel, motel.book_with_town(town))
   expect_the_clerks_account(motel, book, offset)
   expect_the_clerks_account(motel, book, last_offset)
+}
+
+// Changes a payment that was right, so that it may be too large.
+type Blunder = no_change | a_cent_more | a_day_early | other_kind
+
+type Blunders { cashier: Cashier, each_payment: [Blunder; 8] }
+
+fn Blunders.pay(self, motel: Motel, take book: Book) -> Book {
+  var paid = @cashier.pay(motel, book)
+  for index, edit payment in paid.payments {
+    match @each_payment[index] {
+      :no_change => {}
+      :a_cent_more => payment.amount += 0.01
+      :a_day_early => payment.on = payment.on.plus_days(-1) else panic("that's a date")
+      :other_kind => payment.kind = if payment.kind is :refund { :back_tax } else { :refund }
+    }
+  }
+
+  paid
+}
+
+test "a book is refused at the first payment that a clerk refuses" (
+  motel: Motel,
+  town: Rule,
+  blunders: Blunders,
+) {
+  book = blunders.pay(motel, motel.book_with_town(town))
+  as_of = motel.date(last_offset)
+  refusals = book.authorities.flat_map(it => clerk_after(motel, book, it, as_of).refusals)
+  expected = refusals
+    .min_by(it => (it.on, it.position))
+    .map(it => Mistake { entry: :payment(it.position), problem: :overpaid(it.owed, it.on) })
+  expect mistake_in(book, as_of) == expected
+}
+
+fn mistake_in(book: Book, as_of: Date) -> Mistake? {
+  _ = assess(book, as_of) catch mistake { return mistake }
+  none
 }

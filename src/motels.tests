@@ -87,6 +87,12 @@ pub fn Motel.book(self) -> Book {
   Book { authorities: [@authority("State", @rule)], bookings, agreements }
 }
 
+pub fn Motel.book_with_town(self, rule: Rule) -> Book {
+  var book = @book()
+  book.authorities.push(@authority("Town", rule))
+  book
+}
+
 fn Visit.room_on(self, offset: Int) -> Room? {
   if offset < @start or (@length is some(length) and offset >= @start + length) { return none }
   if @move is some(move) and offset >= @start + move.after { move.room } else { @room }

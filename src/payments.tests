@@ -5,6 +5,7 @@ import ../lodging_tax { Account, assess }
 import ./samples { agreement, day, refund }
 
 const state = Authority { ..samples.state, percent: 6.25 }
+const town = Authority { ..state, name: "Town", percent: 4 }
 const ann: Party = :person("Ann Lee")
 const dee: Party = :person("Dee")
 
@@ -76,4 +77,56 @@ test "back tax that's paid settles no refund" {
   result = account(dees_book())
   expect result.back_taxes.map(it => (it.amount, it.paid)) == [(60, 40)]
   expect result.refunds.map(it => (it.amount, it.paid)) == [(150, 0)]
+}
+
+fn verdict(book: Book, as_of: Int = april(30)) -> Text {
+  _ = account(book, as_of) catch mistake { return "{mistake}" }
+  "ok"
+}
+
+test "a cent too much is refused, once that payment counts" {
+  var book = repaid_in_two_parts()
+  book.payments[0].amount = 50.01
+  expect verdict(book, each(march(5), april(30)))
+    == "payments[0]: amount is more than the 50.00 that was still owed on 2027-03-05"
+  expect verdict(book, march(4)) == "ok"
+}
+
+test "a payment is refused before its line is due, and even before the first period" {
+  on = each(february(1), -400)
+  expect verdict(anns_book([refund(ann, on, 150)]))
+    == "payments[0]: amount is more than the 0.00 that was still owed on {day(on)}"
+}
+
+test "a payment's other mistakes are refused even before it counts" {
+  in_june = refund(ann, 152, 150)
+  expect verdict(anns_book([Payment { ..in_june, amount: 0 }]))
+    == "payments[0]: amount must be more than zero"
+  expect verdict(anns_book([Payment { ..in_june, authority: "County" }]))
+    == "payments[0]: County isn't an authority"
+  expect verdict(anns_book([Payment { ..in_june, payer: :company("Ann Lee") }]))
+    == "payments[0]: no booking was paid by the company Ann Lee"
+}
+
+test "payments of one day are taken in the book's order" {
+  expect verdict(anns_book([refund(ann, march(5), 140), refund(ann, march(5), 20)]))
+    == "payments[1]: amount is more than the 10.00 that was still owed on 2027-03-05"
+}
+
+test "the first payment that's too large is named, whatever its authority and kind" {
+  for_state = refund(ann, march(5), 151)
+  for_town = Payment { ..for_state, authority: "Town" }
+  back_tax = Payment { ..refund(ann, march(4), 1), kind: :back_tax }
+  book = Book { ..anns_book([for_town, for_state]), authorities: [state, town] }
+  expect verdict(book)
+    == "payments[0]: amount is more than the 96.00 that was still owed on 2027-03-05"
+  expect verdict(anns_book([for_state, back_tax]))
+    == "payments[1]: amount is more than the 0.00 that was still owed on 2027-03-04"
+}
+
+test "back tax that's in tax_collected can't be paid again" {
+  var book = dees_book()
+  book.bookings[0].tax_collected = Map.of_pairs([("State", 40)])
+  expect verdict(book)
+    == "payments[0]: amount is more than the 20.00 that was still owed on 2027-03-03"
 }

@@ -129,6 +129,27 @@ test "a mistake in the book is reported with its place" with scenarios {
   })
 }
 
+// Returns what to put in place of `"agreements"`, to give the example a refund to Ann on
+// February 9.
+fn with_refund(amount: Str) -> Text {
+  `"payments": [{"on": "2027-02-09", "authority": "State", "payer": {"person": "ann lee"}, `
+    + `"kind": "refund", "amount": `
+    + amount
+    + `}], "agreements"`
+}
+
+test "so is a mistake in a payment" with scenarios {
+  with_tool(() => {
+    expect complaint(`"agreements"`, with_refund(each("71.90", "1000000000")))
+      == "lodging-tax: payments[0]: amount is more than the 71.89 that was still owed on 2027-02-09\n"
+    expect complaint(`"agreements"`, with_refund("0.00"))
+      == "lodging-tax: payments[0]: amount must be more than zero\n"
+    for amount in ["-1", "0.001", "1000000000.01"] {
+      expect complaint(`"agreements"`, with_refund(amount)).contains("payments[0].amount")
+    }
+  })
+}
+
 test "a missing file or a wrong option exits with 2" with scenarios {
   with_tool(() => {
     expect run_command("stays x")

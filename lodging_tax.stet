@@ -50,6 +50,7 @@ pub type NightTax = night_tax.NightTax
 pub type Night = nights.Night
 pub type Status = exemption.Status
 pub type Settlement = settlements.Settlement
+pub type Balance = ledger.Balance
 pub type Filing = filings.Filing
 
 // Why a book is refused.
@@ -69,6 +70,8 @@ pub data Account {
   nights: List<NightTax>,        // each booking's in turn
   refunds: List<Settlement>,     // what has fallen due to payers, paid or not
   back_taxes: List<Settlement>,  // what has fallen due from them for broken agreements
+  refunds_owed: List<Balance>,
+  back_taxes_owed: List<Balance>,
   filings: List<Filing>,
 }
 
@@ -194,6 +197,8 @@ fn account_for(authority: Authority, facts: Facts) -> Account {
     authority: authority.name,
     stays: authority.exemption.map(rule => crossings.list(rule, facts.occupancy.stays, facts.as_of))
       else [],
+    refunds_owed: ledger.balances(refunds),
+    back_taxes_owed: ledger.balances(back_taxes),
     filings: filings.totals(authority.filing, taxed, facts.as_of),
     nights: taxed,
     refunds,

@@ -1,5 +1,6 @@
 // Sets payments against the lines that have fallen due. Each function is given the lines and the
 // payments of just one authority and kind, both in order of date, so nothing can be set off.
+import json { Json }
 import time { Date }
 import ./book { Party }
 import ./money { Usd }
@@ -21,6 +22,33 @@ pub fn with_paid(take lines: List<Settlement>, payments: [NumberedPayment]) -> L
   }
 
   lines
+}
+
+// What's outstanding for one payer.
+pub data Balance {
+  since: Date,  // when their oldest line that isn't paid in full fell due
+  payer: Party,
+  amount: Usd,
+}
+
+pub Balance is Json
+
+// Returns a balance for each payer who has one, in the order of the lines that they date from.
+pub fn balances(lines: [Settlement]) -> List<Balance> {
+  var by_payer = Map<Party, Balance>()
+  for line in lines {
+    if line.paid == line.amount { continue }
+
+    edit balance = by_payer.get_or_insert(line.payer, Balance {
+      since: line.due_on,
+      payer: line.payer,
+      amount: 0,
+    })
+
+    balance.amount += line.amount - line.paid
+  }
+
+  by_payer.values()
 }
 
 // A payment that's more than the `owed` that was left on its date.

@@ -7,7 +7,7 @@ import ./cashiers { Cashier }
 import ./crossings { Outcome, Progress }
 import ./exemption { Status }
 import ./filings { Filing }
-import ../lodging_tax { assess }
+import ../lodging_tax { Balance, assess }
 import ./mistakes { Mistake }
 import ./money { Usd }
 import ./motels { Motel, Offset, Rule, last_offset }
@@ -337,6 +337,20 @@ fn add_up(dues: [Due]) -> List<Settlement> {
   })
 }
 
+fn outstanding(lines: [Settlement]) -> List<Balance> {
+  open = lines.filter(line => line.paid < line.amount)
+  oldest =
+    open.filter(line => not open.any(it => it.payer == line.payer and it.due_on < line.due_on))
+  oldest.map(line => {
+    own = lines.filter(it => it.payer == line.payer)
+    Balance {
+      since: line.due_on,
+      payer: line.payer,
+      amount: own.sum(it => it.amount) - own.sum(it => it.paid),
+    }
+  })
+}
+
 fn tally<T: Key + Copy>(items: [T]) -> Map<T, Int> {
   var counts = Map<T, Int>()
   for item in items { counts.increment(item) }
@@ -367,6 +381,9 @@ fn expect_the_clerks_account(motel: Motel, book: Book, offset: Int) {
   expect account.stays.map(stay => stay.first_night).is_sorted()
   expect account.refunds.map(refund => refund.due_on).is_sorted()
   expect account.back_taxes.map(back_tax => back_tax.due_on).is_sorted()
+
+  expect account.refunds_owed == outstanding(account.refunds)
+  expect account.back_taxes_owed == outstanding(account.back_taxes)
 }
 
 test "an account is the clerk's, once every stay is settled" (motel: Motel) {

@@ -1,7 +1,7 @@
 // Examples of payments, through the whole library. A night's state tax is $5.
 import ./authority { Authority }
 import ./book { Book, Booking, Party }
-import ../lodging_tax { Account, assess }
+import ../lodging_tax { Account, Balance, Usd, assess }
 import ./samples { agreement, day, refund }
 
 const state = Authority { ..samples.state, percent: 6.25 }
@@ -129,4 +129,54 @@ test "back tax that's in tax_collected can't be paid again" {
   book.bookings[0].tax_collected = Map.of_pairs([("State", 40)])
   expect verdict(book)
     == "payments[0]: amount is more than the 20.00 that was still owed on 2027-03-03"
+}
+
+fn balance(payer: Party, amount: Usd, since: Int) -> Balance {
+  Balance { since: day(since), payer, amount }
+}
+
+test "with no payments, all of a refund is owed" {
+  result = account(anns_book([]))
+  expect result.refunds_owed == [balance(ann, 150, february(2))]
+  expect result.back_taxes_owed.is_empty()
+}
+
+test "a payment lowers what's owed for its own authority alone" {
+  book = Book { ..repaid_in_two_parts(), authorities: [state, town] }
+  expect assess(book, day(february(28))).accounts.map(it => it.refunds_owed)
+    == [[balance(ann, 50, february(2))], [balance(ann, 96, february(2))]]
+  expect assess(book, day(april(30))).accounts.map(it => it.refunds_owed)
+    == [[], [balance(ann, 96, february(2))]]
+}
+
+test "a payer has one balance, which dates from the oldest line that isn't paid in full" {
+  expect account(overcharged([])).refunds_owed == [balance(ann, 175, february(2))]
+  expect account(overcharged([refund(ann, february(8), 157)])).refunds_owed
+    == [balance(ann, 18, february(4))]
+}
+
+test "a guest may owe and be owed at once" {
+  result = account(dees_book())
+  expect result.refunds_owed == [balance(dee, 150, april(24))]
+  expect result.back_taxes_owed == [balance(dee, 20, february(6))]
+}
+
+test "balances are in the order of their lines" {
+  var book = anns_book([refund(:company("Acme Inc"), february(10), 20)])
+  book.bookings.push(Booking { ..stay("Bob", 1), paid_by: :company("Acme, Inc.") })
+  expect account(book).refunds_owed
+    == [balance(:company("Acme, Inc."), 130, 30), balance(ann, 150, february(2))]
+}
+
+test "a line that's paid in full doesn't keep its payer's place" {
+  var book = overcharged([refund(ann, february(8), 157)])
+  book.bookings.push(stay("Dee", 5))
+  expect account(book).refunds_owed
+    == [balance(dee, 150, february(3)), balance(ann, 18, february(4))]
+}
+
+test "a person and a company with one name are paid separately" {
+  var book = anns_book([refund(:company("Ann Lee"), february(2), 150)])
+  book.bookings.push(Booking { ..stay("Bob", 4), paid_by: :company("Ann Lee") })
+  expect account(book).refunds_owed == [balance(ann, 150, february(2))]
 }

@@ -21,6 +21,7 @@ type Command =
   | stays(book: cli.File)    // when each stay crosses each threshold
   | nights(book: cli.File)   // each night's tax
   | refunds(book: cli.File)  // refunds, and tax to collect for broken agreements
+  | owed(book: cli.File)     // what is still to be paid or collected, by payer
   | filings(book: cli.File)  // the totals for each filing period
   | json(book: cli.File)     // all of those, for another program
 
@@ -30,7 +31,8 @@ type Failure { exit_code: u8, message: Text }
 
 fn Command.book(self) -> cli.File {
   match self {
-    :stays(file) | :nights(file) | :refunds(file) | :filings(file) | :json(file) => file
+    :stays(file) | :nights(file) | :refunds(file) | :owed(file) | :filings(file) | :json(file) =>
+      file
   }
 }
 
@@ -56,6 +58,7 @@ fn run(options: Options) {
     :stays(_) => report.stays(assessment)
     :nights(_) => report.nights(assessment)
     :refunds(_) => report.refunds(assessment)
+    :owed(_) => report.owed(assessment)
     :filings(_) => report.filings(assessment)
     :json(_) => json.encode(assessment) + "\n"
   }

@@ -80,6 +80,42 @@ test "the example's refunds" with scenarios {
   })
 }
 
+test "what's owed in the example, once Ann has had part of her refund" with scenarios {
+  with_tool(() => {
+    write_file("paid.json", example.replace(`"agreements"`, with_refund("70")))
+    expected = """
+      As of the night of 2027-02-28
+
+      State: refunds to pay
+      Since       Payer                  Amount
+      2027-02-02  Joan Lee                21.88
+      2027-02-02  Ann Lee                  1.89
+      2027-02-08  Acme Paving (company)  112.50
+
+      State: back tax to collect
+      Since       Payer     Amount
+      2027-02-06  Dee Park   37.50
+
+      Town: refunds to pay
+      None.
+
+      Town: back tax to collect
+      None.
+
+      """
+    expect_output("owed paid.json --as-of 2027-02-28", expected)
+    expect run_command("refunds paid.json --as-of 2027-02-28").stdout
+      .contains("Ann Lee       71.89      23  2027-01-11   2027-02-02  70.00\n")
+
+    printed = json.parse(run_command("json paid.json --as-of 2027-02-28").stdout)
+    state = printed.at("accounts").item(0)
+    expect state.at("refunds_owed").item(1).json()
+      == `{"since":"2027-02-02","payer":{"person":"Ann Lee"},"amount":1.89}`
+    expect state.at("back_taxes_owed").json()
+      == `[{"since":"2027-02-06","payer":{"person":"Dee Park"},"amount":37.50}]`
+  })
+}
+
 test "the example's filings" with scenarios {
   with_tool(() => {
     expected = """

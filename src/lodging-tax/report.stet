@@ -1,5 +1,5 @@
 // Lays out an assessment as plain-text tables, one for each authority.
-import lodging_tax { Account, Assessment, Outcome, Settlement, Status }
+import lodging_tax { Account, Assessment, Balance, Outcome, Party, Settlement, Status }
 import printf
 import unicode { Align }
 
@@ -66,6 +66,14 @@ pub fn refunds(assessment: Assessment) -> Text {
   })
 }
 
+pub fn owed(assessment: Assessment) -> Text {
+  for_each_authority(assessment, account => {
+    balance_section("{account.authority}: refunds to pay", account.refunds_owed)
+      + "\n"
+      + balance_section("{account.authority}: back tax to collect", account.back_taxes_owed)
+  })
+}
+
 pub fn filings(assessment: Assessment) -> Text {
   for_each_authority(
     assessment,
@@ -121,6 +129,19 @@ fn settlement_section(title: Str, settlements: [Settlement]) -> Text {
       "{settlement.paid}",
     ]),
   )
+}
+
+fn balance_section(title: Str, balances: [Balance]) -> Text {
+  section(title, [left("Since"), left("Payer"), right("Amount")], balances.map(balance => [
+    "{balance.since}",
+    party_text(balance.payer),
+    "{balance.amount}",
+  ]))
+}
+
+table party_text(party: Party) -> Text {
+  :person(name)  => name
+  :company(name) => "{name} (company)"
 }
 
 table outcome_text(outcome: Outcome) -> Text {

@@ -199,7 +199,7 @@ fn account_for(authority: Authority, facts: Facts) -> Account {
       else [],
     refunds_owed: ledger.balances(refunds),
     back_taxes_owed: ledger.balances(back_taxes),
-    filings: filings.totals(authority.filing, taxed, facts.as_of),
+    filings: filings.list(authority.filing, taxed, paid_out, taken_in, facts.as_of),
     nights: taxed,
     refunds,
     back_taxes,

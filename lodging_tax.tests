@@ -244,6 +244,7 @@ test "a refund is credited in the period of the threshold night" {
       charged: 100,
       tax_due: 100,
       collected: 100,
+      to_pay: 100,
     },
     Filing {
       first_day: day(32),
@@ -255,8 +256,9 @@ test "a refund is credited in the period of the threshold night" {
       tax_due: -100,
       collected: 200,
       refunded: 300,
+      carried_forward: 100,
     },
-    Filing { first_day: day(60), last_day: day(90) },
+    Filing { first_day: day(60), last_day: day(90), brought_forward: 100, carried_forward: 100 },
   ]
 }
 
@@ -270,6 +272,7 @@ test "a broken agreement is filed in the period of check-out" {
       taxable_rent: 1000,
       taxable_again: 100,
       tax_due: 100,
+      to_pay: 100,
     },
   ]
 }

@@ -9,6 +9,7 @@ import time { Date, YearMonth }
 import ./authority { Frequency }
 import ./money { Usd }
 import ./night_tax { NightTax }
+import ./payments { NumberedPayment }
 
 pub data Filing {
   first_day: Date,
@@ -20,7 +21,12 @@ pub data Filing {
   taxable_again: Usd = 0,  // the tax on agreed nights whose stay fell short in this period
   tax_due: Usd = 0,        // charged - credited + taxable_again
   collected: Usd = 0,
-  refunded: Usd = 0,
+  refunded: Usd = 0,  // what fell due, paid or not
+  refunds_paid: Usd = 0,
+  back_tax_paid: Usd = 0,
+  brought_forward: Usd = 0,  // the credit that earlier periods couldn't use
+  to_pay: Usd = 0,           // what to send with the return
+  carried_forward: Usd = 0,
 }
 
 pub Filing is Json
@@ -99,7 +105,40 @@ pub spec fn are_totals_of(
 }
 
 // Returns every period from that of the first night to that of `as_of`, even one with no guests.
-pub fn totals(frequency: Frequency, nights: [NightTax], as_of: Date) -> List<Filing> {
+pub fn list(
+  frequency: Frequency,
+  nights: [NightTax],
+  paid_out: [NumberedPayment],
+  taken_in: [NumberedPayment],
+  as_of: Date,
+) -> List<Filing> {
+  refunds_paid = paid_by_period(frequency, paid_out)
+  back_tax_paid = paid_by_period(frequency, taken_in)
+  var filings = totals(frequency, nights, as_of), credit: Usd = 0
+  for edit filing in filings {
+    period = period_of(frequency, filing.first_day)
+    filing.refunds_paid = refunds_paid.get(period) else 0
+    filing.back_tax_paid = back_tax_paid.get(period) else 0
+    filing.brought_forward = credit
+    filing.to_pay = max(filing.tax_due - credit, 0)
+    filing.carried_forward = max(credit - filing.tax_due, 0)
+    credit = filing.carried_forward
+  }
+
+  filings
+}
+
+fn paid_by_period(frequency: Frequency, payments: [NumberedPayment]) -> Map<Int, Usd> {
+  var paid = Map<Int, Usd>()
+  for it in payments {
+    paid.get_or_insert(period_of(frequency, it.payment.on), 0) += it.payment.amount
+  }
+
+  paid
+}
+
+// Returns the periods with just the figures that come from the nights.
+fn totals(frequency: Frequency, nights: [NightTax], as_of: Date) -> List<Filing> {
   // Over all the periods, each night's tax and refund are filed exactly once.
   claim result.sum(filing => filing.tax_due) == nights.sum(taxed => taxed.tax)
   claim result.sum(filing => filing.refunded) == nights.sum(taxed => taxed.refund)

@@ -58,6 +58,10 @@ fn Clerk.work(edit self, today: Date) {
     payment = @book.payments[position]
     if payment.on == today and payment.authority == @authority.name { @pay(payment, position) }
   }
+
+  edit filing = @filings.last() else return
+  balance = filing.tax_due - filing.brought_forward
+  (filing.to_pay, filing.carried_forward) = if balance < 0 { (0, -balance) } else { (balance, 0) }
 }
 
 fn Clerk.enter_nights(edit self, today: Date) {
@@ -150,7 +154,8 @@ fn Clerk.open_period(edit self, today: Date) {
 
   first_day = Date { year: today.year, month: today.month - (today.month - 1) % months, day: 1 }
   last_day = first_day.plus_months(months)?.plus_days(-1) else panic("that's a date")
-  @filings.push(Filing { first_day, last_day })
+  brought_forward = @filings.last()?.carried_forward else 0
+  @filings.push(Filing { first_day, last_day, brought_forward })
 }
 
 // Gives each of a holder's lines for tonight to one run. The oldest runs are those that go on.
@@ -302,6 +307,13 @@ fn Clerk.pay(edit self, payment: Payment, position: Size) {
 
   if left > 0 {
     @refusals.push(Refusal { on: payment.on, position, owed: payment.amount - left })
+    return
+  }
+
+  edit filing = @filings[@filings.size - 1]
+  match payment.kind {
+    :refund => filing.refunds_paid += payment.amount
+    :back_tax => filing.back_tax_paid += payment.amount
   }
 }
 

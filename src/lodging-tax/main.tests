@@ -126,12 +126,36 @@ test "the example's filings" with scenarios {
       2027-01-01  2027-01-31  3070.00       2720.00   170.02      0.00           0.00   170.02     170.02      0.00
       2027-02-01  2027-02-28  2490.00      -2120.00    36.25    206.27          37.50  -132.52      36.25    206.27
 
+      State: payments and amounts to send
+      From        To          Refunds paid  Back tax paid  Brought forward  To pay  Carried forward
+      2027-01-01  2027-01-31          0.00           0.00             0.00  170.02             0.00
+      2027-02-01  2027-02-28          0.00           0.00             0.00    0.00           132.52
+
       Town: filing periods
       From        To         Rent  Taxable rent  Charged  Credited  Taxable again  Tax due  Collected  Refunded
       2027-01-01  (open)  5560.00       5010.00   236.40      0.00           0.00   236.40     236.40      0.00
 
+      Town: payments and amounts to send
+      From        To      Refunds paid  Back tax paid  Brought forward  To pay  Carried forward
+      2027-01-01  (open)          0.00           0.00             0.00  236.40             0.00
+
       """
     expect_output("filings motel.json --as-of 2027-02-28", expected)
+  })
+}
+
+test "the filings show payments, and credit that's brought forward" with scenarios {
+  with_tool(() => {
+    write_file("paid.json", example.replace(`"agreements"`, with_refund("70")))
+    expected = """
+      2027-02-01  2027-02-28         70.00           0.00             0.00    0.00           132.52
+      2027-03-01  (open)              0.00           0.00           132.52    0.00           132.52
+      """
+    expect run_command("filings paid.json --as-of 2027-03-01").stdout.contains(expected)
+    expect run_command("json paid.json --as-of 2027-03-01").stdout.contains(
+      `"refunds_paid":70.00,"back_tax_paid":0.00,`
+        + `"brought_forward":0.00,"to_pay":0.00,"carried_forward":132.52}`
+    )
   })
 }
 

@@ -1,6 +1,7 @@
 // Lays out an assessment as plain-text tables, one for each authority.
-import lodging_tax { Account, Assessment, Balance, Outcome, Party, Settlement, Status }
+import lodging_tax { Account, Assessment, Balance, Filing, Outcome, Party, Settlement, Status }
 import printf
+import time { Date }
 import unicode { Align }
 
 // Leaves out the stays that ended short of the threshold, which are most of a motel's.
@@ -75,36 +76,67 @@ pub fn owed(assessment: Assessment) -> Text {
 }
 
 pub fn filings(assessment: Assessment) -> Text {
-  for_each_authority(
-    assessment,
-    account => section(
-      "{account.authority}: filing periods",
-      [
-        left("From"),
-        left("To"),
-        right("Rent"),
-        right("Taxable rent"),
-        right("Charged"),
-        right("Credited"),
-        right("Taxable again"),
-        right("Tax due"),
-        right("Collected"),
-        right("Refunded"),
-      ],
-      account.filings.map(filing => [
-        "{filing.first_day}",
-        if filing.last_day <= assessment.as_of { "{filing.last_day}" } else { "(open)" },
-        "{filing.rent}",
-        "{filing.taxable_rent}",
-        "{filing.charged}",
-        "{filing.credited}",
-        "{filing.taxable_again}",
-        "{filing.tax_due}",
-        "{filing.collected}",
-        "{filing.refunded}",
-      ]),
-    ),
+  for_each_authority(assessment, account => {
+    totals_section(account, assessment.as_of) + "\n" + payments_section(account, assessment.as_of)
+  })
+}
+
+fn totals_section(account: Account, as_of: Date) -> Text {
+  section(
+    "{account.authority}: filing periods",
+    [
+      left("From"),
+      left("To"),
+      right("Rent"),
+      right("Taxable rent"),
+      right("Charged"),
+      right("Credited"),
+      right("Taxable again"),
+      right("Tax due"),
+      right("Collected"),
+      right("Refunded"),
+    ],
+    account.filings.map(filing => [
+      "{filing.first_day}",
+      end_text(filing, as_of),
+      "{filing.rent}",
+      "{filing.taxable_rent}",
+      "{filing.charged}",
+      "{filing.credited}",
+      "{filing.taxable_again}",
+      "{filing.tax_due}",
+      "{filing.collected}",
+      "{filing.refunded}",
+    ]),
   )
+}
+
+fn payments_section(account: Account, as_of: Date) -> Text {
+  section(
+    "{account.authority}: payments and amounts to send",
+    [
+      left("From"),
+      left("To"),
+      right("Refunds paid"),
+      right("Back tax paid"),
+      right("Brought forward"),
+      right("To pay"),
+      right("Carried forward"),
+    ],
+    account.filings.map(filing => [
+      "{filing.first_day}",
+      end_text(filing, as_of),
+      "{filing.refunds_paid}",
+      "{filing.back_tax_paid}",
+      "{filing.brought_forward}",
+      "{filing.to_pay}",
+      "{filing.carried_forward}",
+    ]),
+  )
+}
+
+fn end_text(filing: Filing, as_of: Date) -> Text {
+  if filing.last_day <= as_of { "{filing.last_day}" } else { "(open)" }
 }
 
 fn settlement_section(title: Str, settlements: [Settlement]) -> Text {

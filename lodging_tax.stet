@@ -8,6 +8,7 @@ import json { Json }
 import time { Date }
 import ./src/authority as authorities
 import ./src/book as books { respelled }
+import ./src/credits
 import ./src/crossings
 import ./src/exemption
 import ./src/facts { Facts }
@@ -193,13 +194,14 @@ fn account_for(authority: Authority, facts: Facts) -> Account {
   taken_in = facts.payments_of(authority.name, :back_tax)
   refunds = ledger.with_paid(settlements.refunds(taxed), paid_out)
   back_taxes = ledger.with_paid(settlements.back_taxes(taxed), taken_in)
+  timing = credits.timing(authority, refunds, paid_out)
   Account {
     authority: authority.name,
     stays: authority.exemption.map(rule => crossings.list(rule, facts.occupancy.stays, facts.as_of))
       else [],
     refunds_owed: ledger.balances(refunds),
     back_taxes_owed: ledger.balances(back_taxes),
-    filings: filings.list(authority.filing, taxed, paid_out, taken_in, facts.as_of),
+    filings: filings.list(authority.filing, taxed, timing, paid_out, taken_in, facts.as_of),
     nights: taxed,
     refunds,
     back_taxes,

@@ -22,12 +22,13 @@ pub table Frequency | months: Int {
 
 pub type Threshold = Int where it >= 1, "must be at least 1"
 
-// These are matters of law, so none of them has a default.
+// These are matters of law, so only the last has a default, which older books rely on.
 pub data Exemption {
   after_nights: Threshold,
   refunds_earlier_nights: Bool,
   honors_agreements: Bool,
-  counts_company_rooms: Bool,  // whether a company's stay goes on when the occupant changes
+  counts_company_rooms: Bool,       // whether a company's stay goes on when the occupant changes
+  credits_when_paid: Bool = false,  // whether a credit waits until the payer has the refund
 }
 
 pub Authority is Json

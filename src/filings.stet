@@ -1,12 +1,13 @@
 // The totals for each of an authority's filing periods.
 //
-// A night goes in its own period as it was charged at the time. If it's later refunded or taxable
+// A night goes in its own period as it was charged at the time. If it's later credited or taxable
 // again, that goes in the period in which it happens, so a return that was filed stays right.
 part proofs/filings
 
 import json { Json }
 import time { Date, YearMonth }
 import ./authority { Frequency }
+import ./credits { CreditTiming }
 import ./money { Usd }
 import ./night_tax { NightTax }
 import ./payments { NumberedPayment }
@@ -17,7 +18,7 @@ pub data Filing {
   rent: Usd = 0,
   taxable_rent: Usd = 0,   // after adjustments for earlier nights, so it may be negative
   charged: Usd = 0,        // the tax on this period's nights
-  credited: Usd = 0,       // the tax on charged nights that became refundable in this period
+  credited: Usd = 0,       // the tax on refundable nights whose credit is taken in this period
   taxable_again: Usd = 0,  // the tax on agreed nights whose stay fell short in this period
   tax_due: Usd = 0,        // charged - credited + taxable_again
   collected: Usd = 0,
@@ -108,13 +109,14 @@ pub spec fn are_totals_of(
 pub fn list(
   frequency: Frequency,
   nights: [NightTax],
+  timing: CreditTiming,
   paid_out: [NumberedPayment],
   taken_in: [NumberedPayment],
   as_of: Date,
 ) -> List<Filing> {
   refunds_paid = paid_by_period(frequency, paid_out)
   back_tax_paid = paid_by_period(frequency, taken_in)
-  var filings = totals(frequency, nights, as_of), credit: Usd = 0
+  var filings = totals(frequency, nights, timing, as_of), credit: Usd = 0
   for edit filing in filings {
     period = period_of(frequency, filing.first_day)
     filing.refunds_paid = refunds_paid.get(period) else 0
@@ -138,7 +140,12 @@ fn paid_by_period(frequency: Frequency, payments: [NumberedPayment]) -> Map<Int,
 }
 
 // Returns the periods with just the figures that come from the nights.
-fn totals(frequency: Frequency, nights: [NightTax], as_of: Date) -> List<Filing> {
+fn totals(
+  frequency: Frequency,
+  nights: [NightTax],
+  timing: CreditTiming,
+  as_of: Date,
+) -> List<Filing> {
   // Over all the periods, each night's tax and refund are filed exactly once.
   claim result.sum(filing => filing.tax_due) == nights.sum(taxed => taxed.tax)
   claim result.sum(filing => filing.refunded) == nights.sum(taxed => taxed.refund)
@@ -158,6 +165,9 @@ fn totals(frequency: Frequency, nights: [NightTax], as_of: Date) -> List<Filing>
     settled_in = period_of(frequency, taxed.settled_on()) - first
     filings[stayed_in].add_night(taxed)
     filings[settled_in].add_outcome(taxed)
+    if timing.date_for(taxed) is some(date) {
+      filings[period_of(frequency, date) - first].add_credit(taxed)
+    }
 
     prove every at, filing in filings { filing.adds_up(nights[..index + 1]) } by {
       prove before[at].covers(taxed.night.date) == (at == stayed_in)
@@ -205,17 +215,15 @@ fn Filing.add_night(edit self, taxed: NightTax) {
 
 fn Filing.add_outcome(edit self, taxed: NightTax) {
   @refunded += taxed.refund
-  match taxed.status {
-    :refundable(_) => {
-      @taxable_rent -= taxed.night.rent
-      @credited += taxed.full_tax
-      @tax_due -= taxed.full_tax
-    }
-    :taxable_again(_) => {
-      @taxable_rent += taxed.night.rent
-      @taxable_again += taxed.full_tax
-      @tax_due += taxed.full_tax
-    }
-    :taxable | :exempt | :exempt_for_now | :exempt_as_agreed(_) => {}
+  if taxed.status is :taxable_again(_) {
+    @taxable_rent += taxed.night.rent
+    @taxable_again += taxed.full_tax
+    @tax_due += taxed.full_tax
   }
+}
+
+fn Filing.add_credit(edit self, taxed: NightTax) {
+  @taxable_rent -= taxed.night.rent
+  @credited += taxed.full_tax
+  @tax_due -= taxed.full_tax
 }

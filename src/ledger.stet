@@ -68,8 +68,31 @@ pub fn first_overpayment(lines: [Settlement], payments: [NumberedPayment]) -> Ov
   none
 }
 
+// Returns the date on which each line was paid in full, by its payer and due date.
+pub fn paid_off_dates(
+  lines: [Settlement],
+  payments: [NumberedPayment],
+) -> Map<(Party, Date), Date> {
+  due = running_due(lines)
+  paid = running_paid(payments)
+  var dates = Map<(Party, Date), Date>()
+  for line in lines {
+    if paid.reaches(line.payer, due.through(line.payer, line.due_on)) is some(date) {
+      dates[(line.payer, line.due_on)] = date
+    }
+  }
+
+  dates
+}
+
 fn running_due(lines: [Settlement]) -> RunningTotals {
   var due = RunningTotals()
   for line in lines { due.add(line.payer, line.due_on, line.amount) }
   due
+}
+
+fn running_paid(payments: [NumberedPayment]) -> RunningTotals {
+  var paid = RunningTotals()
+  for it in payments { paid.add(it.payment.payer, it.payment.on, it.payment.amount) }
+  paid
 }

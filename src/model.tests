@@ -21,6 +21,7 @@ type Line {
   full_tax: Usd,
   collected: Usd = 0,
   hopes: List<Size> = [],
+  is_credited: Bool = false,
 }
 
 // A stay so far. `line` is its latest night, and `agreements` has those that cover it.
@@ -58,6 +59,8 @@ fn Clerk.work(edit self, today: Date) {
     payment = @book.payments[position]
     if payment.on == today and payment.authority == @authority.name { @pay(payment, position) }
   }
+
+  for line in 0..@lines.size { @take_credit(line) }
 
   edit filing = @filings.last() else return
   balance = filing.tax_due - filing.brought_forward
@@ -279,9 +282,6 @@ fn Clerk.review(edit self, index: Size, today: Date) {
     @refunds.push(Due { night: line.night, on: today, amount: line.collected })
     if line.status is :taxable {
       line.status = :refundable(today)
-      filing.taxable_rent -= line.night.rent
-      filing.credited += line.full_tax
-      filing.tax_due -= line.full_tax
     } else {
       line.status = :exempt_as_agreed(today)
     }
@@ -315,6 +315,24 @@ fn Clerk.pay(edit self, payment: Payment, position: Size) {
     :refund => filing.refunds_paid += payment.amount
     :back_tax => filing.back_tax_paid += payment.amount
   }
+}
+
+// Credits a refundable night on the first day that the rule allows.
+fn Clerk.take_credit(edit self, index: Size) {
+  edit line = @lines[index]
+  :refundable(since) = line.status else return
+  if line.is_credited { return }
+
+  if @rule.credits_when_paid and line.collected != 0 {
+    dues = @refunds.filter(due => due.night.payer == line.night.payer and due.on == since)
+    if dues.any(due => due.paid < due.amount) { return }
+  }
+
+  edit filing = @filings[@filings.size - 1]
+  filing.taxable_rent -= line.night.rent
+  filing.credited += line.full_tax
+  filing.tax_due -= line.full_tax
+  line.is_credited = true
 }
 
 fn Clerk.progress(self, run: Run, today: Date) -> Progress {

@@ -48,6 +48,7 @@ pub data Rule {
   refunds: Bool,
   agreements: Bool,
   companies: Bool,
+  credits_when_paid: Bool,
   filing: Frequency,
 }
 
@@ -69,6 +70,7 @@ pub fn Motel.authority(self, name: Str, rule: Rule) -> Authority {
       refunds_earlier_nights: rule.refunds,
       honors_agreements: rule.agreements,
       counts_company_rooms: rule.companies,
+      credits_when_paid: rule.credits_when_paid,
     },
   }
 }

@@ -1,5 +1,5 @@
 // Examples of payments, through the whole library. A night's state tax is $5.
-import ./authority { Authority }
+import ./authority { Authority, Exemption }
 import ./book { Book, Booking, Party }
 import ../lodging_tax { Account, Balance, Usd, assess }
 import ./samples { agreement, day, refund }
@@ -205,4 +205,40 @@ test "back tax is sent to the authority before the guest has paid it" {
   expect filings.map(it => it.collected) == [0, 0, 30, 120]
   expect filings.map(it => it.to_pay) == [0, 60, 30, 0]
   expect filings.map(it => it.carried_forward) == [0, 0, 0, 30]
+}
+
+fn crediting_when_paid(book: Book) -> Book {
+  rule = state.exemption else panic("the state has a rule")
+  strict = Authority { ..state, exemption: Exemption { ..rule, credits_when_paid: true } }
+  Book { ..book, authorities: [strict] }
+}
+
+test "a credit waits until its line is paid in full" {
+  filings = account(crediting_when_paid(repaid_in_two_parts())).filings
+  expect filings.map(it => it.credited) == [0, 0, 150, 0]
+  expect filings.map(it => it.taxable_rent) == [2240, 160, -2400, 0]
+  expect filings.map(it => it.tax_due) == [140, 10, -150, 0]
+  expect filings.map(it => it.to_pay) == [140, 10, 0, 0]
+  expect filings.map(it => it.carried_forward) == [0, 0, 150, 150]
+  expect filings.map(it => it.refunded) == [0, 150, 0, 0]
+}
+
+test "part of a line earns no credit" {
+  book = crediting_when_paid(anns_book([refund(ann, february(2), each(100, 149.99))]))
+  expect account(book).filings.map(it => (it.credited, it.carried_forward))
+    == [(0, 0), (0, 0), (0, 0), (0, 0)]
+}
+
+test "the nights on which nothing was collected are credited at once" {
+  var book = crediting_when_paid(anns_book([refund(ann, march(5), 102)]))
+  book.bookings[0].tax_collected = Map.of_pairs([("State", 102)])
+  filings = account(book).filings
+  expect filings.map(it => it.credited) == [0, 45, 105, 0]
+  expect filings.map(it => it.tax_due) == [140, -35, -105, 0]
+  expect filings.map(it => it.carried_forward) == [0, 35, 140, 140]
+}
+
+test "a credit doesn't wait for the payer's later lines" {
+  book = crediting_when_paid(overcharged([refund(ann, march(1), 150), refund(ann, april(1), 25)]))
+  expect account(book).filings.map(it => it.credited) == [0, 0, 150, 0]
 }

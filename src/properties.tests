@@ -1,6 +1,7 @@
 // Checks the whole library on generated motels, against a plain model and the rules in NOTES.md.
 import unicode
 import ./book { Book, Booking, Name, Party, RoomChange }
+import ./cashiers { Cashier }
 import ./exemption { Status }
 import ../lodging_tax { Account, assess }
 import ./money { Amount }
@@ -115,6 +116,42 @@ test "later nights never change a period that has ended, or a refund that was du
     expect Set.of(so_far.back_taxes)
       == Set.of(at_the_end.back_taxes.filter(it => it.due_on <= motel.date(today)))
   }
+}
+
+test "nor do later payments change a period that has ended" (motel: Motel, cashier: Cashier) {
+  book = cashier.pay(motel, motel.book())
+  at_the_end = account(motel, book)
+  for today in 0..last_offset {
+    entered = book.payments.filter(payment => payment.on <= motel.date(today))
+    so_far = account(motel, Book { ..book, payments: entered }, today)
+    expect so_far == account(motel, book, today)
+
+    ended = so_far.filings.filter(filing => filing.last_day <= motel.date(today))
+    expect ended == at_the_end.filings[..ended.size]
+  }
+}
+
+test "payments change no night, nor Collected or Refunded" (motel: Motel, cashier: Cashier) {
+  unpaid = account(motel, motel.book())
+  paid = account(motel, cashier.pay(motel, motel.book()))
+  expect paid.nights == unpaid.nights
+  expect paid.filings.map(it => (it.collected, it.refunded))
+    == unpaid.filings.map(it => (it.collected, it.refunded))
+}
+
+test "each credit is used once, or waits for its line" (motel: Motel, cashier: Cashier) {
+  result = account(motel, cashier.pay(motel, motel.book()))
+  unpaid = result.refunds.filter(line => line.paid < line.amount)
+  waiting = result.nights.filter(taxed => {
+    motel.rule.credits_when_paid
+      and taxed.collected > 0
+      and unpaid.any(
+        line => line.payer == taxed.night.payer and taxed.status == :refundable(line.due_on)
+      )
+  })
+
+  expect result.filings.sum(it => it.to_pay) - (result.filings.last()?.carried_forward else 0)
+    == result.nights.sum(it => it.tax) + waiting.sum(it => it.full_tax)
 }
 
 fn outcomes(result: Account) -> Map<(Text, Int), Status> {

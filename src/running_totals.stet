@@ -20,3 +20,9 @@ pub fn RunningTotals.through(self, payer: Party, date: Date) -> Usd {
   steps = @steps.get(payer) else return 0
   steps[..steps.partition_point(step => step.on <= date)].last()?.total else 0
 }
+
+// Returns the first date on which the payer's total was at least `amount`, or none if it never was.
+pub fn RunningTotals.reaches(self, payer: Party, amount: Usd) -> Date? {
+  steps = try @steps.get(payer)
+  steps.get(steps.partition_point(step => step.total < amount))?.on
+}

@@ -28,7 +28,7 @@ print(json.dumps({
 }))
 PYTHON
 
-for command in stays nights refunds filings json; do
+for command in stays nights refunds owed filings json; do
   "$PROGRAM" $command motel.json --as-of 2024-12-31 > $command.out
 done
 
@@ -43,6 +43,49 @@ assert sum(filing["tax_due"] for filing in state["filings"]) == 0
 assert sum(refund["amount"] for refund in state["refunds"]) == (20 * stays_in_a_room + 20) * 30 * 10
 assert sum(filing["tax_due"] for filing in town["filings"]) == 40 * stays_in_a_room * 21 * 5
 assert town["refunds"] == []
+PYTHON
+
+# Now the desk taxes every night, so each exempt night is refunded too, and credits wait for the
+# refunds. Each of the state's lines is paid on its day, and the town's are all paid at the end.
+python3 - > overtaxed.json <<'PYTHON'
+import json
+
+book = json.load(open("motel.json"))
+for authority in book["authorities"]:
+    authority["exemption"]["credits_when_paid"] = True
+for booking in book["bookings"]:
+    booking["tax_collected"] = {"State": 70, "Town": 35}
+print(json.dumps(book))
+PYTHON
+
+"$PROGRAM" json overtaxed.json --as-of 2024-12-31 > unpaid.out
+
+python3 - > repaid.json <<'PYTHON'
+import json
+
+def payment(account, line, on):
+    return {"on": on, "authority": account["authority"], "payer": line["payer"],
+            "kind": "refund", "amount": line["amount"]}
+
+book = json.load(open("overtaxed.json"))
+state, town = json.load(open("unpaid.out"))["accounts"]
+assert len(state["refunds_owed"]) == 20 * (520 // 5) + 1
+assert sum(filing["to_pay"] for filing in state["filings"]) == (20 * (520 // 5) + 20) * 30 * 10
+book["payments"] = [payment(town, line, "2024-12-31") for line in town["refunds"]]
+book["payments"] += [payment(state, line, line["due_on"]) for line in reversed(state["refunds"])]
+print(json.dumps(book))
+PYTHON
+
+"$PROGRAM" json repaid.json --as-of 2024-12-31 > repaid.out
+
+python3 - <<'PYTHON'
+import json
+
+state, town = json.load(open("repaid.out"))["accounts"]
+assert state["refunds_owed"] == town["refunds_owed"] == []
+filings = state["filings"]
+assert sum(filing["refunds_paid"] for filing in filings) == 40 * 520 * 70
+assert sum(filing["to_pay"] for filing in filings) == filings[-1]["carried_forward"]
 PYTHON
 
 # Without --as-of, the date is today's where the motel is. These zones are 25 hours apart.

@@ -117,6 +117,14 @@ pub fn assess(take book: Book, as_of: Date) -> Assessment fails Mistake {
     }
   }
 
+  // Nobody is ever paid more than has fallen due, or pays more. What's left of it is owed.
+  claim if succeeds {
+    facts = facts_of(entered.bookings, entered.agreements, entered.payments, as_of)
+    every account in result.accounts {
+      account.is_never_overpaid(facts) and account.is_balanced(facts)
+    }
+  }
+
   book.unify_spellings()
   mistakes.check(book)
 
@@ -124,13 +132,35 @@ pub fn assess(take book: Book, as_of: Date) -> Assessment fails Mistake {
   facts = Facts(bookings, agreements, payments, as_of)
   accounts = authorities.map(authority => account_for(authority, facts))
   refuse_overpayments(accounts, facts)
+  prove every account in accounts { account.is_balanced(facts) } by {
+    ledger.balances_unless_overpaid(
+      account.refunds,
+      account.refunds_owed,
+      facts.payments_of(account.authority, :refund),
+    )
+    ledger.balances_unless_overpaid(
+      account.back_taxes,
+      account.back_taxes_owed,
+      facts.payments_of(account.authority, :back_tax),
+    )
+  }
+
   Assessment { as_of, accounts }
 }
 
 // Fails with the first payment that's too large, whichever authority and kind it has.
 fn refuse_overpayments(accounts: [Account], facts: Facts) {
+  proved require every account in accounts {
+    settlements.are_in_order(account.refunds) and settlements.are_in_order(account.back_taxes)
+  }
+
+  claim succeeds == every account in accounts { account.is_never_overpaid(facts) }
+
   var overpayments = List<ledger.Overpayment>()
-  for account in accounts {
+  for index, account in accounts {
+    invariant overpayments.is_empty()
+      == every done in accounts[..index] { done.is_never_overpaid(facts) }
+
     paid_out = facts.payments_of(account.authority, :refund)
     taken_in = facts.payments_of(account.authority, :back_tax)
     if ledger.first_overpayment(account.refunds, paid_out) is some(it) { overpayments.push(it) }
@@ -153,7 +183,21 @@ spec fn facts_of(
   Facts(unified.0, unified.1, unified.2, as_of)
 }
 
+spec fn Account.is_never_overpaid(self, facts: Facts) -> Bool {
+  ledger.are_never_overpaid(@refunds, facts.payments_of(@authority, :refund))
+    and ledger.are_never_overpaid(@back_taxes, facts.payments_of(@authority, :back_tax))
+}
+
+spec fn Account.is_balanced(self, facts: Facts) -> Bool {
+  ledger.is_balanced(@refunds, @refunds_owed, facts.payments_of(@authority, :refund))
+    and ledger.is_balanced(@back_taxes, @back_taxes_owed, facts.payments_of(@authority, :back_tax))
+}
+
 spec fn Account.keeps_the_rules(self, authority: Authority, facts: Facts) -> Bool {
+  paid_out = facts.payments_of(authority.name, :refund)
+  taken_in = facts.payments_of(authority.name, :back_tax)
+  timing = credits.timing(authority, @refunds, paid_out)
+
   bookings_are_right = every index, booking in facts.bookings {
     own = promises.nights_of(@nights, index)
     promises.is_billed_right(own, booking, authority)
@@ -166,7 +210,14 @@ spec fn Account.keeps_the_rules(self, authority: Authority, facts: Facts) -> Boo
       <= settlements.total_due(@nights, (refund.payer, refund.due_on), settlements.paid_on_exempt)
   }
 
-  all_is_filed = @filings.sum(filing => filing.tax_due) == @nights.sum(taxed => taxed.tax)
+  payments_are_applied = ledger.are_paid_oldest_first(@refunds, paid_out)
+    and ledger.are_paid_oldest_first(@back_taxes, taken_in)
+    and ledger.are_balances_of(@refunds_owed, @refunds)
+    and ledger.are_balances_of(@back_taxes_owed, @back_taxes)
+
+  tax_and_waiting_credits = @nights.sum(taxed => taxed.tax) + timing.waiting(@nights)
+  all_is_filed = @filings.sum(filing => filing.tax_due) == tax_and_waiting_credits
+    and filings.net_to_pay(@filings) == tax_and_waiting_credits
     and @filings.sum(filing => filing.refunded) == @nights.sum(taxed => taxed.refund)
 
   stays_are_listed = match authority.exemption {
@@ -181,7 +232,11 @@ spec fn Account.keeps_the_rules(self, authority: Authority, facts: Facts) -> Boo
     and refunds_are_capped
     and settlements.settles(@refunds, @nights, settlements.refund_of)
     and settlements.settles(@back_taxes, @nights, settlements.unpaid_tax)
-    and filings.are_totals_of(@filings, authority.filing, @nights, facts.as_of)
+    and payments_are_applied
+    and timing.follows(authority, @refunds, paid_out)
+    and filings.are_totals_of(@filings, authority.filing, @nights, timing, facts.as_of)
+    and filings.show_payments(@filings, paid_out, taken_in)
+    and filings.carry_credit(@filings)
     and all_is_filed
 }
 

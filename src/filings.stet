@@ -49,22 +49,21 @@ pub spec fn Filing.is_calendar_period(self, frequency: Frequency) -> Bool {
 }
 
 // Whether each column has just the amounts that are dated in the period.
-pub spec fn Filing.adds_up(self, nights: [NightTax]) -> Bool {
+internal spec fn Filing.adds_up(self, nights: [NightTax], timing: CreditTiming) -> Bool {
   opaque
   days = (@first_day, @last_day)
   @rent == stayed(nights, days, it => it.night.rent)
     and @charged
       == stayed(nights, days, it => if it.status.was_charged() { it.full_tax } else { 0 })
     and @collected == stayed(nights, days, it => it.collected)
-    and @credited
-      == settled(nights, days, it => if it.status is :refundable(_) { it.full_tax } else { 0 })
+    and @credited == credited(nights, timing, days, it => it.full_tax)
     and @taxable_again
       == settled(nights, days, it => if it.status is :taxable_again(_) { it.full_tax } else { 0 })
     and @refunded == settled(nights, days, it => it.refund)
     and @tax_due == @charged - @credited + @taxable_again
     and @taxable_rent
       == stayed(nights, days, it => if it.status.was_charged() { it.night.rent } else { 0 })
-        - settled(nights, days, it => if it.status is :refundable(_) { it.night.rent } else { 0 })
+        - credited(nights, timing, days, it => it.night.rent)
         + settled(nights, days, it => if it.status is :taxable_again(_) {
           it.night.rent
         } else {
@@ -82,16 +81,63 @@ spec fn settled(nights: [NightTax], days: (Date, Date), amount_of: fn(NightTax) 
   nights.sum(taxed => if days.0 <= taxed.settled_on() <= days.1 { amount_of(taxed) } else { 0 })
 }
 
+// Adds up the nights that were credited between two days, inclusive.
+spec fn credited(
+  nights: [NightTax],
+  timing: CreditTiming,
+  days: (Date, Date),
+  amount_of: fn(NightTax) -> Usd,
+) -> Usd {
+  nights.sum(taxed => if timing.date_for(taxed) is some(date) and days.0 <= date <= days.1 {
+    amount_of(taxed)
+  } else {
+    0
+  })
+}
+
+// Whether each period shows just the payments that are dated in it.
+pub spec fn show_payments(
+  filings: [Filing],
+  paid_out: [NumberedPayment],
+  taken_in: [NumberedPayment],
+) -> Bool {
+  opaque
+  every filing in filings {
+    days = (filing.first_day, filing.last_day)
+    filing.refunds_paid == paid_during(paid_out, days)
+      and filing.back_tax_paid == paid_during(taken_in, days)
+  }
+}
+
+spec fn paid_during(payments: [NumberedPayment], days: (Date, Date)) -> Usd {
+  payments.sum(it => if days.0 <= it.payment.on <= days.1 { it.payment.amount } else { 0 })
+}
+
+// Whether each period starts with the credit that the one before left, and uses all that it can.
+pub spec fn carry_credit(filings: [Filing]) -> Bool {
+  every index, filing in filings {
+    filing.brought_forward == (filings.get(index - 1)?.carried_forward else 0)
+      and filing.to_pay - filing.carried_forward == filing.tax_due - filing.brought_forward
+      and min(filing.to_pay, filing.carried_forward) == 0
+  }
+}
+
+// All that's sent, less the credit that's left.
+pub spec fn net_to_pay(filings: [Filing]) -> Usd {
+  filings.sum(filing => filing.to_pay) - (filings.last()?.carried_forward else 0)
+}
+
 // Whether every amount is in the right column of the right period, the periods are in order and
 // never overlap, and no day since the first night is left out.
 pub spec fn are_totals_of(
   filings: [Filing],
   frequency: Frequency,
   nights: [NightTax],
+  timing: CreditTiming,
   as_of: Date,
 ) -> Bool {
   every filing in filings {
-    filing.is_calendar_period(frequency) and filing.adds_up(nights)
+    filing.is_calendar_period(frequency) and filing.adds_up(nights, timing)
   }
     and every later in 0..filings.size {
       every earlier in 0..later { filings[earlier].last_day < filings[later].first_day }
@@ -114,11 +160,34 @@ pub fn list(
   taken_in: [NumberedPayment],
   as_of: Date,
 ) -> List<Filing> {
+  claim are_totals_of(result, frequency, nights, timing, as_of)
+  claim show_payments(result, paid_out, taken_in) and carry_credit(result)
+  claim result.sum(filing => filing.tax_due)
+    == nights.sum(taxed => taxed.tax) + timing.waiting(nights)
+  claim result.sum(filing => filing.refunded) == nights.sum(taxed => taxed.refund)
+
+  // No credit is lost, or used twice.
+  claim net_to_pay(result) == result.sum(filing => filing.tax_due)
+
   refunds_paid = paid_by_period(frequency, paid_out)
   back_tax_paid = paid_by_period(frequency, taken_in)
   var filings = totals(frequency, nights, timing, as_of), credit: Usd = 0
-  for edit filing in filings {
+  spec before = filings
+  for index, edit filing in filings {
+    invariant every at, it in filings { it.has_totals_of(before[at]) }
+    invariant credit == (filings.get(index - 1)?.carried_forward else 0)
+    invariant carry_credit(filings[..index])
+    invariant every it in filings[..index] {
+      it.refunds_paid == paid_during(paid_out, (it.first_day, it.last_day))
+        and it.back_tax_paid == paid_during(taken_in, (it.first_day, it.last_day))
+    }
+
+    invariant filings[..index].sum(it => it.to_pay) - credit
+      == filings[..index].sum(it => it.tax_due)
+
     period = period_of(frequency, filing.first_day)
+    proof period_has_its_days(filing, frequency, paid_out)
+    proof period_has_its_days(filing, frequency, taken_in)
     filing.refunds_paid = refunds_paid.get(period) else 0
     filing.back_tax_paid = back_tax_paid.get(period) else 0
     filing.brought_forward = credit
@@ -127,10 +196,15 @@ pub fn list(
     credit = filing.carried_forward
   }
 
+  proof totals_are_kept(before, filings, frequency, nights, timing, as_of)
   filings
 }
 
 fn paid_by_period(frequency: Frequency, payments: [NumberedPayment]) -> Map<Int, Usd> {
+  claim every period: Int {
+    (result.get(period) else 0) == paid_in_period(payments, frequency, period)
+  }
+
   var paid = Map<Int, Usd>()
   for it in payments {
     paid.get_or_insert(period_of(frequency, it.payment.on), 0) += it.payment.amount
@@ -146,19 +220,23 @@ fn totals(
   timing: CreditTiming,
   as_of: Date,
 ) -> List<Filing> {
-  // Over all the periods, each night's tax and refund are filed exactly once.
-  claim result.sum(filing => filing.tax_due) == nights.sum(taxed => taxed.tax)
+  // Over all the periods, each night's tax and refund are filed exactly once, and so is its credit
+  // unless that's waiting.
+  claim result.sum(filing => filing.tax_due)
+    == nights.sum(taxed => taxed.tax) + timing.waiting(nights)
   claim result.sum(filing => filing.refunded) == nights.sum(taxed => taxed.refund)
 
-  claim are_totals_of(result, frequency, nights, as_of)
+  claim are_totals_of(result, frequency, nights, timing, as_of)
 
   first = nights.map(taxed => period_of(frequency, taxed.night.date)).min() else return []
   count = period_of(frequency, as_of) - first + 1
   var filings = List.filled_by(count, offset => empty_filing(frequency, first + offset))
   for index, taxed in nights {
     invariant every at, filing in filings { filing.is_numbered(frequency, first + at) }
-    invariant every filing in filings { filing.adds_up(nights[..index]) }
-    invariant filings.sum(filing => filing.tax_due) == nights[..index].sum(it => it.tax)
+    invariant every filing in filings { filing.adds_up(nights[..index], timing) }
+    invariant filings.sum(filing => filing.tax_due)
+      == nights[..index].sum(it => it.tax) + timing.waiting(nights[..index])
+    invariant filings.sum(filing => filing.refunded) == nights[..index].sum(it => it.refund)
 
     spec before = filings
     stayed_in = period_of(frequency, taxed.night.date) - first
@@ -169,10 +247,14 @@ fn totals(
       filings[period_of(frequency, date) - first].add_credit(taxed)
     }
 
-    prove every at, filing in filings { filing.adds_up(nights[..index + 1]) } by {
+    prove every at, filing in filings { filing.adds_up(nights[..index + 1], timing) } by {
       prove before[at].covers(taxed.night.date) == (at == stayed_in)
       prove before[at].covers(taxed.settled_on()) == (at == settled_in)
-      one_more_night(before[at], filing, nights, index)
+      prove if timing.date_for(taxed) is some(date) {
+        before[at].covers(date) == (at == period_of(frequency, date) - first)
+      }
+
+      one_more_night(before[at], filing, nights, timing, index)
     }
   }
 
@@ -193,7 +275,8 @@ fn period_of(frequency: Frequency, date: Date) -> Int {
 }
 
 fn empty_filing(frequency: Frequency, period: Int) -> Filing {
-  claim result.is_numbered(frequency, period) and result.adds_up([])
+  claim result.is_numbered(frequency, period)
+  claim every timing: CreditTiming { result.adds_up([], timing) }
 
   months_before = period * frequency.months
   year = months_before / 12

@@ -4,18 +4,148 @@ import json { Json }
 import time { Date }
 import ./book { Party }
 import ./money { Usd }
-import ./payments { NumberedPayment }
+import ./payments { NumberedPayment, are_in_turn, paid_in_all, paid_through }
 import ./running_totals { RunningTotals }
-import ./settlements { Settlement }
+import ./settlements { Settlement, are_in_order }
+
+spec fn due_in_all(lines: [Settlement], payer: Party) -> Usd {
+  lines.sum(line => if line.payer == payer { line.amount } else { 0 })
+}
+
+pub spec fn due_through(lines: [Settlement], payer: Party, date: Date) -> Usd {
+  lines.sum(line => if line.payer == payer and line.due_on <= date { line.amount } else { 0 })
+}
+
+spec fn shown_as_paid(lines: [Settlement], payer: Party) -> Usd {
+  lines.sum(line => if line.payer == payer { line.paid } else { 0 })
+}
+
+spec fn shown_as_owed(owed: [Balance], payer: Party) -> Usd {
+  owed.sum(balance => if balance.payer == payer { balance.amount } else { 0 })
+}
+
+// Whether each line has what its payer's earlier lines leave of the payments, up to its amount.
+pub spec fn are_paid_oldest_first(lines: [Settlement], payments: [NumberedPayment]) -> Bool {
+  opaque
+  are_in_order(lines)
+    and every index, line in lines {
+      left = paid_in_all(payments, line.payer) - due_in_all(lines[..index], line.payer)
+      line.paid == min(max(left, 0), line.amount)
+    }
+    and every payer: Party {
+      shown_as_paid(lines, payer) == min(paid_in_all(payments, payer), due_in_all(lines, payer))
+    }
+}
+
+// Whether each payer with something outstanding has one balance, for just that amount.
+pub spec fn are_balances_of(owed: [Balance], lines: [Settlement]) -> Bool {
+  opaque
+  owed.all_distinct(balance => balance.payer)
+    and every balance in owed { balance.amount > 0 }
+    and every payer: Party {
+      shown_as_owed(owed, payer) == due_in_all(lines, payer) - shown_as_paid(lines, payer)
+    }
+}
+
+// Whether there's no day by which a payer's payments had come to more than had fallen due.
+pub spec fn are_never_overpaid(lines: [Settlement], payments: [NumberedPayment]) -> Bool {
+  opaque
+  every payer: Party {
+    every date: Date {
+      paid_through(payments, payer, date) <= due_through(lines, payer, date)
+    }
+  }
+}
+
+// Whether what's paid plus what's owed is what has fallen due, and neither is negative.
+pub spec fn is_balanced(lines: [Settlement], owed: [Balance], payments: [NumberedPayment]) -> Bool {
+  opaque
+  every payer: Party {
+    paid = paid_in_all(payments, payer)
+    shown_as_paid(lines, payer) == paid
+      and paid + shown_as_owed(owed, payer) == due_in_all(lines, payer)
+      and paid >= 0
+      and shown_as_owed(owed, payer) >= 0
+  }
+}
+
+// Whether each line's date is the first by which its payer's payments covered it and their earlier
+// lines. If there's no such day, it has no date.
+pub spec fn are_paid_off_on(
+  dates: Map<(Party, Date), Date>,
+  lines: [Settlement],
+  payments: [NumberedPayment],
+) -> Bool {
+  opaque
+  every line in lines {
+    is_paid_off_on(dates.get((line.payer, line.due_on)), line, lines, payments)
+  }
+}
+
+spec fn is_paid_off_on(
+  paid_off: Date?,
+  line: Settlement,
+  lines: [Settlement],
+  payments: [NumberedPayment],
+) -> Bool {
+  every date: Date {
+    (paid_off is some(first) and first <= date)
+      == (paid_through(payments, line.payer, date) >= due_through(lines, line.payer, line.due_on))
+  }
+}
+
+pub proof fn balances_unless_overpaid(
+  lines: [Settlement],
+  owed: [Balance],
+  payments: [NumberedPayment],
+) {
+  require are_paid_oldest_first(lines, payments) and are_balances_of(owed, lines)
+  require are_never_overpaid(lines, payments)
+
+  claim is_balanced(lines, owed, payments)
+
+  last_day = Date { year: 9999, month: 12, day: 31 }
+  prove every payer: Party { paid_in_all(payments, payer) <= due_in_all(lines, payer) } by {
+    prove paid_in_all(payments, payer) == paid_through(payments, payer, last_day)
+    prove due_in_all(lines, payer) == due_through(lines, payer, last_day)
+  }
+}
 
 // Shares each payer's payments among their lines, oldest first.
 pub fn with_paid(take lines: List<Settlement>, payments: [NumberedPayment]) -> List<Settlement> {
+  proved require are_in_order(lines)
+
+  claim result.size == old lines.size
+  claim every index, line in result { line == Settlement { ..(old lines)[index], paid: line.paid } }
+  claim are_paid_oldest_first(result, payments)
+
   var unspent = Map<Party, Usd>()
-  for it in payments {
+  for index, it in payments {
+    invariant every payer: Party {
+      (unspent.get(payer) else 0) == paid_in_all(payments[..index], payer)
+    }
+
     unspent.get_or_insert(it.payment.payer, 0) += it.payment.amount
   }
 
-  for edit line in lines {
+  for index, edit line in lines {
+    invariant every payer: Party {
+      (unspent.get(payer) else 0)
+        == max(paid_in_all(payments, payer) - due_in_all(lines[..index], payer), 0)
+    }
+
+    invariant every payer: Party {
+      shown_as_paid(lines[..index], payer) + (unspent.get(payer) else 0)
+        == paid_in_all(payments, payer)
+    }
+
+    invariant every at in 0..index {
+      lines[at].paid == min(
+        max(paid_in_all(payments, lines[at].payer) - due_in_all(lines[..at], lines[at].payer), 0),
+        lines[at].amount,
+      )
+    }
+
     edit left = unspent.get_or_insert(line.payer, 0)
     line.paid = min(left, line.amount)
     left -= line.paid
@@ -35,8 +165,18 @@ pub Balance is Json
 
 // Returns a balance for each payer who has one, in the order of the lines that they date from.
 pub fn balances(lines: [Settlement]) -> List<Balance> {
+  proved require every line in lines { line.paid <= line.amount }
+
+  claim are_balances_of(result, lines)
+
   var by_payer = Map<Party, Balance>()
-  for line in lines {
+  for index, line in lines {
+    invariant every payer, balance in by_payer { balance.payer == payer and balance.amount > 0 }
+    invariant every payer: Party {
+      shown_as_owed(by_payer.values(), payer)
+        == due_in_all(lines[..index], payer) - shown_as_paid(lines[..index], payer)
+    }
+
     if line.paid == line.amount { continue }
 
     edit balance = by_payer.get_or_insert(line.payer, Balance {
@@ -55,9 +195,23 @@ pub fn balances(lines: [Settlement]) -> List<Balance> {
 pub data Overpayment { on: Date, position: Size, owed: Usd }
 
 pub fn first_overpayment(lines: [Settlement], payments: [NumberedPayment]) -> Overpayment? {
+  proved require are_in_order(lines) and are_in_turn(payments)
+
+  claim (result is none) == are_never_overpaid(lines, payments)
+
   due = running_due(lines)
   var paid_so_far = Map<Party, Usd>()
-  for numbered in payments {
+  for index, numbered in payments {
+    invariant every payer: Party {
+      (paid_so_far.get(payer) else 0) == paid_in_all(payments[..index], payer)
+    }
+
+    invariant every payer: Party {
+      every date: Date {
+        paid_through(payments[..index], payer, date) <= due_through(lines, payer, date)
+      }
+    }
+
     NumberedPayment { payment, position } = numbered
     edit paid = paid_so_far.get_or_insert(payment.payer, 0)
     owed = due.through(payment.payer, payment.on) - paid
@@ -73,10 +227,17 @@ pub fn paid_off_dates(
   lines: [Settlement],
   payments: [NumberedPayment],
 ) -> Map<(Party, Date), Date> {
+  claim are_paid_off_on(result, lines, payments)
+
   due = running_due(lines)
   paid = running_paid(payments)
   var dates = Map<(Party, Date), Date>()
-  for line in lines {
+  for index, line in lines {
+    invariant every key, date in dates { paid.reaches(key.0, due.through(key.0, key.1)) == date }
+    invariant every done in lines[..index] {
+      is_paid_off_on(dates.get((done.payer, done.due_on)), done, lines, payments)
+    }
+
     if paid.reaches(line.payer, due.through(line.payer, line.due_on)) is some(date) {
       dates[(line.payer, line.due_on)] = date
     }
@@ -86,12 +247,24 @@ pub fn paid_off_dates(
 }
 
 fn running_due(lines: [Settlement]) -> RunningTotals {
+  claim every payer: Party {
+    every date: Date {
+      result.through(payer, date) == due_through(lines, payer, date)
+    }
+  }
+
   var due = RunningTotals()
   for line in lines { due.add(line.payer, line.due_on, line.amount) }
   due
 }
 
 fn running_paid(payments: [NumberedPayment]) -> RunningTotals {
+  claim every payer: Party {
+    every date: Date {
+      result.through(payer, date) == paid_through(payments, payer, date)
+    }
+  }
+
   var paid = RunningTotals()
   for it in payments { paid.add(it.payment.payer, it.payment.on, it.payment.amount) }
   paid

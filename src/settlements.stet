@@ -26,7 +26,7 @@ pub fn refunds(nights: [NightTax]) -> List<Settlement> {
   }
 
   // Each payer gets their own nights' refunds, on the day that those fall due.
-  claim settles(result, nights, refund_of)
+  claim settles(result, nights, refund_of) and are_in_order(result)
 
   // No night's refund is lost, or paid twice.
   claim result.sum(refund => refund.amount) == nights.sum(taxed => taxed.refund)
@@ -37,7 +37,7 @@ pub fn refunds(nights: [NightTax]) -> List<Settlement> {
 // Returns what's owed to the motel for broken agreements, in order of date.
 pub fn back_taxes(nights: [NightTax]) -> List<Settlement> {
   // A payer is asked for just the unpaid tax on their own nights that are taxable again.
-  claim settles(result, nights, unpaid_tax)
+  claim settles(result, nights, unpaid_tax) and are_in_order(result)
 
   settle(nights, taxed => taxed.back_tax())
 }
@@ -61,6 +61,14 @@ pub spec fn settles(
     and settlements.sum(settlement => settlement.amount) == nights.sum(amount_of)
 }
 
+// Whether they're in order of date, and each is for at least a cent.
+pub spec fn are_in_order(settlements: [Settlement]) -> Bool {
+  every later, settlement in settlements {
+    settlement.amount > 0
+      and every earlier in 0..later { settlements[earlier].due_on <= settlement.due_on }
+  }
+}
+
 pub spec fn paid_on_exempt(taxed: NightTax) -> Usd {
   if taxed.status.is_exempt_for_good() { taxed.collected } else { 0 }
 }
@@ -80,6 +88,7 @@ pub spec fn total_due(
 
 fn settle(nights: [NightTax], amount_of: pure fn(NightTax) -> Usd) -> List<Settlement> {
   claim settles(result, nights, amount_of)
+  claim if every taxed in nights { amount_of(taxed) >= 0 } { are_in_order(result) }
 
   var by_payer_and_date = Map<(Party, Date), Settlement>()
   for index, taxed in nights {
@@ -91,6 +100,10 @@ fn settle(nights: [NightTax], amount_of: pure fn(NightTax) -> Usd) -> List<Settl
 
     invariant every key: (Party, Date) {
       (by_payer_and_date.get(key)?.amount else 0) == total_due(nights[..index], key, amount_of)
+    }
+
+    invariant if every it in nights { amount_of(it) >= 0 } {
+      every _, settlement in by_payer_and_date { settlement.amount > 0 }
     }
 
     amount = amount_of(taxed)

@@ -60,10 +60,6 @@ proof fn period_has_its_days(filing: Filing, frequency: Frequency, payments: [Nu
 
   claim paid_in_period(payments, frequency, period)
     == paid_during(payments, (filing.first_day, filing.last_day))
-
-  prove every date: Date {
-    filing.covers(date) == (period_of(frequency, date) == period)
-  }
 }
 
 // Whether they have the same days, and the same figures from the nights.

@@ -1,8 +1,9 @@
 # Long-stay lodging tax
 
 A library and a small command for a motel whose guests may stay for months. From a book of
-bookings, written agreements and each state's or town's rule, it finds when each stay crosses each
-threshold, each night's tax, the refunds that fall due and the totals for each filing period.
+bookings, written agreements, payments and each state's or town's rule, it finds when each stay
+crosses each threshold, each night's tax, the refunds that fall due, what's still owed, and the
+totals and the amount to send for each filing period.
 [NOTES.md](NOTES.md) has the rules to check against your own ordinances.
 
 ## Running it
@@ -27,9 +28,18 @@ Town: refunds
 None.
 ```
 
-The other commands are `stays`, `nights`, `filings` and `json`, which prints everything for another
-program. `--as-of` is the last night to count, and defaults to today. It exits with 1 for a mistake
-in the book, 2 for a wrong option or a file that it can't read, and 3 if output was lost.
+| Command | What it prints for each authority |
+|-|-|
+| `stays` | When each stay crosses the threshold |
+| `nights` | Each night's tax |
+| `refunds` | Each refund and back tax that has fallen due, and how much of it is paid |
+| `owed` | What each payer is still owed, or still owes, and since when |
+| `filings` | Each period's totals, and then its payments, what to send and the credit carried forward |
+| `json` | All of those, for another program |
+
+`--as-of` is the last date whose night and payments count, and defaults to today. The command exits
+with 1 for a mistake in the book, 2 for a wrong option or a file that it can't read, and 3 if output
+was lost.
 
 In another Stet project, run `stet add DIR motel/lodging_tax`, where DIR is this folder, and call
 `assess` in [lodging_tax.stet](lodging_tax.stet):
@@ -56,7 +66,7 @@ out. A *party* is `{"person": NAME}` or `{"company": NAME}`.
 | `authorities` | `name`, `filing` | Returns are `monthly`, `quarterly` or `yearly` |
 | | `percent`, `per_night`? | The tax on rent, and a flat tax on each night |
 | | `rate_changes`? | Each has `on`, `percent` and `per_night`?, and replaces both parts of the rate |
-| | `exemption`? | `after_nights`, and true or false for `refunds_earlier_nights`, `honors_agreements` and `counts_company_rooms` |
+| | `exemption`? | `after_nights`, and true or false for `refunds_earlier_nights`, `honors_agreements` and `counts_company_rooms`. If `credits_when_paid`? is true, a credit waits until its refund is paid in full |
 | `bookings` | `guest`, `paid_by`? | A name, and the party that paid if the guest didn't. A company's empty room has no guest |
 | | `room`, `room_changes`? | Each change has `on` and `room`. For a new rent or payer, start a new booking |
 | | `check_in`, `check_out`? | With no check-out, the guest is still here |
@@ -64,6 +74,12 @@ out. A *party* is `{"person": NAME}` or `{"company": NAME}`.
 | | `tax_collected`? | What the desk really took for this booking, as in `{"State": 21.88}`. An authority that's left out got nothing. Without the field, the desk is taken to have collected just what was charged |
 | `agreements`? | `signed_by`, `signed_on` | A party, and a date |
 | | `check_in`, `check_out`, `rooms`? | The stay that was promised, for one room unless it says more |
+| `payments`? | `on`, `authority`, `amount` | A date, an authority's name, and no more than was still owed on that date |
+| | `kind` | `"refund"`, which you paid out, or `"back_tax"`, which you took in |
+| | `payer` | The party that paid for the nights. Their oldest lines are settled first |
+
+Enter back tax either as a payment or in `tax_collected`, and not in both. Only a payment has a
+date, and keeps its line listed.
 
 ## What the book can't settle
 - **A desk that rounds in some other way.** Tax is rounded once for each bill: a night, a week or
@@ -102,24 +118,36 @@ Proved of every answer that `assess` gives, taking names as it has matched them:
   booking's nights in order, so none reaches a night before the earlier ones have their full tax.
   With no entry, the refund is only right if the desk took just what was charged.
 - **Payers.** Each refund is exactly that of one payer's nights that fall due on one day, and none
-  is left out. The same goes for back tax, which is the unpaid tax on nights that are taxable again.
+  is left out. So is back tax, which is the uncollected tax on nights that are taxable again.
+- **Payments.** Those up to the as-of date count, each for its own payer, authority and kind, and
+  settle the oldest lines first. On no day have they come to more than had fallen due. What's paid
+  plus what's owed is exactly what has fallen due, and neither is negative. A payer has one row in a
+  table of what's owed if something is outstanding, and otherwise none.
+- **Credits.** A refundable night is credited on the day that it becomes so. But under
+  `credits_when_paid`, if anything was collected on it, it's credited on the first day by which its
+  payer's payments cover its line and their earlier ones.
 - **Filings.** The periods follow the calendar, with no gap or overlap. Each column has exactly the
   amounts that are dated in its period, and tax due is charged less credited plus taxable again.
-  Over all periods, the tax due and the refunds add up to those of the nights.
+  Each period brings forward what the one before carried, and uses all of it that it can. Over all
+  periods, the refunds add up to those of the nights. The tax due adds up to the nights' tax plus
+  the credits still waiting, and so does To pay less the last Carried forward.
 - **Authorities.** An account depends on no other authority's rates or rule.
 
-Those claims are on `assess` and `covered_from`, and on the types `Facts` and `NightTax`. Most of
-their terms are in [src/promises.stet](src/promises.stet).
+Those claims are on `assess`, `covered_from`, `counted` and `CreditTiming.date_for`, and on the
+types `Facts` and `NightTax`. Most of their terms are in [src/promises.stet](src/promises.stet),
+[src/ledger.stet](src/ledger.stet) and [src/filings.stet](src/filings.stet).
 
 The proofs stop short of these, which are only tested:
 - On generated motels, against a [model](src/model.tests) that works one night at a time: that a
   valid book gets an answer, with no refusal or panic; each night's room and share of the rent;
   which of a holder's several rooms gets the longest stay; that no stay is listed twice; that an
   agreement covers all that it should, and no more rooms than it's for; which of a night's two stays
-  decides whether its agreement was kept, and sets the date that it falls due; and the count and
-  dates of the nights beside a refund or back tax.
+  decides whether its agreement was kept, and sets the date that it falls due; the count and dates
+  of the nights beside a refund or back tax; the dates and order of the rows of what's owed; and
+  which payment is named as too large, with how much was owed.
 - On generated motels, by their own tests: that later nights never change an ended period or a
-  refund that was due; that renewing in the same room changes no night's status; that a booking
+  refund that was due; that later payments never change an ended period, and no payment changes a
+  night's figures; that renewing in the same room changes no night's status; that a booking
   is never charged again once its tax has stopped, so that entering just the tax that was charged
   changes nothing; that case and spacing in names change nothing, nor punctuation, symbols and
   accents in a party's; that neither the order of agreements, nor how rooms are divided among them,
@@ -134,4 +162,5 @@ The proofs stop short of these, which are only tested:
 The limits on amounts, rates and thresholds are checked as the book is read. Overflow and indexes
 are checked at run time where they aren't proved safe, and would stop the program.
 
-Ten years of a full 40-room motel take under a second and about 200 MB.
+Ten years of a full 40-room motel take under a second and about 250 MB, even with 45,000
+payments.

@@ -79,7 +79,7 @@ pub data Account {
 pub Assessment is Json
 
 // Says how things stand once the night of `as_of` has been stayed. Later nights don't count, even
-// if they're booked. Fails with a `Mistake` if an entry can't be right.
+// if they're booked, and nor do later payments. Fails with a `Mistake` if an entry can't be right.
 pub fn assess(take book: Book, as_of: Date) -> Assessment fails Mistake {
   spec entered = old book
 

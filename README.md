@@ -124,8 +124,8 @@ Proved of every answer that `assess` gives, taking names as it has matched them:
   plus what's owed is exactly what has fallen due, and neither is negative. A payer has one row in a
   table of what's owed if something is outstanding, and otherwise none.
 - **Credits.** A refundable night is credited on the day that it becomes so. But under
-  `credits_when_paid`, if anything was collected on it, it's credited on the first day by which its
-  payer's payments cover its line and their earlier ones.
+  `credits_when_paid`, if anything was collected on it, it's credited on the first day from then on
+  by which its payer's payments cover its line and their earlier ones.
 - **Filings.** The periods follow the calendar, with no gap or overlap. Each column has exactly the
   amounts that are dated in its period, and tax due is charged less credited plus taxable again.
   Each period brings forward what the one before carried, and uses all of it that it can. Over all

@@ -69,8 +69,8 @@ pub spec fn is_balanced(lines: [Settlement], owed: [Balance], payments: [Numbere
   }
 }
 
-// Whether each line's date is the first by which its payer's payments covered it and their earlier
-// lines. If there's no such day, it has no date.
+// Whether each line's date is the first by which it was due, and its payer's payments covered it
+// and their earlier lines. If there's no such day, it has no date.
 pub spec fn are_paid_off_on(
   dates: Map<(Party, Date), Date>,
   lines: [Settlement],
@@ -90,7 +90,8 @@ spec fn is_paid_off_on(
 ) -> Bool {
   every date: Date {
     (paid_off is some(first) and first <= date)
-      == (paid_through(payments, line.payer, date) >= due_through(lines, line.payer, line.due_on))
+      == (line.due_on <= date
+        and paid_through(payments, line.payer, date) >= due_through(lines, line.payer, line.due_on))
   }
 }
 
@@ -233,13 +234,17 @@ pub fn paid_off_dates(
   paid = running_paid(payments)
   var dates = Map<(Party, Date), Date>()
   for index, line in lines {
-    invariant every key, date in dates { paid.reaches(key.0, due.through(key.0, key.1)) == date }
+    invariant every key, date in dates {
+      paid.reaches(key.0, due.through(key.0, key.1)) is some(first) and date == max(first, key.1)
+    }
+
     invariant every done in lines[..index] {
       is_paid_off_on(dates.get((done.payer, done.due_on)), done, lines, payments)
     }
 
     if paid.reaches(line.payer, due.through(line.payer, line.due_on)) is some(date) {
-      dates[(line.payer, line.due_on)] = date
+      // A payment that's too early is only refused once the accounts are made, so it can get here.
+      dates[(line.payer, line.due_on)] = max(date, line.due_on)
     }
   }
 

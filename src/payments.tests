@@ -242,3 +242,8 @@ test "a credit doesn't wait for the payer's later lines" {
   book = crediting_when_paid(overcharged([refund(ann, march(1), 150), refund(ann, april(1), 25)]))
   expect account(book).filings.map(it => it.credited) == [0, 0, 150, 0]
 }
+
+test "a payment before the first period is refused where credits wait, too" {
+  expect verdict(crediting_when_paid(anns_book([refund(ann, 0, 150)])))
+    == "payments[0]: amount is more than the 0.00 that was still owed on 2026-12-31"
+}

@@ -1,11 +1,11 @@
 # Notes
 
 ## Open questions
-1. **Under `credits_when_paid`, should tax that's collected late move a credit that was filed?** A
-   refundable night on which nothing was collected is credited at once. If `tax_collected` is raised
-   afterwards and reaches that night, its credit waits for the refund instead, which changes the tax
-   due of a period that has ended. `tax_collected` has no date, so this is taken for a correction of
-   the book.
+1. **Is it right that Cash is never rounded up?** The ticket asks for Cash "as near to Amount as we
+   can pay", and none of its cases is nearer to the coin above. Amount is all that's left of the tax
+   that was collected, so handing over more would break rule 4, and that payment would be refused.
+   So with nickels, 71.89 is 71.85 and not 71.90, and 0.04 stays owed. To round up, the book would
+   need a way to enter the extra cents as something other than a refund of tax.
 
 ## Rules that must always hold
 1. Changing rooms or renewing weekly never breaks a stay. Only a night away does.
@@ -20,6 +20,9 @@
    and neither is ever negative.
 9. Each credit is used once: all periods' To pay, less the last Carried forward, is the nights' tax
    plus the credits still waiting for a refund to be paid.
+10. Cash is a whole number of the smallest coin, and is less than one such coin from Amount. By rule
+    4, it's never more than Amount.
+11. `smallest_coin` changes no figure but Cash.
 
 ## Other rules
 - With a threshold of 30, nights 1 to 30 are charged, and night 31 is the first that isn't. Where
@@ -84,6 +87,8 @@
   Taxable rent, in the period in which its refund line is paid in full. Part of a line earns
   nothing, even if the rest is only tax that was wrongly taken on exempt nights. A night on which
   nothing was collected is credited when it becomes refundable.
+- Raising `tax_collected` afterwards is a correction of the book, and may move a credit, even out of
+  a period that was filed.
 - A period's tax due may be negative. It's then carried forward against that authority's later
   periods, with no time limit. Quarters and years follow the calendar. Correcting the book does
   change earlier periods, and so does changing `credits_when_paid`.

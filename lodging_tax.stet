@@ -22,6 +22,7 @@ import ./src/nights
 import ./src/promises
 import ./src/settlements
 import ./src/stays
+import ./src/till { without_cash }
 
 // What the owners enter.
 pub type Book = books.Book
@@ -41,6 +42,7 @@ pub type Exemption = authorities.Exemption
 pub type Threshold = authorities.Threshold
 pub type Usd = money.Usd
 pub type Amount = money.Amount
+pub type Coin = money.Coin
 pub type FourPlaces = money.FourPlaces
 pub type Percent = money.Percent
 
@@ -52,6 +54,7 @@ pub type Night = nights.Night
 pub type Status = exemption.Status
 pub type Settlement = settlements.Settlement
 pub type Balance = ledger.Balance
+pub type RefundBalance = till.RefundBalance
 pub type Filing = filings.Filing
 
 // Why a book is refused.
@@ -71,7 +74,7 @@ pub data Account {
   nights: List<NightTax>,        // each booking's in turn
   refunds: List<Settlement>,     // what has fallen due to payers, paid or not
   back_taxes: List<Settlement>,  // what has fallen due from them for broken agreements
-  refunds_owed: List<Balance>,
+  refunds_owed: List<RefundBalance>,
   back_taxes_owed: List<Balance>,
   filings: List<Filing>,
 }
@@ -89,7 +92,7 @@ pub fn assess(take book: Book, as_of: Date) -> Assessment fails Mistake {
     result.as_of == as_of
       and result.accounts.size == entered.authorities.size
       and every index, authority in entered.authorities {
-        result.accounts[index] == account_for(authority, facts)
+        result.accounts[index] == account_for(authority, facts, entered.smallest_coin else 0.01)
           and result.accounts[index].keeps_the_rules(authority, facts)
       }
   }
@@ -128,14 +131,14 @@ pub fn assess(take book: Book, as_of: Date) -> Assessment fails Mistake {
   book.unify_spellings()
   mistakes.check(book)
 
-  Book { authorities, bookings, agreements, payments } = take book
+  Book { authorities, bookings, agreements, payments, smallest_coin } = take book
   facts = Facts(bookings, agreements, payments, as_of)
-  accounts = authorities.map(authority => account_for(authority, facts))
+  accounts = authorities.map(authority => account_for(authority, facts, smallest_coin else 0.01))
   refuse_overpayments(accounts, facts)
   prove every account in accounts { account.is_balanced(facts) } by {
     ledger.balances_unless_overpaid(
       account.refunds,
-      account.refunds_owed,
+      without_cash(account.refunds_owed),
       facts.payments_of(account.authority, :refund),
     )
     ledger.balances_unless_overpaid(
@@ -189,7 +192,7 @@ spec fn Account.is_never_overpaid(self, facts: Facts) -> Bool {
 }
 
 spec fn Account.is_balanced(self, facts: Facts) -> Bool {
-  ledger.is_balanced(@refunds, @refunds_owed, facts.payments_of(@authority, :refund))
+  ledger.is_balanced(@refunds, without_cash(@refunds_owed), facts.payments_of(@authority, :refund))
     and ledger.is_balanced(@back_taxes, @back_taxes_owed, facts.payments_of(@authority, :back_tax))
 }
 
@@ -212,7 +215,7 @@ spec fn Account.keeps_the_rules(self, authority: Authority, facts: Facts) -> Boo
 
   payments_are_applied = ledger.are_paid_oldest_first(@refunds, paid_out)
     and ledger.are_paid_oldest_first(@back_taxes, taken_in)
-    and ledger.are_balances_of(@refunds_owed, @refunds)
+    and ledger.are_balances_of(without_cash(@refunds_owed), @refunds)
     and ledger.are_balances_of(@back_taxes_owed, @back_taxes)
 
   tax_and_waiting_credits = @nights.sum(taxed => taxed.tax) + timing.waiting(@nights)
@@ -241,7 +244,7 @@ spec fn Account.keeps_the_rules(self, authority: Authority, facts: Facts) -> Boo
 }
 
 // This is given no other authority, which is what keeps their thresholds apart.
-fn account_for(authority: Authority, facts: Facts) -> Account {
+fn account_for(authority: Authority, facts: Facts, coin: Coin) -> Account {
   claim result.keeps_the_rules(authority, facts)
 
   taxed = levy.tax_nights(authority, facts)
@@ -254,7 +257,7 @@ fn account_for(authority: Authority, facts: Facts) -> Account {
     authority: authority.name,
     stays: authority.exemption.map(rule => crossings.list(rule, facts.occupancy.stays, facts.as_of))
       else [],
-    refunds_owed: ledger.balances(refunds),
+    refunds_owed: till.with_cash(ledger.balances(refunds), coin),
     back_taxes_owed: ledger.balances(back_taxes),
     filings: filings.list(authority.filing, taxed, timing, paid_out, taken_in, facts.as_of),
     nights: taxed,

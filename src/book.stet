@@ -1,9 +1,9 @@
-// All that the owners enter: the authorities, the bookings, the written agreements and the
-// payments.
+// All that the owners enter: the authorities, the bookings, the written agreements, the payments
+// and the till's smallest coin.
 import json { Json }
 import time { Date }
 import ./authority { Authority }
-import ./money { Amount }
+import ./money { Amount, Coin }
 import ./names
 
 pub data Book {
@@ -11,6 +11,7 @@ pub data Book {
   bookings: List<Booking>,  // in any order
   agreements: List<Agreement> = [],
   payments: List<Payment> = [],  // in any order
+  smallest_coin: Coin? = none,   // With none, the till pays to the cent.
 }
 
 pub type Name = Text where not it.is_blank(), "can't be blank"

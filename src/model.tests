@@ -7,9 +7,9 @@ import ./cashiers { Cashier }
 import ./crossings { Outcome, Progress }
 import ./exemption { Status }
 import ./filings { Filing }
-import ../lodging_tax { Balance, assess }
+import ../lodging_tax { Balance, RefundBalance, assess }
 import ./mistakes { Mistake }
-import ./money { Usd }
+import ./money { Coin, Usd }
 import ./motels { Motel, Offset, Rule, last_offset }
 import ./nights { Night }
 import ./settlements { Settlement }
@@ -381,6 +381,16 @@ fn outstanding(lines: [Settlement]) -> List<Balance> {
   })
 }
 
+// Counts out dollars and then coins, for as long as that doesn't pay more than is owed.
+fn count_out(balance: Balance, smallest_coin: Coin?) -> RefundBalance {
+  Balance { since, payer, amount } = balance
+  coin = smallest_coin else return RefundBalance { since, payer, amount, cash: amount }
+  var cash: Usd = 0
+  while cash + 1 <= amount { cash += 1 }
+  while cash + coin <= amount { cash += coin }
+  RefundBalance { since, payer, amount, cash }
+}
+
 fn tally<T: Key + Copy>(items: [T]) -> Map<T, Int> {
   var counts = Map<T, Int>()
   for item in items { counts.increment(item) }
@@ -412,7 +422,8 @@ fn expect_the_clerks_account(motel: Motel, book: Book, offset: Int) {
   expect account.refunds.map(refund => refund.due_on).is_sorted()
   expect account.back_taxes.map(back_tax => back_tax.due_on).is_sorted()
 
-  expect account.refunds_owed == outstanding(account.refunds)
+  expect account.refunds_owed
+    == outstanding(account.refunds).map(balance => count_out(balance, book.smallest_coin))
   expect account.back_taxes_owed == outstanding(account.back_taxes)
 }
 

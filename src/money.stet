@@ -1,9 +1,12 @@
-// Amounts of money, and the only two places where cents are rounded.
+// Amounts of money, and the only three places where cents are rounded.
 
 pub type Usd = Decimal(2)
 
 // An amount that the owners enter. The upper bound keeps totals of them within 64 bits.
 pub type Amount = Usd where 0 <= it <= 1_000_000_000
+
+pub type Coin = Usd
+  where it.units is 1 | 5 | 10 | 25 | 100, "must be 0.01, 0.05, 0.10, 0.25 or 1.00"
 
 pub type FourPlaces = Decimal(4)
 pub type Percent = FourPlaces where 0 <= it <= 100
@@ -30,6 +33,12 @@ pub fn share(amount: Amount, count: Int, index: Int) -> Amount {
 
   odd_cent = if index < amount.units % count { 1 } else { 0 }
   Usd.units(amount.units / count + odd_cent)
+}
+
+// Returns as much of `amount` as can be paid in whole coins. The coin above may be nearer, but a
+// refund can't be more than the tax that was collected.
+pub fn in_coins(amount: Usd, coin: Coin) -> Usd {
+  Usd.units(amount.units - amount.units.floor_mod(coin.units))
 }
 
 expect to_cents(percent_of(50, 6.25)) == 3.13

@@ -3,7 +3,7 @@
 import time { Date }
 import ./authority { Authority, Exemption, Frequency, RateChange }
 import ./book { Agreement, Book, Booking, Name, Party, RoomChange }
-import ./money { Amount, Usd }
+import ./money { Amount, Coin, Usd }
 import ./samples { day }
 
 // A motel's days are counted from six days before the end of a month.
@@ -11,6 +11,14 @@ pub table Season | first_day: Int {
   end_of_year    | 360
   end_of_quarter | 85
   end_of_month   | 26
+}
+
+table Till | smallest_coin: Coin {
+  pennies  | 0.01
+  nickels  | 0.05
+  dimes    | 0.10
+  quarters | 0.25
+  dollars  | 1.00
 }
 
 // By this day, every stay has either ended or crossed its threshold.
@@ -52,7 +60,13 @@ pub data Rule {
   filing: Frequency,
 }
 
-pub type Motel { pub rule: Rule, season: Season, visits: [Visit?; 10], promises: [Promise?; 4] }
+pub type Motel {
+  pub rule: Rule,
+  season: Season,
+  visits: [Visit?; 10],
+  promises: [Promise?; 4],
+  till: Till?,
+}
 
 pub fn Motel.date(self, offset: Int) -> Date { day(@season.first_day + offset) }
 
@@ -86,7 +100,12 @@ pub fn Motel.book(self) -> Book {
   bookings = visits.map(visit => @booking(visit))
   holders = bookings.flat_map(booking => booking.holders())
   agreements = @promises.filter_map(slot => @agreement(try slot, holders))
-  Book { authorities: [@authority("State", @rule)], bookings, agreements }
+  Book {
+    authorities: [@authority("State", @rule)],
+    bookings,
+    agreements,
+    smallest_coin: @till?.smallest_coin,
+  }
 }
 
 pub fn Motel.book_with_town(self, rule: Rule) -> Book {

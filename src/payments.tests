@@ -1,7 +1,7 @@
 // Examples of payments, through the whole library. A night's state tax is $5.
 import ./authority { Authority, Exemption }
 import ./book { Book, Booking, Party }
-import ../lodging_tax { Account, Balance, Usd, assess }
+import ../lodging_tax { Account, Amount, Balance, Coin, RefundBalance, Usd, assess }
 import ./samples { agreement, day, refund }
 
 const state = Authority { ..samples.state, percent: 6.25 }
@@ -131,8 +131,8 @@ test "back tax that's in tax_collected can't be paid again" {
     == "payments[0]: amount is more than the 20.00 that was still owed on 2027-03-03"
 }
 
-fn balance(payer: Party, amount: Usd, since: Int) -> Balance {
-  Balance { since: day(since), payer, amount }
+fn balance(payer: Party, amount: Usd, since: Int) -> RefundBalance {
+  RefundBalance { since: day(since), payer, amount, cash: amount }
 }
 
 test "with no payments, all of a refund is owed" {
@@ -158,7 +158,7 @@ test "a payer has one balance, which dates from the oldest line that isn't paid 
 test "a guest may owe and be owed at once" {
   result = account(dees_book())
   expect result.refunds_owed == [balance(dee, 150, april(24))]
-  expect result.back_taxes_owed == [balance(dee, 20, february(6))]
+  expect result.back_taxes_owed == [Balance { since: day(february(6)), payer: dee, amount: 20 }]
 }
 
 test "balances are in the order of their lines" {
@@ -246,4 +246,65 @@ test "a credit doesn't wait for the payer's later lines" {
 test "a payment before the first period is refused where credits wait, too" {
   expect verdict(crediting_when_paid(anns_book([refund(ann, 0, 150)])))
     == "payments[0]: amount is more than the 0.00 that was still owed on 2026-12-31"
+}
+
+// All that was `collected` falls due to Ann on February 2.
+fn till_book(collected: Amount, smallest_coin: Coin?) -> Book {
+  booking = Booking { ..stay("Ann Lee", 4), tax_collected: Map.of_pairs([("State", collected)]) }
+  Book { authorities: [state], bookings: [booking], smallest_coin }
+}
+
+fn amounts_and_cash(book: Book) -> List<(Usd, Usd)> {
+  account(book).refunds_owed.map(row => (row.amount, row.cash))
+}
+
+fn cash_for(collected: Amount, smallest_coin: Coin) -> Usd {
+  [row] = account(till_book(collected, smallest_coin)).refunds_owed else panic("Ann has one row")
+  expect (row.since, row.payer, row.amount) == (day(february(2)), ann, collected)
+  row.cash
+}
+
+test cash_for {
+  71.87, 0.05  => 71.85
+  71.86, 0.05  => 71.85
+  71.85, 0.05  => 71.85
+  71.81, 0.05  => 71.80
+  102.37, 0.25 => 102.25
+  102.35, 0.10 => 102.30
+  102.50, 1.00 => 102.00
+  102.37, 0.01 => 102.37
+}
+
+test "cash isn't rounded up to a nearer coin, since that much couldn't be paid" {
+  expect cash_for(each(71.88, 71.89), 0.05) == 71.85
+  expect cash_for(0.99, 1.00) == 0
+  expect verdict(Book { ..till_book(71.89, 0.05), payments: [refund(ann, february(3), 71.90)] })
+    == "payments[0]: amount is more than the 71.89 that was still owed on 2027-02-03"
+}
+
+test "with no smallest coin, cash is the whole amount" {
+  expect amounts_and_cash(till_book(71.87, none)) == [(71.87, 71.87)]
+}
+
+test "the cents that the till can't pay stay owed, and may be paid in another way" {
+  var book = till_book(71.87, 0.05)
+  book.payments.push(refund(ann, february(3), 71.85))
+  expect amounts_and_cash(book) == [(0.02, 0)]
+  book.payments.push(refund(ann, february(9), 0.02))
+  expect amounts_and_cash(book).is_empty()
+}
+
+test "a row's cash is rounded once, and not line by line" {
+  var book = till_book(175.35, 0.05)
+  book.bookings[0].rent = :nightly(80.16)
+  book.bookings[0].check_out = day(february(8))
+  expect account(book).refunds.map(line => line.amount) == [150.30, 5.01, 5.01, 5.01, 5.01, 5.01]
+  expect amounts_and_cash(book) == [(175.35, 175.35)]
+}
+
+test "each authority's cash is rounded by itself" {
+  var book = Book { ..anns_book([]), authorities: [state, town], smallest_coin: 0.05 }
+  book.bookings[0].tax_collected = Map.of_pairs([("State", 102.01), ("Town", 60.06)])
+  expect assess(book, day(april(30))).accounts.map(it => it.refunds_owed.map(row => row.cash))
+    == [[102.00], [60.05]]
 }

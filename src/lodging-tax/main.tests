@@ -110,7 +110,7 @@ test "what's owed in the example, once Ann has had part of her refund" with scen
     printed = json.parse(run_command("json paid.json --as-of 2027-02-28").stdout)
     state = printed.at("accounts").item(0)
     expect state.at("refunds_owed").item(1).json()
-      == `{"since":"2027-02-02","payer":{"person":"Ann Lee"},"amount":1.89}`
+      == `{"since":"2027-02-02","payer":{"person":"Ann Lee"},"amount":1.89,"cash":1.89}`
     expect state.at("back_taxes_owed").json()
       == `[{"since":"2027-02-06","payer":{"person":"Dee Park"},"amount":37.50}]`
   })
@@ -206,6 +206,20 @@ test "so is a mistake in a payment" with scenarios {
       == "lodging-tax: payments[0]: amount must be more than zero\n"
     for amount in ["-1", "0.001", "1000000000.01"] {
       expect complaint(`"agreements"`, with_refund(amount)).contains("payments[0].amount")
+    }
+  })
+}
+
+test "so is a coin that isn't one of the five" with scenarios {
+  with_tool(() => {
+    for coin in ["0", "0.03", "5.00", "0.50", "-0.05"] {
+      expect complaint(`"agreements"`, `"smallest_coin": ` + coin + `, "agreements"`)
+        == "lodging-tax: \"smallest_coin\": must be 0.01, 0.05, 0.10, 0.25 or 1.00\n"
+    }
+
+    for coin in ["0.051", "1e30", `"nickel"`, "true"] {
+      expect complaint(`"agreements"`, `"smallest_coin": ` + coin + `, "agreements"`)
+        .contains("smallest_coin")
     }
   })
 }

@@ -1,5 +1,7 @@
 // Lays out an assessment as plain-text tables, one for each authority.
-import lodging_tax { Account, Assessment, Balance, Filing, Outcome, Party, Settlement, Status }
+import lodging_tax {
+  Account, Assessment, Balance, Filing, Outcome, Party, RefundBalance, Settlement, Status,
+}
 import printf
 import time { Date }
 import unicode { Align }
@@ -69,7 +71,7 @@ pub fn refunds(assessment: Assessment) -> Text {
 
 pub fn owed(assessment: Assessment) -> Text {
   for_each_authority(assessment, account => {
-    balance_section("{account.authority}: refunds to pay", account.refunds_owed)
+    refund_balance_section("{account.authority}: refunds to pay", account.refunds_owed)
       + "\n"
       + balance_section("{account.authority}: back tax to collect", account.back_taxes_owed)
   })
@@ -164,6 +166,14 @@ fn settlement_section(title: Str, settlements: [Settlement]) -> Text {
 }
 
 fn balance_section(title: Str, balances: [Balance]) -> Text {
+  section(title, [left("Since"), left("Payer"), right("Amount")], balances.map(balance => [
+    "{balance.since}",
+    party_text(balance.payer),
+    "{balance.amount}",
+  ]))
+}
+
+fn refund_balance_section(title: Str, balances: [RefundBalance]) -> Text {
   section(title, [left("Since"), left("Payer"), right("Amount")], balances.map(balance => [
     "{balance.since}",
     party_text(balance.payer),

@@ -50,7 +50,9 @@ fn run(options: Options) {
   }
 
   as_of = options.as_of else today()
-  assessment = lodging_tax.assess(json.decode_strict<Book>(text), as_of) catch e {
+  book = json.decode_strict<Book>(text) catch e { fail Failure { exit_code: 1, message: "{e}" } }
+  shows_cash = book.smallest_coin is not none
+  assessment = lodging_tax.assess(book, as_of) catch e {
     fail Failure { exit_code: 1, message: "{e}" }
   }
 
@@ -58,7 +60,7 @@ fn run(options: Options) {
     :stays(_) => report.stays(assessment)
     :nights(_) => report.nights(assessment)
     :refunds(_) => report.refunds(assessment)
-    :owed(_) => report.owed(assessment)
+    :owed(_) => report.owed(assessment, shows_cash)
     :filings(_) => report.filings(assessment)
     :json(_) => json.encode(assessment) + "\n"
   }

@@ -116,6 +116,105 @@ test "what's owed in the example, once Ann has had part of her refund" with scen
   })
 }
 
+const nickels = `"smallest_coin": 0.05`
+
+// Writes till.json, with these `fields` and the state as its one authority.
+fn write_book(fields: [Str]) {
+  state = `"authorities": [{"name": "State", "percent": 6.25, "filing": "monthly", "exemption": {`
+    + `"after_nights": 30, "refunds_earlier_nights": true, `
+    + `"honors_agreements": true, "counts_company_rooms": true}}]`
+  write_file("till.json", `{` + state + ", " + fields.join(", ") + `}`)
+}
+
+fn anns_stay(collected: Str) -> Text {
+  `"bookings": [{"guest": "Ann Lee", "room": "4", "check_in": "2027-01-04", `
+    + `"rent": {"nightly": 80}, "tax_collected": {"State": `
+    + collected
+    + `}}]`
+}
+
+fn till_report(command: Str) -> Text {
+  result = run_command("{command} till.json --as-of 2027-04-30")
+  expect result.exit_code == 0 and result.stderr == ""
+  result.stdout
+}
+
+fn expect_owed(refunds: Str, back_tax: Str = "None.") {
+  expect till_report("owed")
+    == "As of the night of 2027-04-30\n\n"
+      + "State: refunds to pay\n{refunds}\n\nState: back tax to collect\n{back_tax}\n"
+}
+
+test "with a smallest coin, refunds to pay have a Cash column" with scenarios {
+  with_tool(() => {
+    write_book([anns_stay("71.87"), nickels])
+    refunds = """
+      Since       Payer    Amount   Cash
+      2027-02-02  Ann Lee   71.87  71.85
+      """
+    expect_owed(refunds)
+    expect till_report("json").contains(`"amount":71.87,"cash":71.85}`)
+  })
+}
+
+test "so they do if that coin is a penny" with scenarios {
+  with_tool(() => {
+    write_book([anns_stay("102.37"), `"smallest_coin": 0.01`])
+    refunds = """
+      Since       Payer    Amount    Cash
+      2027-02-02  Ann Lee  102.37  102.37
+      """
+    expect_owed(refunds)
+  })
+}
+
+test "with no smallest coin, only the JSON has cash" with scenarios {
+  with_tool(() => {
+    write_book([anns_stay("71.87")])
+    refunds = """
+      Since       Payer    Amount
+      2027-02-02  Ann Lee   71.87
+      """
+    expect_owed(refunds)
+    expect till_report("json").contains(`"amount":71.87,"cash":71.87}`)
+  })
+}
+
+test "a row with no cash to pay is listed until it's paid" with scenarios {
+  with_tool(() => {
+    to_ann = `{"authority": "State", "payer": {"person": "Ann Lee"}, "kind": "refund", `
+    in_cash = to_ann + `"on": "2027-02-03", "amount": 71.85}`
+    by_check = to_ann + `"on": "2027-02-09", "amount": 0.02}`
+    write_book([anns_stay("71.87"), nickels, `"payments": [` + in_cash + "]"])
+    refunds = """
+      Since       Payer    Amount  Cash
+      2027-02-02  Ann Lee    0.02  0.00
+      """
+    expect_owed(refunds)
+
+    write_book([anns_stay("71.87"), nickels, `"payments": [` + "{in_cash}, {by_check}]"])
+    expect_owed("None.")
+  })
+}
+
+test "back tax has no cash figure" with scenarios {
+  with_tool(() => {
+    bookings = `"bookings": [{"guest": "Dee", "room": "7", "rent": {"nightly": 80.16}, `
+      + `"check_in": "2027-01-25", "check_out": "2027-02-06"}]`
+    agreements = `"agreements": [{"signed_by": {"person": "Dee"}, "signed_on": "2027-01-25", `
+      + `"check_in": "2027-01-25", "check_out": "2027-03-25"}]`
+    write_book([bookings, agreements, nickels])
+    back_tax = """
+      Since       Payer  Amount
+      2027-02-06  Dee     60.12
+      """
+    expect_owed("None.", back_tax)
+    expect till_report("json").contains(
+      `"back_taxes_owed":[{"since":"2027-02-06","payer":{"person":"Dee"},"amount":60.12}]`
+    )
+  })
+}
+
 test "the example's filings" with scenarios {
   with_tool(() => {
     expected = """

@@ -69,9 +69,9 @@ pub fn refunds(assessment: Assessment) -> Text {
   })
 }
 
-pub fn owed(assessment: Assessment) -> Text {
+pub fn owed(assessment: Assessment, shows_cash: Bool) -> Text {
   for_each_authority(assessment, account => {
-    refund_balance_section("{account.authority}: refunds to pay", account.refunds_owed)
+    refund_balance_section("{account.authority}: refunds to pay", account.refunds_owed, shows_cash)
       + "\n"
       + balance_section("{account.authority}: back tax to collect", account.back_taxes_owed)
   })
@@ -173,12 +173,15 @@ fn balance_section(title: Str, balances: [Balance]) -> Text {
   ]))
 }
 
-fn refund_balance_section(title: Str, balances: [RefundBalance]) -> Text {
-  section(title, [left("Since"), left("Payer"), right("Amount")], balances.map(balance => [
-    "{balance.since}",
-    party_text(balance.payer),
-    "{balance.amount}",
-  ]))
+fn refund_balance_section(title: Str, balances: [RefundBalance], shows_cash: Bool) -> Text {
+  var columns: List<Column> = [left("Since"), left("Payer"), right("Amount")]
+  if shows_cash { columns.push(right("Cash")) }
+
+  section(title, columns, balances.map(balance => {
+    var cells: List<Text> = ["{balance.since}", party_text(balance.payer), "{balance.amount}"]
+    if shows_cash { cells.push("{balance.cash}") }
+    cells
+  }))
 }
 
 table party_text(party: Party) -> Text {

@@ -1,6 +1,6 @@
 // Checks the whole library on generated motels, against a plain model and the rules in NOTES.md.
 import unicode
-import ./book { Book, Booking, Name, Party, RoomChange }
+import ./book { Book, Booking, Name, Party, Payment, RoomChange }
 import ./cashiers { Cashier }
 import ./exemption { Status }
 import ../lodging_tax { Account, assess }
@@ -152,6 +152,27 @@ test "each credit is used once, or waits for its line" (motel: Motel, cashier: C
 
   expect result.filings.sum(it => it.to_pay) - (result.filings.last()?.carried_forward else 0)
     == result.nights.sum(it => it.tax) + waiting.sum(it => it.full_tax)
+}
+
+test "the smallest coin changes no figure but Cash" (motel: Motel, cashier: Cashier) {
+  book = cashier.pay(motel, motel.book())
+  var result = account(motel, book)
+  for edit row in result.refunds_owed { row.cash = row.amount }
+  expect result == account(motel, Book { ..book, smallest_coin: none })
+}
+
+test "each row's cash is accepted as a payment, and leaves none to pay" (motel: Motel) {
+  var book = motel.book()
+  rows = account(motel, book).refunds_owed.filter(row => row.cash > 0)
+  book.payments = rows.map(row => Payment {
+    on: motel.date(last_offset),
+    authority: "State",
+    payer: row.payer,
+    kind: :refund,
+    amount: row.cash,
+  })
+
+  expect account(motel, book).refunds_owed.all(row => row.cash == 0)
 }
 
 fn outcomes(result: Account) -> Map<(Text, Int), Status> {

@@ -88,6 +88,28 @@ assert sum(filing["refunds_paid"] for filing in filings) == 40 * 520 * 70
 assert sum(filing["to_pay"] for filing in filings) == filings[-1]["carried_forward"]
 PYTHON
 
+# Now each of those payments is two cents short, and the till has no pennies.
+python3 - > short.json <<'PYTHON'
+import json
+
+book = json.load(open("repaid.json"))
+book["smallest_coin"] = 0.05
+for payment in book["payments"]:
+    payment["amount"] = round(payment["amount"] - 0.02, 2)
+print(json.dumps(book))
+PYTHON
+
+"$PROGRAM" owed short.json --as-of 2024-12-31 > short.out
+
+python3 - <<'PYTHON'
+import json
+
+rows = [line.split()[-2:] for line in open("short.out") if line[0].isdigit()]
+cents = [[int(figure.replace(".", "")) for figure in row] for row in rows]
+assert sum(amount for amount, _ in cents) == 2 * len(json.load(open("short.json"))["payments"])
+assert all(cash % 5 == 0 and 0 <= amount - cash < 5 for amount, cash in cents)
+PYTHON
+
 # Without --as-of, the date is today's where the motel is. These zones are 25 hours apart.
 echo '{"authorities": [], "bookings": []}' > empty.json
 TZ=EAST-14 "$PROGRAM" stays empty.json > east.out

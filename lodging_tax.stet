@@ -128,6 +128,21 @@ pub fn assess(take book: Book, as_of: Date) -> Assessment fails Mistake {
     }
   }
 
+  // The till can count out each row's cash, and never hands over more than is owed.
+  claim if succeeds {
+    every account in result.accounts {
+      till.are_in_coins(account.refunds_owed, entered.smallest_coin else 0.01)
+    }
+  }
+
+  // The smallest coin changes no other figure: each is as it would be with pennies.
+  claim if succeeds {
+    facts = facts_of(entered.bookings, entered.agreements, entered.payments, as_of)
+    every index, authority in entered.authorities {
+      result.accounts[index].differs_only_in_cash(account_for(authority, facts, 0.01))
+    }
+  }
+
   book.unify_spellings()
   mistakes.check(book)
 
@@ -246,6 +261,7 @@ spec fn Account.keeps_the_rules(self, authority: Authority, facts: Facts) -> Boo
 // This is given no other authority, which is what keeps their thresholds apart.
 fn account_for(authority: Authority, facts: Facts, coin: Coin) -> Account {
   claim result.keeps_the_rules(authority, facts)
+  claim till.are_in_coins(result.refunds_owed, coin)
 
   taxed = levy.tax_nights(authority, facts)
   paid_out = facts.payments_of(authority.name, :refund)
@@ -264,4 +280,9 @@ fn account_for(authority: Authority, facts: Facts, coin: Coin) -> Account {
     refunds,
     back_taxes,
   }
+}
+
+spec fn Account.differs_only_in_cash(self, other: Account) -> Bool {
+  self == Account { ..other, refunds_owed: @refunds_owed }
+    and without_cash(@refunds_owed) == without_cash(other.refunds_owed)
 }

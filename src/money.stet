@@ -38,6 +38,8 @@ pub fn share(amount: Amount, count: Int, index: Int) -> Amount {
 // Returns as much of `amount` as can be paid in whole coins. The coin above may be nearer, but a
 // refund can't be more than the tax that was collected.
 pub fn in_coins(amount: Usd, coin: Coin) -> Usd {
+  claim result.units % coin.units == 0 and amount - coin < result <= amount
+
   Usd.units(amount.units - amount.units.floor_mod(coin.units))
 }
 

@@ -16,10 +16,21 @@ pub data RefundBalance {
 pub RefundBalance is Json
 
 pub fn with_cash(balances: [Balance], coin: Coin) -> List<RefundBalance> {
+  proved require every balance in balances { balance.amount >= 0 }
+
+  claim without_cash(result) == balances and are_in_coins(result, coin)
+
   balances.map(balance => {
     Balance { since, payer, amount } = balance
     RefundBalance { since, payer, amount, cash: money.in_coins(amount, coin) }
   })
+}
+
+// Whether each row's cash is whole coins, is never more than is owed, and leaves less than a coin.
+pub spec fn are_in_coins(rows: [RefundBalance], coin: Coin) -> Bool {
+  every row in rows {
+    row.cash.units % coin.units == 0 and 0 <= row.cash <= row.amount < row.cash + coin
+  }
 }
 
 pub spec fn without_cash(rows: [RefundBalance]) -> [Balance] {

@@ -33,7 +33,7 @@ None.
 | `stays` | When each stay crosses the threshold |
 | `nights` | Each night's tax |
 | `refunds` | Each refund and back tax that has fallen due, and how much of it is paid |
-| `owed` | What each payer is still owed, or still owes, and since when |
+| `owed` | What each payer is still owed, or still owes, and since when, with the [cash](#cash) to hand over |
 | `filings` | Each period's totals, and then its payments, what to send and the credit carried forward |
 | `json` | All of those, for another program |
 
@@ -81,6 +81,20 @@ out. A *party* is `{"person": NAME}` or `{"company": NAME}`.
 Enter back tax either as a payment or in `tax_collected`, and not in both. Only a payment has a
 date, and keeps its line listed.
 
+## Cash
+Beside those lists, the book may have `smallest_coin`, which is 0.01, 0.05, 0.10, 0.25 or 1.00. Each
+"refunds to pay" table then has a last column, Cash: **the row's Amount, rounded down to a whole
+number of those coins.** With nickels, 71.87 and 71.89 are both 71.85. It's never rounded up, since
+a refund can't be more than the tax that was collected. Each row is rounded once, and each
+authority's by itself.
+
+Enter what was handed over as a payment. The odd cents stay listed, with Cash 0.00, until they're
+paid too, as by check or off the next bill. Under `credits_when_paid`, the whole credit for their
+line waits until then. A payment may be for any number of cents, and back tax has no cash figure.
+
+In the library and `json`, each row of `refunds_owed` has `cash`. Without `smallest_coin`, it equals
+`amount`.
+
 ## What the book can't settle
 - **A desk that rounds in some other way.** Tax is rounded once for each bill: a night, a week or
   the whole booking, as the rent is given. If your desk does otherwise, enter `tax_collected`, or a
@@ -123,6 +137,9 @@ Proved of every answer that `assess` gives, taking names as it has matched them:
   settle the oldest lines first. On no day have they come to more than had fallen due. What's paid
   plus what's owed is exactly what has fallen due, and neither is negative. A payer has one row in a
   table of what's owed if something is outstanding, and otherwise none.
+- **Cash.** It's a whole number of the smallest coin, is never negative or more than Amount, and
+  leaves less than one such coin. Without `smallest_coin` it equals Amount. The coin changes no
+  other figure.
 - **Credits.** A refundable night is credited on the day that it becomes so. But under
   `credits_when_paid`, if anything was collected on it, it's credited on the first day from then on
   by which its payer's payments cover its line and their earlier ones.
@@ -153,6 +170,8 @@ The proofs stop short of these, which are only tested:
   accents in a party's; that neither the order of agreements, nor how rooms are divided among them,
   changes what's covered; and that a room that was exempt before any agreement costs no other room
   its cover.
+- On generated motels and coins: that each row's Cash is accepted as a payment, and leaves no more
+  cash to pay.
 - On generated rents and rates: that a long stay gets back just what a desk that rounds by the bill
   would have taken.
 - By examples: just when an agreement renews a room that's past its threshold, which names stay

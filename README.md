@@ -111,38 +111,43 @@ In the library and `json`, each row of `refunds_owed` has `cash`. Without `small
   the rent or the payer changes too, start the new booking on a later day.
 
 ## What's proved, and what's tested
-Proved of every answer that `assess` gives, taking names as it has matched them:
+A night's *full tax* is what it would be with no exemption. A *line* is one refund, or one sum of
+back tax, as `refunds` lists it.
+
+These are proved of every answer that `assess` gives. They take the book as it was entered, and its
+names as they were matched. Reading the book, matching names and printing are only tested.
 - **Nights.** Each booked night so far is listed once, with its booking's guest and payer.
-- **Bills.** The full taxes of a bill's first nights, however many, add up to their percentage tax
-  rounded once, half a cent up, plus their flat taxes. Each night is at the rate of its own date.
+- **Bills.** Tax is rounded once for each bill, half a cent up, even for a bill that's only partly
+  stayed. Each night is at the rate of its own date, with any flat tax on top.
 - **Stays.** Each night is in exactly one stay of its guest, and one of the company that pays, if it
-  has those. A stay lasts just as long as its holder has enough rooms each night, whichever rooms
-  and bookings they are, so changing rooms or renewing never breaks it. Two rooms on one night never
-  share a stay. Every stay that a rule counts is listed, with when it crossed the threshold, how far
-  it has to go, or that it fell short.
+  has those. A stay lasts just as long as that guest or company has enough rooms each night, so
+  changing rooms or renewing never breaks it. Two rooms on one night never share a stay. Every stay
+  that a rule counts is in the answer, with when it crossed the threshold, how far it has to go, or
+  that it fell short. The `stays` command leaves out those that fell short.
 - **Exemptions.** A night after its stay's threshold is exempt. A night that was charged is
-  refundable exactly when the rule refunds earlier nights and a stay that it counts has reached the
-  threshold. Otherwise nothing is refunded on it. No night is exempt for good unless such a stay has
-  reached the threshold.
-- **Agreements.** No other night goes uncharged unless the rule honors agreements, and the night's
-  guest or company had by then signed one for enough nights. It's exempt for now only while one of
-  its stays goes on. No stay's cover begins after its threshold night.
-- **Refunds.** A night's refund is never more than was collected on it, and a booking's never more
-  than the `tax_collected` that was entered, or else the tax charged. What was entered goes to the
-  booking's nights in order, so none reaches a night before the earlier ones have their full tax.
-  With no entry, the refund is only right if the desk took just what was charged.
-- **Payers.** Each refund is exactly that of one payer's nights that fall due on one day, and none
-  is left out. So is back tax, which is the uncollected tax on nights that are taxable again.
-- **Payments.** Those up to the as-of date count, each for its own payer, authority and kind, and
-  settle the oldest lines first. On no day have they come to more than had fallen due. What's paid
-  plus what's owed is exactly what has fallen due, and neither is negative. A payer has one row in a
-  table of what's owed if something is outstanding, and otherwise none.
+  refundable exactly when the rule refunds earlier nights, and one of the night's stays counts and
+  has reached the threshold. Otherwise nothing is refunded on it. No night ends up tax-free unless
+  such a stay has reached the threshold.
+- **Agreements.** Any other night is charged, unless the rule honors agreements and the night's
+  guest or company had by then signed one for enough nights. It's "exempt for now" only while one of
+  its stays goes on. No agreement starts to cover a stay after its threshold night.
+- **Refunds.** A booking never gets back more than its `tax_collected`, or without that, more than
+  the tax that was charged. `tax_collected` is shared among the nights in order, each getting its
+  full tax before the next gets any, and no night gets back more than its share. Nothing proves that
+  those figures are [what your desk really took](#what-the-book-cant-settle).
+- **Payers.** Each line is the exact total of one payer's nights that fall due on one day, and no
+  night is left out. Back tax is the uncollected tax on nights that are taxable again.
+- **Payments.** They settle their payer's oldest lines first. What's paid plus what's owed is
+  exactly what has fallen due, and neither is negative. A payer has one row in a table of what's
+  owed if something is outstanding, and otherwise none. Every call checks that payments never came
+  to more than had fallen due by their date, and refuses the book if they did. A payment counts from
+  its date, for its own authority and kind, but that's only partly proved, and is tested.
 - **Cash.** It's a whole number of the smallest coin, is never negative or more than Amount, and
   leaves less than one such coin. Without `smallest_coin` it equals Amount. The coin changes no
   other figure.
-- **Credits.** A refundable night is credited on the day that it becomes so. But under
-  `credits_when_paid`, if anything was collected on it, it's credited on the first day from then on
-  by which its payer's payments cover its line and their earlier ones.
+- **Credits.** A night is credited on the day that it becomes refundable. But under
+  `credits_when_paid`, if anything was collected on it, it's credited on the day that its line is
+  paid in full.
 - **Filings.** The periods follow the calendar, with no gap or overlap. Each column has exactly the
   amounts that are dated in its period, and tax due is charged less credited plus taxable again.
   Each period brings forward what the one before carried, and uses all of it that it can. Over all
@@ -154,29 +159,34 @@ Those claims are on `assess`, `covered_from`, `counted` and `CreditTiming.date_f
 types `Facts` and `NightTax`. Most of their terms are in [src/promises.stet](src/promises.stet),
 [src/ledger.stet](src/ledger.stet) and [src/filings.stet](src/filings.stet).
 
-The proofs stop short of these, which are only tested:
-- On generated motels, against a [model](src/model.tests) that works one night at a time: that a
-  valid book gets an answer, with no refusal or panic; each night's room and share of the rent;
-  which of a holder's several rooms gets the longest stay; that no stay is listed twice; that an
-  agreement covers all that it should, and no more rooms than it's for; which of a night's two stays
-  decides whether its agreement was kept, and sets the date that it falls due; the count and dates
-  of the nights beside a refund or back tax; the dates and order of the rows of what's owed; and
-  which payment is named as too large, with how much was owed.
-- On generated motels, by their own tests: that later nights never change an ended period or a
-  refund that was due; that later payments never change an ended period, and no payment changes a
-  night's figures; that renewing in the same room changes no night's status; that a booking
-  is never charged again once its tax has stopped, so that entering just the tax that was charged
-  changes nothing; that case and spacing in names change nothing, nor punctuation, symbols and
-  accents in a party's; that neither the order of agreements, nor how rooms are divided among them,
-  changes what's covered; and that a room that was exempt before any agreement costs no other room
-  its cover.
-- On generated motels and coins: that each row's Cash is accepted as a payment, and leaves no more
-  cash to pay.
-- On generated rents and rates: that a long stay gets back just what a desk that rounds by the bill
-  would have taken.
-- By examples: just when an agreement renews a room that's past its threshold, which names stay
-  apart, reading the book, refusing its mistakes, adding the library to another project, and all
-  that the command prints.
+The rest is only tested. Generated motels are compared with a [model](src/model.tests) that works
+one night at a time, which checks:
+- That a valid book gets an answer, with no refusal or panic.
+- Each night's room and share of the rent.
+- Which of a guest's or company's several rooms gets the longest stay, and that no stay is listed
+  twice.
+- That an agreement covers all that it should, and no more rooms than it's for.
+- For a night that's in both a guest's stay and a company's, which one decides whether its agreement
+  was kept, and when its refund or back tax falls due.
+- The count and dates of the nights beside a line, and the dates and order of the rows in `owed`.
+- Which payments count, and which one is named as too large, with how much was owed.
+
+Other tests on generated books check that:
+- Later nights and payments never change an ended period, and later nights never change a refund
+  that was due. No payment changes a night's figures.
+- Renewing in the same room changes no night's status.
+- A booking is never charged again once its tax has stopped, so entering just the tax that was
+  charged changes nothing.
+- Spacing in names changes nothing, nor does the case of the letters A to Z. Nor do punctuation,
+  symbols and accents in a party's name.
+- Neither the order of agreements, nor how rooms are divided among them, changes what's covered. A
+  room that was exempt before any agreement costs no other room its cover.
+- Each row's Cash is accepted as a payment, and leaves no more cash to pay.
+- A long stay gets back just what a desk that rounds by the bill would have taken.
+
+Only examples test when an agreement renews a room that's past its threshold, which names stay
+apart, reading the book, refusing its mistakes, adding the library to another project, and all that
+the command prints.
 
 The limits on amounts, rates and thresholds are checked as the book is read. Overflow and indexes
 are checked at run time where they aren't proved safe, and would stop the program.

@@ -64,3 +64,74 @@ it says otherwise, each has the authority above, and a check-in on January 4 at 
    collected and refunded, February credits 150.00. Raising it to 150.00 takes that credit away.
 10. **A payment that's entered twice counts twice,** if both fit in what's owed. The same 50.00
     twice leaves 50.00 of a 150.00 refund, with no warning.
+
+## 2027-01-08, a second review, at 40fc4ce
+One bug was found: room numbers can change the tax and the refunds. The code is as it was in the
+review above, so that one's bug is still open too.
+
+### What was tried
+- 1,000 generated motels whose guests often arrive together, with rate changes, flat taxes and all
+  three kinds of rent. Renumbering the rooms changed the total tax on 52 of them (see the bug).
+  Renaming a party or adding strangers changed nothing, and agreements never raised the total tax.
+- On the same motels, each night's rent and full tax matched a sum in exact fractions, and the
+  figures in `nights` and `stays` matched `json`. Paying every line left nothing owed and the right
+  Taxable rent, and a payment on the as-of date counted.
+- The library from another project, with books made in code, a refusal, and books and answers
+  written to JSON and read back.
+- About 50 odd ways to write a value, such as "1,080", 80.005, two rents, null or February 30. Each
+  was read rightly or refused. Also 15 pairs of whole names, and today's date in four time zones.
+- Ten years of 40 rooms under five authorities with 120 rate changes each, an airline with 73,000
+  stays and 522 agreements, and a check-in typed as the year 0027. The slowest took 0.7 s and 483 MB.
+
+### Bugs
+1. **When two rooms are taken on one day at one rent, their numbers decide the tax and the refund.**
+
+   ```json
+   {"authorities": [{"name": "State", "percent": 6.25, "filing": "monthly", "exemption": {
+      "after_nights": 30, "refunds_earlier_nights": true,
+      "honors_agreements": true, "counts_company_rooms": true}}],
+    "bookings": [
+      {"guest": "Bob", "room": "2", "check_in": "2027-01-04", "check_out": "2027-02-13",
+       "rent": {"nightly": 80}, "paid_by": {"company": "Acme"}},
+      {"guest": "Cy", "room": "1", "check_in": "2027-01-04", "check_out": "2027-01-09",
+       "rent": {"nightly": 80}, "paid_by": {"company": "Acme"}}]}
+   ```
+
+   - **The right answer,** as of 2027-04-30, is a refund of 150.00 for Bob's first 30 nights, and
+     25.00 of tax for Cy's 5. NOTES.md says that a company's rooms are counted "whichever rooms they
+     are", and that "one room for 40 nights and a second for 5 of them are a stay of 40 and a stay
+     of 5". By its rule 5, the stay of 5 is taxed. No rule gives a room's number any weight.
+   - **The program** refunds 175.00 for 35 nights, and files no tax overall, with no warning. With
+     the two room numbers swapped, it gives the right answer. If Cy stays 29 nights, it refunds
+     295.00, and 145.00 too little is filed. Bob in room 9 and Cy in room 10 go wrong too.
+   - **It can also pay the wrong person.** Take the same rooms and dates, with Ann as the guest of
+     both and no company. She pays for room 2, and the person Joan pays for room 1. Ann should get
+     150.00, as she does with the numbers swapped. The program gives her 125.00, and Joan 25.00.
+
+### For the owner to decide
+These follow a written rule, or could fairly be wanted, so they aren't counted as bugs. Unless it
+says otherwise, each has the authority above, and a check-in on January 4 at 80.00 nightly.
+1. **A cheaper short room takes the long stay,** by the rule "cheapest first". In the bug's book,
+   with Cy at 60.00, Acme gets 168.75 and no night is taxed, even with Bob in room 1. A guest with a
+   room at 120.00 for 40 nights, and one at 40.00 for the first 5, gets 200.00 and not 225.00.
+2. **Back tax for agreements that were kept.** Earlier nights aren't refunded. Acme signs for Bob's
+   nights 1 to 35, and for Cy's nights 20 to 59, and both stay just as promised. On the day that
+   Bob leaves, Acme owes 80.00 for a broken agreement.
+3. **A company's agreement does nothing if `counts_company_rooms` is false,** even with one guest
+   throughout and `honors_agreements` true. Where earlier nights aren't refunded, Bob's 60 agreed
+   nights are taxed 150.00. Neither README.md nor NOTES.md says so.
+4. **Back tax is asked for on the morning of a renewal.** Dee signs for 60 nights, and books by the
+   week. On January 11, until her second week is entered, `owed` says to collect 35.00. If that's
+   entered as a payment and she then renews, the book is refused.
+5. **Back tax can be asked for twice.** Dee books 7 nights and then 5, and leaves owing 60.00. If
+   all of it is entered in her last booking's `tax_collected`, `owed` still asks for 35.00.
+6. **A `tax_collected` that isn't kept up cuts the refund, but not the credit.** With no check-out
+   and just the first week's 35.00 entered, the guest gets 35.00, and the motel is credited 150.00.
+7. **Prepaid tax can't be handed back at once.** A guest pays 300.00 of tax for 60 nights. On night
+   30 only 150.00 is owed, and a payment of all 300.00 on that day is refused, even as of April 30.
+8. **A rate change drops the flat tax unless it's repeated.** With `per_night` 2.00, a change that
+   gives only `on` and `percent` ends the 2.00, with no warning.
+9. **Rooms "4" and "04" are two rooms.** One booking of 40 nights, entered once under each, is
+   accepted and refunded 300.00.
+10. **Greek names lose their accents in capitals.** "Νίκος Παππάς" for 20 nights and then "ΝΙΚΟΣ
+    ΠΑΠΠΑΣ" for 20 are two guests, who get no refund. So are the Russian "Пётр" and "Петр".

@@ -1,11 +1,7 @@
 # Notes
 
 ## Open questions
-1. **Is it right that Cash is never rounded up?** The ticket asks for Cash "as near to Amount as we
-   can pay", and none of its cases is nearer to the coin above. Amount is all that's left of the tax
-   that was collected, so handing over more would break rule 4, and that payment would be refused.
-   So with nickels, 71.89 is 71.85 and not 71.90, and 0.04 stays owed. To round up, the book would
-   need a way to enter the extra cents as something other than a refund of tax.
+None.
 
 ## Rules that must always hold
 1. Changing rooms or renewing weekly never breaks a stay. Only a night away does.
@@ -20,8 +16,8 @@
    and neither is ever negative.
 9. Each credit is used once: all periods' To pay, less the last Carried forward, is the nights' tax
    plus the credits still waiting for a refund to be paid.
-10. Cash is a whole number of the smallest coin, and is less than one such coin from Amount. By rule
-    4, it's never more than Amount.
+10. Cash is a whole number of the smallest coin, and is less than one such coin from Amount. It's
+    never rounded up, even where the coin above is nearer.
 11. `smallest_coin` changes no figure but Cash.
 
 ## Other rules

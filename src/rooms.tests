@@ -1,0 +1,111 @@
+// Guests and companies with several rooms at once, through the whole library.
+import time { Date }
+import ./authority { Authority, Exemption }
+import ./book { Agreement, Book, Booking, Party }
+import ../lodging_tax { Account, Usd, assess }
+import ./samples { day }
+
+const acme: Party = :company("Acme")
+
+// Night 1 is January 4.
+fn night(number: Int) -> Date { day(3 + number) }
+
+// Acme pays $80 for each night from `first` to `last`, and the tax on that is $5.
+fn stay(guest: Str, room: Str, first: Int, last: Int) -> Booking {
+  Booking {
+    guest,
+    paid_by: acme,
+    room,
+    check_in: night(first),
+    check_out: night(last + 1),
+    rent: :nightly(80),
+  }
+}
+
+fn signed(first: Int, last: Int, signed_by: Party = acme) -> Agreement {
+  Agreement {
+    signed_by,
+    signed_on: night(first),
+    check_in: night(first),
+    check_out: night(last + 1),
+  }
+}
+
+fn account(
+  bookings: List<Booking>,
+  agreements: List<Agreement> = [],
+  refunds_earlier_nights: Bool = true,
+  as_of: Int = 117,
+) -> Account {
+  rule = samples.state.exemption else panic("the state has a rule")
+  state = Authority {
+    ..samples.state,
+    percent: 6.25,
+    exemption: Exemption { ..rule, refunds_earlier_nights },
+  }
+
+  assess(Book { authorities: [state], bookings, agreements }, night(as_of)).accounts[0]
+}
+
+fn Account.tax(self) -> Usd { @nights.sum(taxed => taxed.tax) }
+
+fn in_either_order(bookings: List<Booking>) -> List<Booking> {
+  if each(true, false) { bookings } else { bookings.reversed() }
+}
+
+fn either_numbering() -> (Str, Str) { each(("1", "2"), ("2", "1")) }
+
+fn expect_only_bobs_refund(bookings: List<Booking>, tax: Usd) {
+  result = account(in_either_order(bookings))
+  expect result.refunds.map(it => (it.payer, it.amount, it.nights, it.due_on))
+    == [(acme, 150, 30, night(30))]
+  expect result.tax() == tax
+}
+
+test "of two rooms that are taken together, the short one is taxed" {
+  (short, long) = either_numbering()
+  bob = stay("Bob", long, 1, 40)
+  expect_only_bobs_refund([stay("Cy", short, 1, 5), bob], tax: 25)
+  expect_only_bobs_refund(
+    [Booking { ..stay("Cy", short, 1, 5), rent: :nightly(60) }, bob],
+    tax: 18.75,
+  )
+  expect_only_bobs_refund([stay("Cy", short, 1, 29), bob], tax: 145)
+}
+
+test "so it is if the long one is renewed weekly, even on the day that the other is given up" {
+  (short, long) = either_numbering()
+  weeks = List.filled_by(6, week => stay("Bob", long, 1 + week * 7, min(7 + week * 7, 40)))
+  expect_only_bobs_refund([stay("Cy", short, 1, 10)] + weeks, tax: 50)
+  expect_only_bobs_refund([stay("Cy", short, 1, 7)] + weeks, tax: 35)
+}
+
+test "a guest's refund goes to the payer of the room that she keeps" {
+  (short, long) = either_numbering()
+  bookings = in_either_order([
+    Booking { ..stay("Ann", short, 1, 5), paid_by: :person("Joan") },
+    Booking { ..stay("Ann", long, 1, 40), paid_by: none },
+  ])
+
+  expect account(bookings).refunds.map(it => (it.payer, it.amount)) == [(:person("Ann"), 150)]
+}
+
+test "a guest's refund is for the room that she keeps, though the other is cheaper" {
+  (short, long) = either_numbering()
+  result = account(in_either_order([
+    Booking { ..stay("Ann", short, 1, 5), paid_by: none, rent: :nightly(40) },
+    Booking { ..stay("Ann", long, 1, 40), paid_by: none, rent: :nightly(120) },
+  ]))
+
+  expect result.refunds.map(it => (it.payer, it.amount)) == [(:person("Ann"), 225)]
+  expect result.tax() == 12.50
+}
+
+test "an agreement for one of two rooms at one rent goes to the first in the book" {
+  (short, long) = either_numbering()
+  bookings = in_either_order([stay("Cy", short, 1, 5), stay("Bob", long, 1, 40)])
+  result = account(bookings, [signed(1, 40)], refunds_earlier_nights: false)
+  expect result.tax() == 25 and result.back_taxes.is_empty()
+  expect result.nights.filter(it => it.tax > 0).map(it => (it.night.guest, it.night.date))
+    == night(1).through(night(5)).map(date => (bookings[1].guest, date))
+}

@@ -114,6 +114,19 @@ pub fn Motel.book_with_town(self, rule: Rule) -> Book {
   book
 }
 
+// The same motel with one rent, one company and three days of arrival, so that rooms often tie.
+pub fn Motel.with_ties(take self) -> Motel {
+  for edit slot in @visits {
+    edit visit = slot else continue
+    visit.start = visit.start % 3 * 3
+    (visit.terms, visit.rent) = (:nightly, 8_000)
+    if visit.payer is :company(_) { visit.payer = :company(:acme) }
+    if visit.payer is :company_with_no_guest(_) { visit.payer = :company_with_no_guest(:acme) }
+  }
+
+  self
+}
+
 fn Visit.room_on(self, offset: Int) -> Room? {
   if offset < @start or (@length is some(length) and offset >= @start + length) { return none }
   if @move is some(move) and offset >= @start + move.after { move.room } else { @room }

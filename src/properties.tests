@@ -104,7 +104,7 @@ test "refunds stay within what was collected, on any day" (motel: Motel, later: 
   }
 }
 
-test "later nights never change a period that has ended, or a refund that was due" (motel: Motel) {
+fn expect_the_past_to_stand(motel: Motel) {
   book = motel.book()
   at_the_end = account(motel, book)
   for today in 0..last_offset {
@@ -117,6 +117,12 @@ test "later nights never change a period that has ended, or a refund that was du
       == Set.of(at_the_end.back_taxes.filter(it => it.due_on <= motel.date(today)))
   }
 }
+
+test "later nights never change a period that has ended, or a refund that was due" (motel: Motel) {
+  expect_the_past_to_stand(motel)
+}
+
+test "nor do they where rooms tie" (motel: Motel) { expect_the_past_to_stand(motel.with_ties()) }
 
 test "nor do later payments change a period that has ended" (motel: Motel, cashier: Cashier) {
   book = cashier.pay(motel, motel.book())
@@ -243,6 +249,23 @@ test "swapping rooms every night never brings a booking's tax back" (motel: Mote
   for nights in account(motel, book).nights.chunks_by(taxed => taxed.night.booking) {
     expect nights.map(taxed => not taxed.status.was_charged()).is_sorted()
   }
+}
+
+test "renumbering the rooms changes no tax, refund or return" (drawn: Motel, numbers: [u8; 4]) {
+  motel = drawn.with_ties()
+  rooms: List<Text> = ["east", "west", "north", "south"]
+  renumbered = Map.of([0, 1, 2, 3], at => (rooms[at], "{numbers[at]} {rooms[at]}"))
+  var book = motel.book()
+  before = account(motel, book)
+  for edit booking in book.bookings {
+    booking.room = renumbered[booking.room]
+    for edit change in booking.room_changes { change.room = renumbered[change.room] }
+  }
+
+  after = account(motel, book)
+  expect after.nights.map(it => (it.status, it.tax, it.collected, it.refund))
+    == before.nights.map(it => (it.status, it.tax, it.collected, it.refund))
+  expect Account { ..after, nights: before.nights } == before
 }
 
 test "entering just the tax that was charged changes nothing" (motel: Motel, later: Offset) {

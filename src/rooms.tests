@@ -3,6 +3,7 @@ import time { Date }
 import ./authority { Authority, Exemption }
 import ./book { Agreement, Book, Booking, Party }
 import ../lodging_tax { Account, Usd, assess }
+import ./money { Amount }
 import ./samples { day }
 
 const acme: Party = :company("Acme")
@@ -108,4 +109,36 @@ test "an agreement for one of two rooms at one rent goes to the first in the boo
   expect result.tax() == 25 and result.back_taxes.is_empty()
   expect result.nights.filter(it => it.tax > 0).map(it => (it.night.guest, it.night.date))
     == night(1).through(night(5)).map(date => (bookings[1].guest, date))
+}
+
+type Nights = Int where 1 <= it <= 45
+
+// A room that's taken on night 1, and booked for `term` nights at a time.
+type Rental { number: u8, nights: Nights, term: Nights, rent: Amount }
+type Occupants = workers | nobody | one_guest
+
+fn Rental.bookings(self, position: Int, occupants: Occupants) -> List<Booking> {
+  List.filled_by(@nights.ceil_div(@term), renewals => {
+    first = 1 + renewals * @term
+    var booking =
+      stay("Worker {position}", "{@number}-{position}", first, min(first + @term - 1, @nights))
+    booking.rent = :nightly(@rent)
+    match occupants {
+      :workers => booking
+      :nobody => Booking { ..booking, guest: none }
+      :one_guest => Booking { ..booking, guest: "Ann", paid_by: :person("Relative {position}") }
+    }
+  })
+}
+
+test "with no agreement, rooms that are taken together are each taxed as if alone" (
+  rentals: [Rental; 4],
+  occupants: Occupants,
+  refunds_earlier_nights: Bool,
+) {
+  rooms = List.filled_by(rentals.size, position => rentals[position].bookings(position, occupants))
+  together = account(rooms.flat_map(room => room), [], refunds_earlier_nights).nights
+  alone = rooms.flat_map(room => account(room, [], refunds_earlier_nights).nights)
+  expect together.map(it => (it.status, it.tax, it.refund))
+    == alone.map(it => (it.status, it.tax, it.refund))
 }

@@ -19,6 +19,7 @@ None.
 10. Cash is a whole number of the smallest coin, and is less than one such coin from Amount. It's
     never rounded up, even where the coin above is nearer.
 11. `smallest_coin` changes no figure but Cash.
+12. Renumbering the rooms never changes any tax, refund or return.
 
 ## Other rules
 - With a threshold of 30, nights 1 to 30 are charged, and night 31 is the first that isn't. Where
@@ -41,8 +42,13 @@ None.
   goes for a guest with several rooms. So if a company has one room on nights 1 to 20 and another
   on nights 15 to 69, the second is taxed on nights 15 to 20, though it's kept for 55.
 - Among a holder's several rooms, each stay keeps its booking if it can, or else its guest, or else
-  its room. Other rooms go to the longest stay cheapest first. When a room is given up, the newest
-  stay ends.
+  its room. Other rooms go to the longest stay cheapest first, and in the book's order at one rent.
+- When a room is given up, the newest stay ends. Of stays that began on one day, those whose booking
+  goes on or is renewed are kept first, then those whose guest does, and then those whose room does.
+  Each of that night's rooms counts for just one stay. Among equals, the first to get a room is kept.
+- But if an agreement of their holder was in effect on any of those stays' nights before that day,
+  they all count as equals. An agreement is in effect from the later of its signing and its check-in
+  until its check-out, even if it's too short or no authority honors it.
 - So if a guest moves by a new booking and takes a second room that day, her stay goes on in her old
   room if she keeps it, or else in the cheaper. A move in `room_changes` keeps its stay.
 - Where the rule honors a written agreement, tax stops from the day it takes effect. If the stay

@@ -106,6 +106,11 @@ In the library and `json`, each row of `refunds_owed` has `cash`. Without `small
 - **Which room an agreement is for.** It names no room, so it may still renew an old one, or go to a
   room whose guest is exempt by their own stay. Have it signed for enough `rooms` to cover those
   too, or have the new guest sign one in their own name.
+- **Rooms that are taken together under an agreement.** Of rooms that a guest or company takes on one
+  day, the one that's kept longest normally has the long stay. But once any agreement of theirs has
+  been in effect on those nights, it may have freed a room. The long stay then keeps the first nights
+  of the cheapest room, or at one rent the first in the book, even if that room is given up first.
+  At one rent, enter the longer booking first. A company's guests can sign in their own names instead.
 - **A move that's entered as a new booking.** On the day that a second room is taken, it may give
   the long stay to the wrong room. Enter the move in the old booking's `room_changes` instead. If
   the rent or the payer changes too, start the new booking on a later day.
@@ -175,6 +180,8 @@ Other tests on generated books check that:
 - Later nights and payments never change an ended period, and later nights never change a refund
   that was due. No payment changes a night's figures.
 - Renewing in the same room changes no night's status.
+- Renumbering the rooms changes no tax, refund or return. With no agreement, a holder's rooms that
+  are all taken on one day are each taxed as if alone.
 - A booking is never charged again once its tax has stopped, so entering just the tax that was
   charged changes nothing.
 - Spacing in names changes nothing, nor does the case of the letters A to Z. Nor do punctuation,

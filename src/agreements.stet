@@ -54,7 +54,7 @@ pub fn covered_from(rule: Exemption, agreements: [Agreement], stays: [Stay]) -> 
 
   // Of those that begin together, the shortest goes first, so that the longer is left for a room
   // that starts later.
-  for agreement in agreements.sorted_by(it => (takes_effect(it), it.check_out)) {
+  for agreement in agreements.sorted_by(it => (it.takes_effect(), it.check_out)) {
     prove agreements.has(agreement)
     own_stays = by_holder.get(agreement.signed_by) else continue  // They haven't arrived yet.
     prove every index in own_stays {
@@ -66,10 +66,10 @@ pub fn covered_from(rule: Exemption, agreements: [Agreement], stays: [Stay]) -> 
       is_tax_free = covered[index] is not none
 
       // Once a stay is past its threshold, it can only renew an agreement that it has.
-      is_renewal = is_tax_free and takes_effect(agreement) <= free_from[index]
+      is_renewal = is_tax_free and agreement.takes_effect() <= free_from[index]
       if day - stays[index].first >= rule.after_nights and not is_renewal { return none }
 
-      has_waited = day > max(takes_effect(agreement), stays[index].first)
+      has_waited = day > max(agreement.takes_effect(), stays[index].first)
       Offer { day, is_tax_free, has_waited, index }
     })
 
@@ -110,10 +110,6 @@ pub fn covered_from(rule: Exemption, agreements: [Agreement], stays: [Stay]) -> 
 // agreement runs out, after this one took effect.
 type Offer { day: DayNumber, is_tax_free: Bool, has_waited: Bool, index: Size }
 
-fn takes_effect(agreement: Agreement) -> DayNumber {
-  max(agreement.signed_on.day_number(), agreement.check_in.day_number())
-}
-
 fn first_covered(
   rule: Exemption,
   agreement: Agreement,
@@ -128,6 +124,6 @@ fn first_covered(
 
   end = agreement.check_out.day_number()
   promised_nights = end - max(agreement.check_in.day_number(), stay.first)
-  day = max(takes_effect(agreement), free_from)
+  day = max(agreement.takes_effect(), free_from)
   if promised_nights >= rule.after_nights and day < end and day <= stay.last { day } else { none }
 }

@@ -1,7 +1,7 @@
 // All that the owners enter: the authorities, the bookings, the written agreements, the payments
 // and the till's smallest coin.
 import json { Json }
-import time { Date }
+import time { Date, DayNumber }
 import ./authority { Authority }
 import ./money { Amount, Coin }
 import ./names
@@ -79,6 +79,15 @@ pub fn Booking.holders(self) -> List<Party> {
   if @guest is some(name) { holders.push(:person(name)) }
   if @paid_by is some(:company(name)) { holders.push(:company(name)) }
   holders
+}
+
+internal fn Agreement.takes_effect(self) -> DayNumber {
+  max(@signed_on.day_number(), @check_in.day_number())
+}
+
+// Whether it's in effect on any night from `first` to `last`, whatever a rule makes of it.
+internal fn Agreement.is_in_effect_during(self, first: Int, last: Int) -> Bool {
+  max(@takes_effect(), first) <= min(@check_out.day_number() - 1, last)
 }
 
 // Remembers how each name was first written.

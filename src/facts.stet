@@ -32,7 +32,7 @@ pub fn Facts.new(
   }
 
   all_nights = nights.list(bookings, as_of)
-  occupancy = stays.find(bookings, all_nights)
+  occupancy = stays.find(bookings, agreements, all_nights)
   Facts { as_of, bookings, agreements, payments, nights: all_nights, occupancy }
 }
 

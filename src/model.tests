@@ -33,6 +33,7 @@ type Run {
   line: Size? = none,
   agreements: List<Size> = [],
   crossed: Date? = none,
+  saw_agreement: Bool = false,  // whether one of its holder's was in effect on any of its nights
 }
 
 // Money that falls due for one night.
@@ -161,33 +162,64 @@ fn Clerk.open_period(edit self, today: Date) {
   @filings.push(Filing { first_day, last_day, brought_forward })
 }
 
-// Gives each of a holder's lines for tonight to one run. The oldest runs are those that go on.
+// Gives each of a holder's lines for tonight to one run.
 fn Clerk.extend_runs(edit self, holder: Party, tonight: [Size], today: Date) {
   var open = List<Size>()
   for index, run in @runs {
     if run.holder == holder and run.last.plus_days(1) == today { open.push(index) }
   }
 
-  open.truncate(tonight.size)
+  open = @kept(open, tonight)
   while open.size < tonight.size {
     open.push(@runs.size)
     @runs.push(Run { holder, first: today, last: today })
   }
 
-  var pairs = open.flat_map(run => tonight.map(line => (run, line)))
-  pairs.sort_by(((run, line)) => {
-    night = @lines[line].night
-    (@distance(@runs[run], night), run, night.rent, night.room[..])
-  })
-
-  for (run, line) in pairs {
-    has_a_line = @runs[run].line is some(latest) and tonight.has(latest)
-    if has_a_line or open.any(other => @runs[other].line == line) { continue }
+  is_agreed =
+    @book.agreements.any(it => it.signed_by == holder and start_of(it) <= today < it.check_out)
+  for run, line in @pair_up(open, tonight) {
     @runs[run].line = line
     @runs[run].last = today
     @runs[run].nights += 1
     if @runs[run].nights == @rule.after_nights { @runs[run].crossed = today }
+    if is_agreed { @runs[run].saw_agreement = true }
   }
+}
+
+// The oldest runs go on. Of those that began together, the ones with most in common with tonight's
+// lines do, unless they've seen an agreement.
+fn Clerk.kept(self, open: [Size], tonight: [Size]) -> List<Size> {
+  var kept = List<Size>()
+  for peers in open.chunks_by(run => @runs[run].first) {
+    lines = @pair_up(kept + peers, tonight)
+    in_turn = peers.sorted_by(run => {
+      if @runs[run].saw_agreement { return 0 }
+      line = lines.get(run) else return 4
+
+      // A renewal is as good as a booking that goes on.
+      max(@distance(@runs[run], @lines[line].night), 1)
+    })
+
+    kept.extend(in_turn.first_items(tonight.size - kept.size))
+  }
+
+  kept.sorted()
+}
+
+// Gives each run the line that's most like its last, for as long as there are lines.
+fn Clerk.pair_up(self, runs: [Size], tonight: [Size]) -> Map<Size, Size> {
+  var pairs = runs.flat_map(run => tonight.map(line => (run, line)))
+  pairs.sort_by(((run, line)) => {
+    night = @lines[line].night
+    (@distance(@runs[run], night), run, night.rent, night.booking)
+  })
+
+  var lines = Map<Size, Size>()
+  for (run, line) in pairs {
+    if not lines.has(run) and not lines.values().has(line) { lines[run] = line }
+  }
+
+  lines
 }
 
 // How unlike a run's latest night this one is.
@@ -433,6 +465,12 @@ test "an account is the clerk's, once every stay is settled" (motel: Motel) {
 
 test "an account is the clerk's, on any day before that" (motel: Motel, offset: Offset) {
   expect_the_clerks_account(motel, motel.book(), offset)
+}
+
+test "so is one whose rooms tie" (drawn: Motel, offset: Offset) {
+  motel = drawn.with_ties()
+  expect_the_clerks_account(motel, motel.book(), offset)
+  expect_the_clerks_account(motel, motel.book(), last_offset)
 }
 
 test "so is one with payments" (motel: Motel, town: Rule, cashier: Cashier, offset: Offset) {

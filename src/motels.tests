@@ -127,6 +127,16 @@ pub fn Motel.with_ties(take self) -> Motel {
   self
 }
 
+// The same motel with nightly rents that each end in a different digit.
+pub fn Motel.without_ties(take self) -> Motel {
+  for digit, edit slot in @visits {
+    edit visit = slot else continue
+    (visit.terms, visit.rent) = (:nightly, visit.rent / 10 * 10 + digit)
+  }
+
+  self
+}
+
 fn Visit.room_on(self, offset: Int) -> Room? {
   if offset < @start or (@length is some(length) and offset >= @start + length) { return none }
   if @move is some(move) and offset >= @start + move.after { move.room } else { @room }

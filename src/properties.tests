@@ -214,15 +214,29 @@ fn renewals(booking: Booking, nights: [NightTax]) -> List<Booking> {
   renewed
 }
 
-test "renewing every night, and entering the bookings backwards, changes no night" (motel: Motel) {
-  book = motel.book()
-  whole = account(motel, book)
+fn renewed_every_night(book: Book, whole: Account) -> List<Booking> {
   var renewed = List<Booking>()
   for index, booking in book.bookings {
     renewed.append(renewals(booking, whole.nights.filter(taxed => taxed.night.booking == index)))
   }
 
-  expect outcomes(account(motel, Book { ..book, bookings: renewed.reversed() })) == outcomes(whole)
+  renewed
+}
+
+test "renewing every night changes no night" (drawn: Motel) {
+  motel = each(drawn, drawn.with_ties())
+  book = motel.book()
+  whole = account(motel, book)
+  bookings = renewed_every_night(book, whole)
+  expect outcomes(account(motel, Book { ..book, bookings })) == outcomes(whole)
+}
+
+test "nor does entering those backwards, where no two bookings have one rent" (drawn: Motel) {
+  motel = drawn.without_ties()
+  book = motel.book()
+  whole = account(motel, book)
+  bookings = renewed_every_night(book, whole).reversed()
+  expect outcomes(account(motel, Book { ..book, bookings })) == outcomes(whole)
 }
 
 test "moving every guest to a new room every night changes no stay" (motel: Motel) {

@@ -111,6 +111,33 @@ test "an agreement for one of two rooms at one rent goes to the first in the boo
     == night(1).through(night(5)).map(date => (bookings[1].guest, date))
 }
 
+// Whose nights Acme's short stay has, given that Cy is first in the book and leaves after night 5.
+fn guests_taxed_with(agreement: Agreement) -> Set<Text?> {
+  result =
+    account([stay("Cy", "1", 1, 5), stay("Bob", "2", 1, 20), stay("Dee", "2", 21, 40)], [agreement])
+  Set.of(result.nights.filter(it => it.tax > 0).map(it => it.night.guest))
+}
+
+test "once the holder has had an agreement in effect, the first room keeps the long stay" {
+  agreement = each(signed(1, 40), signed(5, 40), signed(-40, 1), signed(2, 3))
+  expect guests_taxed_with(agreement).keys() == ["Bob"]
+}
+
+test "an agreement for other nights, or another holder's, doesn't decide which stay is kept" {
+  signed_late = Agreement { ..signed(1, 40), signed_on: night(6) }
+  never_in_effect = Agreement { ..signed(1, 2), signed_on: night(4) }
+  agreement =
+    each(signed(6, 40), signed(-40, 0), signed_late, never_in_effect, signed(1, 40, :person("Cy")))
+  expect guests_taxed_with(agreement).keys() == ["Cy"]
+}
+
+test "a stay whose guest or room goes on is kept, and a guest counts for more than a room" {
+  arrivals = in_either_order([stay("Cy", "1", 1, 5), stay("Bob", "2", 1, 5)])
+  sequel = each(stay("Bob", "3", 6, 20), stay("Dee", "2", 6, 20), stay("Bob", "1", 6, 20))
+  result = account(arrivals + [sequel, stay("Ed", "4", 21, 40)])
+  expect result.nights.all(it => (it.tax > 0) == (it.night.guest == "Cy"))
+}
+
 type Nights = Int where 1 <= it <= 45
 
 // A room that's taken on night 1, and booked for `term` nights at a time.

@@ -7,8 +7,9 @@
 part proofs/stays
 
 import time { Date, DayNumber }
-import ./book { Booking, Party }
+import ./book { Agreement, Booking, Party }
 import ./nights { Night, room_count }
+import ./runs
 
 pub data Stay { holder: Party, rank: Size, first: DayNumber, last: DayNumber } where first <= last
 
@@ -77,13 +78,14 @@ spec fn Occupancy.has_no_wrong_link(self, holder: Party, nights: [Night]) -> Boo
 // One holder's nights on each day, as positions in the list of all nights.
 type Calendar = Map<Int, List<Size>>
 
-pub fn find(bookings: [Booking], nights: [Night]) -> Occupancy {
+pub fn find(bookings: [Booking], agreements: [Agreement], nights: [Night]) -> Occupancy {
   proved require every night in nights { night.is_from(bookings) }
 
   claim result.describes(nights)
 
   var occupancy = Occupancy { stays: [], stays_of_night: List.filled(nights.size, []) }
   by_holder = calendars(bookings, nights)
+  signed = agreements.group_by(agreement => agreement.signed_by)
   for holder, calendar in by_holder {
     invariant every stay in occupancy.stays { stay.is_whole(nights) }
     invariant every party: Party {
@@ -94,14 +96,20 @@ pub fn find(bookings: [Booking], nights: [Night]) -> Occupancy {
       }
     }
 
-    occupancy.add_holder(holder, calendar, nights)
+    occupancy.add_holder(holder, calendar, nights, signed.get(holder) else [])
   }
 
   occupancy
 }
 
 // Adds one holder's stays, and links their nights to them.
-fn Occupancy.add_holder(edit self, holder: Party, calendar: Calendar, nights: [Night]) {
+fn Occupancy.add_holder(
+  edit self,
+  holder: Party,
+  calendar: Calendar,
+  nights: [Night],
+  own_agreements: [Agreement],
+) {
   proved require is_calendar_of(calendar, holder, nights) and @stays_of_night.size == nights.size
   proved require every stay in @stays { stay.is_whole(nights) }
   proved require every index in 0..nights.size { @stay_of(index, holder) is none }
@@ -109,9 +117,9 @@ fn Occupancy.add_holder(edit self, holder: Party, calendar: Calendar, nights: [N
   claim @links(holder, nights) and @differs_only_for(holder, old self)
   claim every stay in @stays { stay.is_whole(nights) }
 
-  // Both of these are by rank.
-  var open_stays = List<Size>(), ranked = List<Size>()
+  var open_stays = List<Size>()  // by rank
   days = days_of(calendar)
+  precedence = runs.precedence(days, calendar, nights, own_agreements)
   for at, day in days {
     // The links so far are right, and are those of the holder's nights on the earlier days.
     invariant @has_no_wrong_link(holder, nights) and @differs_only_for(holder, old self)
@@ -142,7 +150,7 @@ fn Occupancy.add_holder(edit self, holder: Party, calendar: Calendar, nights: [N
       open_stays.push(@add_stay(stay))
     }
 
-    ranked = rank_nights(nights, ranked[..continuing], tonight)
+    ranked = tonight.sorted_by(night => precedence[night])
     prove are_nights_on(ranked, holder, day, nights)
     for rank, night in ranked {
       invariant every done in 0..rank { @stay_of(ranked[done], holder) == @stays[open_stays[done]] }
@@ -193,7 +201,7 @@ fn Occupancy.link(edit self, night: Size, position: Size) {
   @stays_of_night[night].push(position)
 }
 
-// Each calendar lists a day's cheapest room first.
+// Each calendar lists a day's cheapest room first, and rooms at one rent in the book's order.
 fn calendars(bookings: [Booking], nights: [Night]) -> Map<Party, Calendar> {
   proved require every night in nights { night.is_from(bookings) }
 
@@ -262,7 +270,7 @@ fn by_date_and_rent(nights: [Night]) -> List<Size> {
 
   var order = List.filled_by(nights.size, index => Size(index))
   prove order.map(index => Int(index)) == range_list(0, nights.size)
-  order.sort_by(index => (nights[index].date, nights[index].rent, nights[index].room[..]))
+  order.sort_by(index => (nights[index].date, nights[index].rent, nights[index].booking))
   order
 }
 
@@ -295,45 +303,4 @@ fn stay_around(take holder: Party, calendar: Calendar, rank: Size, day: DayNumbe
   while rooms_held(calendar, first - 1) > rank { first -= 1 }
   while rooms_held(calendar, last + 1) > rank { last += 1 }
   Stay { holder, rank, first, last }
-}
-
-// The ways in which a night can follow on from the night before, from the strongest.
-type Likeness = same_booking | same_guest_and_room | same_guest | same_room
-
-fn Likeness.holds(self, before: Night, night: Night) -> Bool {
-  match self {
-    :same_booking => night.booking == before.booking
-    :same_guest_and_room => night.room == before.room and night.guest == before.guest
-    :same_guest => night.guest is not none and night.guest == before.guest
-    :same_room => night.room == before.room
-  }
-}
-
-// Puts one holder's nights on one day in order of rank. `continuing` has the previous night of each
-// stay that goes on, which keeps its booking if it can, or else its guest, or else its room. The
-// other nights fill the remaining ranks in the order given.
-fn rank_nights(nights: [Night], continuing: [Size], tonight: [Size]) -> List<Size> {
-  claim is_permutation(result, tonight)
-
-  var ranked = List<Size?>.filled(tonight.size, none), waiting = copy tonight
-  for likeness in Likeness.all {
-    for rank, before in continuing {
-      if ranked[rank] is not none { continue }
-      found = waiting.find_where(index => likeness.holds(nights[before], nights[index]))
-      if found is some(position) { ranked[rank] = waiting.remove(position) }
-    }
-  }
-
-  var filled = List<Size>()
-  for rank, night in ranked {
-    invariant waiting.size == ranked[rank..].count_of(none)
-    invariant every index: Size {
-      filled.count_of(index) + ranked[rank..].count_of(some(index)) + waiting.count_of(index)
-        == tonight.count_of(index)
-    }
-
-    filled.push(night else waiting.remove(0))
-  }
-
-  filled
 }

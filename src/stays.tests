@@ -9,12 +9,12 @@ fn Stay.describe(self) -> Text {
 
 // Each stay, with its first and last night.
 fn stays_in(bookings: [Booking]) -> List<Text> {
-  find(bookings, all_nights.list(bookings, day(99))).stays.map(stay => stay.describe())
+  find(bookings, [], all_nights.list(bookings, day(99))).stays.map(stay => stay.describe())
 }
 
 // The stays that the last booking's last night is part of.
 fn stays_of_last_night(bookings: [Booking]) -> List<Text> {
-  occupancy = find(bookings, all_nights.list(bookings, day(99)))
+  occupancy = find(bookings, [], all_nights.list(bookings, day(99)))
   positions = occupancy.stays_of_night.last() else panic("there's a night")
   positions.map(position => occupancy.stays[position].describe()).sorted()
 }

@@ -2,6 +2,7 @@
 import time { Date }
 import ./authority { Authority, Exemption }
 import ./book { Agreement, Book, Booking, Party }
+import ./exemption { Status }
 import ../lodging_tax { Account, Usd, assess }
 import ./money { Amount }
 import ./samples { day }
@@ -168,4 +169,40 @@ test "with no agreement, rooms that are taken together are each taxed as if alon
   alone = rooms.flat_map(room => account(room, [], refunds_earlier_nights).nights)
   expect together.map(it => (it.status, it.tax, it.refund))
     == alone.map(it => (it.status, it.tax, it.refund))
+}
+
+// Earlier nights aren't refunded. Acme signs for Bob's nights 1 to 35, and for a second room on
+// nights 20 to 59. Its second stay ends when Bob leaves.
+fn with_a_second_room(bookings: List<Booking>, as_of: Int = 117) -> Account {
+  agreements: List<Agreement> = [signed(1, 35), signed(20, 59)]
+  account(
+    bookings + [stay("Bob", "1", 1, 35)],
+    agreements,
+    refunds_earlier_nights: false,
+    as_of: as_of,
+  )
+}
+
+test "a company owes nothing when both of its guests stay as promised" {
+  result = with_a_second_room([stay("Cy", "2", 20, 59)])
+  expect result.tax() == 0 and result.back_taxes.is_empty()
+  expect result.filings.all(it => it.tax_due == 0)
+}
+
+test "the second guest's nights are exempt for now, until his own stay reaches the threshold" {
+  as_of = each(38, 48, 49, 117)
+  status: Status = if as_of < 49 { :exempt_for_now } else { :exempt_as_agreed(night(49)) }
+  expect with_a_second_room([stay("Cy", "2", 20, 59)], as_of).nights[..16]
+    .all(it => it.status == status)
+}
+
+test "if he leaves early, the company owes their tax on that day" {
+  expect with_a_second_room([stay("Cy", "2", 20, 40)]).back_taxes
+      .map(it => (it.payer, it.amount, it.due_on))
+    == [(acme, 80, night(41))]
+}
+
+test "so it does if another guest takes his place" {
+  result = with_a_second_room([stay("Cy", "2", 20, 40), stay("Dee", "2", 41, 59)])
+  expect result.back_taxes.map(it => (it.payer, it.amount, it.due_on)) == [(acme, 80, night(41))]
 }

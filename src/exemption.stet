@@ -70,6 +70,10 @@ pub fn judge(rule: Exemption, standings: [Standing], day: DayNumber, as_of: DayN
     counts(rule, standing.stay) and standing.is_agreed
   }
 
+  spec has_company_agreement = any standing in standings {
+    rule.counts_company_rooms and standing.stay.holder is :company(_) and standing.is_agreed
+  }
+
   spec is_inside_stays = every standing in standings {
     standing.stay.first <= day <= standing.stay.last
   }
@@ -111,6 +115,23 @@ pub fn judge(rule: Exemption, standings: [Standing], day: DayNumber, as_of: DayN
         and standing.is_agreed
         and standing.stay.nights() >= rule.after_nights {
       result.is_exempt_for_good()
+    }
+  }
+
+  // A company's agreement is kept by any of the night's stays, and broken only by all of them.
+  claim if is_inside_stays and has_company_agreement {
+    result.is_exempt_for_good() == has_reached
+      and (result is :taxable_again(_)) == every standing in standings {
+        standing.stay.nights() < rule.after_nights and standing.stay.last < as_of
+      }
+  }
+
+  // No back tax falls due until each stay that could keep the agreement has ended short.
+  claim if result is :taxable_again(since) {
+    every standing in standings {
+      if (counts(rule, standing.stay) and standing.is_agreed) or has_company_agreement {
+        standing.stay.nights() < rule.after_nights and standing.stay.last < since.day_number()
+      }
     }
   }
 

@@ -65,6 +65,7 @@ fn judge_night(rule: Exemption, facts: Facts, covered_from: [DayNumber?], index:
 
   claim promises.is_allowed(result, rule, facts, index)
   claim promises.is_granted(result, rule, facts, index)
+  claim promises.waits_for_the_guest(result, rule, facts, index)
   claim promises.survives_moves(result, rule, facts, index) by {
     promises.granted_survives_moves(result, rule, facts, index)
   }

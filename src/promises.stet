@@ -66,6 +66,7 @@ pub spec fn is_fair(status: Status, authority: Authority, facts: Facts, index: I
   is_allowed(status, rule, facts, index)
     and is_granted(status, rule, facts, index)
     and survives_moves(status, rule, facts, index)
+    and waits_for_the_guest(status, rule, facts, index)
 }
 
 // The holder's stay that the night is part of, if the rule counts such a holder.
@@ -141,6 +142,16 @@ pub spec fn survives_moves(status: Status, rule: Exemption, facts: Facts, index:
           gives_relief(status, rule, first, night.day(), last)
         }
       }
+    }
+  }
+}
+
+// A night is never taxable again while its guest's own stay goes on, or if that was long enough.
+pub spec fn waits_for_the_guest(status: Status, rule: Exemption, facts: Facts, index: Int) -> Bool {
+  :taxable_again(since) = status else return true
+  every holder: Party {
+    if holder is :person(_) and facts.occupancy.stay_of(index, holder) is some(stay) {
+      stay.nights() < rule.after_nights and stay.last < since.day_number()
     }
   }
 }

@@ -52,8 +52,9 @@ None.
 - So if a guest moves by a new booking and takes a second room that day, her stay goes on in her old
   room if she keeps it, or else in the cheaper. A move in `room_changes` keeps its stay.
 - Where the rule honors a written agreement, tax stops from the day it takes effect. If the stay
-  then ends short, the nights that it covered are taxable again on the day of check-out. No rule
-  makes an agreement compulsory. One that's signed by a relative who pays doesn't cover the guest.
+  then ends short, the nights that it covered are taxable again on the day of check-out, unless they
+  wait for another stay, as below. No rule makes an agreement compulsory. One that's signed by a
+  relative who pays doesn't cover the guest.
 - An agreement has to promise the threshold's number of nights, counted from its own check-in or
   the start of the stay, whichever is later. So a guest who signs on night 20 for just 20 more gets
   nothing from it. If the holder has more rooms than it's for, it goes to the longest held of those
@@ -65,8 +66,11 @@ None.
 - A room uses one agreement at a time, so a holder's agreements add up while they overlap. Of those
   that begin together, the shortest is used first. If no room has taken an agreement by the time
   that an earlier one runs out, it renews that one, if the rule above allows.
-- If an agreement is broken while the night's other stay could still refund it, the night stays
-  exempt for now, until that stay reaches the threshold or ends.
+- A night that a company's agreement covered is exempt for good once the company's stay or its
+  guest's own reaches the threshold. It's taxable again only when both have ended short. Such an
+  agreement covers nothing where the rule doesn't count company rooms.
+- If a guest's own agreement is broken while the company's stay could still refund the night, it
+  stays exempt for now, until that stay reaches the threshold or ends.
 - Tax is rounded once for each bill and each authority. A bill is one night of a nightly rent, each
   seven nights from a booking's check-in for a weekly rent, and the whole booking for a total rent.
   The exact percentage tax on the bill's nights so far, each at its own rent and its own date's

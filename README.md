@@ -111,6 +111,10 @@ In the library and `json`, each row of `refunds_owed` has `cash`. Without `small
   been in effect on those nights, it may have freed a room. The long stay then keeps the first nights
   of the cheapest room, or at one rent the first in the book, even if that room is given up first.
   At one rent, enter the longer booking first. A company's guests can sign in their own names instead.
+- **A company's agreed room whose occupant changes.** When a company gives up an older room, it's
+  the newer room's stay that ends. The agreed nights in that stay are then saved only by their
+  guest's own stay. So if the room was empty, or its guest is replaced short of the threshold, they're
+  taxable again, even though the company keeps the room for as long as it promised.
 - **A move that's entered as a new booking.** On the day that a second room is taken, it may give
   the long stay to the wrong room. Enter the move in the old booking's `room_changes` instead. If
   the rent or the payer changes too, start the new booking on a later day.
@@ -135,7 +139,8 @@ names as they were matched. Reading the book, matching names and printing are on
   such a stay has reached the threshold.
 - **Agreements.** Any other night is charged, unless the rule honors agreements and the night's
   guest or company had by then signed one for enough nights. It's "exempt for now" only while one of
-  its stays goes on. No agreement starts to cover a stay after its threshold night.
+  its stays goes on. No agreement starts to cover a stay after its threshold night. No night is
+  taxable again while its guest's own stay goes on, or if that stay reached the threshold.
 - **Refunds.** A booking never gets back more than its `tax_collected`, or without that, more than
   the tax that was charged. `tax_collected` is shared among the nights in order, each getting its
   full tax before the next gets any, and no night gets back more than its share. Nothing proves that

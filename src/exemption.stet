@@ -138,8 +138,12 @@ pub fn judge(rule: Exemption, standings: [Standing], day: DayNumber, as_of: DayN
   counted = standings.filter(standing => counts(rule, standing.stay))
   if counted.any(standing => day - standing.stay.first >= rule.after_nights) { return :exempt }
 
-  // These are the stays that free this night by reaching the threshold after it.
-  chances = counted.filter(standing => standing.is_agreed or rule.refunds_earlier_nights)
+  // These are the stays that free this night by reaching the threshold after it. A company's stay
+  // can end just because it gives up another room, so the guest's can keep its agreement too.
+  company_agreed =
+    counted.any(standing => standing.is_agreed and standing.stay.holder is :company(_))
+  chances =
+    counted.filter(standing => standing.is_agreed or company_agreed or rule.refunds_earlier_nights)
   was_agreed = counted.any(standing => standing.is_agreed)
   if chances.filter_map(standing => crossing(rule, standing.stay)).min() is some(crossed) {
     since = Date.from_day_number(crossed)

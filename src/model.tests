@@ -270,10 +270,12 @@ fn Clerk.apply_agreements(edit self, today: Date) {
 // Enters one of tonight's lines in the return.
 fn Clerk.bill(edit self, index: Size) {
   var line = @lines[index]
+  signers = @runs.filter(run => run.line == index and not run.agreements.is_empty())
+  hopes_for_all = @rule.refunds_earlier_nights or signers.any(run => run.holder is :company(_))
   for number, run in @runs {
     if run.line != index { continue }
     is_agreed = not run.agreements.is_empty()
-    if is_agreed or @rule.refunds_earlier_nights { line.hopes.push(number) }
+    if is_agreed or hopes_for_all { line.hopes.push(number) }
     if is_agreed and line.status is :taxable { line.status = :exempt_for_now }
     if run.nights > @rule.after_nights { line.status = :exempt }
   }

@@ -308,3 +308,35 @@ test "each authority's cash is rounded by itself" {
   expect assess(book, day(april(30))).accounts.map(it => it.refunds_owed.map(row => row.cash))
     == [[102.00], [60.05]]
 }
+
+test "the cents that the till can't pay hold back just one night's credit" {
+  var book = crediting_when_paid(till_book(149.97, 0.05))
+  book.payments.push(refund(ann, february(3), 149.95))
+  expect account(book).filings[1..].map(it => (it.credited, it.taxable_rent))
+    == [(145, -2160), (0, 0), (0, 0)]
+  expect amounts_and_cash(book) == [(0.02, 0)]
+
+  book.payments.push(refund(ann, march(9), 0.02))
+  expect account(book).filings[1..].map(it => (it.credited, it.taxable_rent))
+    == [(145, -2160), (5, -80), (0, 0)]
+}
+
+test "part of a night's refund earns no credit" {
+  var book = crediting_when_paid(till_book(149.97, 0.05))
+  book.payments = [refund(ann, february(3), 4.99), refund(ann, march(9), 7.01)]
+  expect account(book).filings.map(it => it.credited) == [0, 0, 10, 0]
+}
+
+test "a line's nights are settled oldest first, and one date's in the book's order" {
+  var book = crediting_when_paid(anns_book([refund(ann, february(3), 20)]))
+  book.bookings.push(Booking { ..stay("Ann Lee", 4), room: "1", rent: :nightly(160) })
+  expect account(book).filings[1].credited == 20
+  book.bookings.reverse()
+  expect account(book).filings[1].credited == 15
+}
+
+test "a credit doesn't wait for tax that was wrongly taken on its line's later nights" {
+  var book = crediting_when_paid(overcharged([refund(ann, february(3), 50)]))
+  book.agreements.push(agreement(ann, 14, march(1)))
+  expect account(book).filings.map(it => it.credited) == [0, 50, 0, 0]
+}

@@ -160,6 +160,28 @@ test "each credit is used once, or waits for its line" (motel: Motel, cashier: C
     == result.nights.sum(it => it.tax) + waiting.sum(it => it.full_tax)
 }
 
+test "paying back any number of nights earns just their credits" (drawn: Motel) {
+  var motel = copy drawn
+  (motel.rule.refunds, motel.rule.credits_when_paid) = (true, true)
+  var book = motel.book()
+  nights = account(motel, book).nights
+  var earned = nights.filter(it => it.status is :refundable(_) and it.collected == 0)
+
+  in_turn = nights.filter(it => it.refund > 0).sorted_by(it => (it.settled_on(), it.night.date))
+  for taxed in in_turn {
+    book.payments.push(Payment {
+      on: motel.date(last_offset),
+      authority: "State",
+      payer: taxed.night.payer,
+      kind: :refund,
+      amount: taxed.refund,
+    })
+
+    if taxed.status is :refundable(_) { earned.push(taxed) }
+    expect account(motel, book).filings.sum(it => it.credited) == earned.sum(it => it.full_tax)
+  }
+}
+
 test "the smallest coin changes no figure but Cash" (motel: Motel, cashier: Cashier) {
   book = cashier.pay(motel, motel.book())
   var result = account(motel, book)

@@ -20,6 +20,7 @@ None.
     never rounded up, even where the coin above is nearer.
 11. `smallest_coin` changes no figure but Cash.
 12. Renumbering the rooms never changes any tax, refund or return.
+13. Under `credits_when_paid`, a night's credit waits only for that night's own refund.
 
 ## Other rules
 - With a threshold of 30, nights 1 to 30 are charged, and night 31 is the first that isn't. Where
@@ -90,9 +91,10 @@ None.
   or not. An earlier return's tax due is never amended. But `tax_collected` has no dates, so back
   tax that's entered there shows as collected in the period of its nights, even one that was filed.
 - Under `credits_when_paid`, a refundable night's full tax is credited, and its rent comes off
-  Taxable rent, in the period in which its refund line is paid in full. Part of a line earns
-  nothing, even if the rest is only tax that was wrongly taken on exempt nights. A night on which
-  nothing was collected is credited when it becomes refundable.
+  Taxable rent, on the day that its own refund is paid in full. A night on which nothing was
+  collected is credited when it becomes refundable.
+- Payments on a line settle its nights oldest first, and one date's nights in the book's order. Tax
+  that was wrongly taken on an exempt night has its place in that order, and earns no credit.
 - Raising `tax_collected` afterwards is a correction of the book, and may move a credit, even out of
   a period that was filed.
 - A period's tax due may be negative. It's then carried forward against that authority's later

@@ -66,7 +66,7 @@ out. A *party* is `{"person": NAME}` or `{"company": NAME}`.
 | `authorities` | `name`, `filing` | Returns are `monthly`, `quarterly` or `yearly` |
 | | `percent`, `per_night`? | The tax on rent, and a flat tax on each night |
 | | `rate_changes`? | Each has `on`, `percent` and `per_night`?, and replaces both parts of the rate |
-| | `exemption`? | `after_nights`, and true or false for `refunds_earlier_nights`, `honors_agreements` and `counts_company_rooms`. If `credits_when_paid`? is true, a credit waits until its refund is paid in full |
+| | `exemption`? | `after_nights`, and true or false for `refunds_earlier_nights`, `honors_agreements` and `counts_company_rooms`. If `credits_when_paid`? is true, a night's credit waits until its own refund is paid in full |
 | `bookings` | `guest`, `paid_by`? | A name, and the party that paid if the guest didn't. A company's empty room has no guest |
 | | `room`, `room_changes`? | Each change has `on` and `room`. For a new rent or payer, start a new booking |
 | | `check_in`, `check_out`? | With no check-out, the guest is still here |
@@ -76,7 +76,7 @@ out. A *party* is `{"person": NAME}` or `{"company": NAME}`.
 | | `check_in`, `check_out`, `rooms`? | The stay that was promised, for one room unless it says more |
 | `payments`? | `on`, `authority`, `amount` | A date, an authority's name, and no more than was still owed on that date |
 | | `kind` | `"refund"`, which you paid out, or `"back_tax"`, which you took in |
-| | `payer` | The party that paid for the nights. Their oldest lines are settled first |
+| | `payer` | The party that paid for the nights. Their oldest lines are settled first, and each line's oldest nights |
 
 Enter back tax either as a payment or in `tax_collected`, and not in both. Only a payment has a
 date, and keeps its line listed.
@@ -89,8 +89,9 @@ a refund can't be more than the tax that was collected. Each row is rounded once
 authority's by itself.
 
 Enter what was handed over as a payment. The odd cents stay listed, with Cash 0.00, until they're
-paid too, as by check or off the next bill. Under `credits_when_paid`, the whole credit for their
-line waits until then. A payment may be for any number of cents, and back tax has no cash figure.
+paid too, as by check or off the next bill. Under `credits_when_paid`, they hold back only the
+credit of the night or nights that they're owed for. A payment may be for any number of cents, and
+back tax has no cash figure.
 
 In the library and `json`, each row of `refunds_owed` has `cash`. Without `smallest_coin`, it equals
 `amount`.
@@ -156,8 +157,8 @@ names as they were matched. Reading the book, matching names and printing are on
   leaves less than one such coin. Without `smallest_coin` it equals Amount. The coin changes no
   other figure.
 - **Credits.** A night is credited on the day that it becomes refundable. But under
-  `credits_when_paid`, if anything was collected on it, it's credited on the day that its line is
-  paid in full.
+  `credits_when_paid`, if anything was collected on it, it's credited on the day that its own refund
+  is paid in full. Payments settle a line's nights oldest first, and one date's in the book's order.
 - **Filings.** The periods follow the calendar, with no gap or overlap. Each column has exactly the
   amounts that are dated in its period, and tax due is charged less credited plus taxable again.
   Each period brings forward what the one before carried, and uses all of it that it can. Over all

@@ -214,7 +214,7 @@ spec fn Account.is_balanced(self, facts: Facts) -> Bool {
 spec fn Account.keeps_the_rules(self, authority: Authority, facts: Facts) -> Bool {
   paid_out = facts.payments_of(authority.name, :refund)
   taken_in = facts.payments_of(authority.name, :back_tax)
-  timing = credits.timing(authority, @refunds, paid_out)
+  timing = credits.timing(authority, @nights, paid_out)
 
   bookings_are_right = every index, booking in facts.bookings {
     own = promises.nights_of(@nights, index)
@@ -251,7 +251,7 @@ spec fn Account.keeps_the_rules(self, authority: Authority, facts: Facts) -> Boo
     and settlements.settles(@refunds, @nights, settlements.refund_of)
     and settlements.settles(@back_taxes, @nights, settlements.unpaid_tax)
     and payments_are_applied
-    and timing.follows(authority, @refunds, paid_out)
+    and timing.follows(authority, @nights, paid_out)
     and filings.are_totals_of(@filings, authority.filing, @nights, timing, facts.as_of)
     and filings.show_payments(@filings, paid_out, taken_in)
     and filings.carry_credit(@filings)
@@ -268,7 +268,7 @@ fn account_for(authority: Authority, facts: Facts, coin: Coin) -> Account {
   taken_in = facts.payments_of(authority.name, :back_tax)
   refunds = ledger.with_paid(settlements.refunds(taxed), paid_out)
   back_taxes = ledger.with_paid(settlements.back_taxes(taxed), taken_in)
-  timing = credits.timing(authority, refunds, paid_out)
+  timing = credits.timing(authority, taxed, paid_out)
   Account {
     authority: authority.name,
     stays: authority.exemption.map(rule => crossings.list(rule, facts.occupancy.stays, facts.as_of))

@@ -2,26 +2,68 @@
 import time { Date }
 import ./authority { Authority }
 import ./book { Party }
-import ./ledger
-import ./night_tax { NightTax }
-import ./payments { NumberedPayment }
-import ./settlements { Settlement }
 import ./money { Usd }
+import ./night_tax { NightTax }
+import ./payments { NumberedPayment, paid_through }
+import ./running_totals { RunningTotals }
 
-// `paid_off` has the date on which each refund line was paid in full, by its payer and due date.
-pub type CreditTiming = when_due | when_paid(paid_off: Map<(Party, Date), Date>)
+// `paid_off` has the date on which each refundable night's refund was paid in full.
+pub type CreditTiming = when_due | when_paid(paid_off: Map<(Party, Turn), Date>)
+
+// A night's place in the order in which payments settle its payer's refunds: line by line, then
+// oldest first, and then in the book's order.
+pub data Turn { due_on: Date, night: Date, booking: Size }
+
+pub Turn is Ordered
+
+fn turn_of(taxed: NightTax) -> Turn {
+  Turn { due_on: taxed.settled_on(), night: taxed.night.date, booking: taxed.night.booking }
+}
 
 pub spec fn CreditTiming.follows(
   self,
   authority: Authority,
-  refunds: [Settlement],
+  nights: [NightTax],
   paid_out: [NumberedPayment],
 ) -> Bool {
   waits = authority.exemption is some(rule) and rule.credits_when_paid
   match self {
     :when_due => not waits
-    :when_paid(paid_off) => waits and ledger.are_paid_off_on(paid_off, refunds, paid_out)
+    :when_paid(paid_off) => waits and are_paid_off_on(paid_off, nights, paid_out)
   }
+}
+
+spec fn are_paid_off_on(
+  dates: Map<(Party, Turn), Date>,
+  nights: [NightTax],
+  paid_out: [NumberedPayment],
+) -> Bool {
+  opaque
+  every taxed in nights {
+    if taxed.status is :refundable(_) and taxed.refund > 0 {
+      is_paid_off_on(dates.get((taxed.night.payer, turn_of(taxed))), taxed, nights, paid_out)
+    }
+  }
+}
+
+// Whether it's the first date by which the night's refund was due, and its payer's payments covered
+// it and those before it. If there's no such day, it has to be none.
+spec fn is_paid_off_on(
+  paid_off: Date?,
+  taxed: NightTax,
+  nights: [NightTax],
+  paid_out: [NumberedPayment],
+) -> Bool {
+  payer = taxed.night.payer
+  every date: Date {
+    (paid_off is some(first) and first <= date)
+      == (taxed.settled_on() <= date
+        and paid_through(paid_out, payer, date) >= refunds_through(nights, payer, turn_of(taxed)))
+  }
+}
+
+spec fn refunds_through(nights: [NightTax], payer: Party, turn: Turn) -> Usd {
+  nights.sum(it => if it.night.payer == payer and turn_of(it) <= turn { it.refund } else { 0 })
 }
 
 // The tax on the refundable nights that haven't been credited.
@@ -35,13 +77,13 @@ pub spec fn CreditTiming.waiting(self, nights: [NightTax]) -> Usd {
 
 pub fn timing(
   authority: Authority,
-  refunds: [Settlement],
+  nights: [NightTax],
   paid_out: [NumberedPayment],
 ) -> CreditTiming {
-  claim result.follows(authority, refunds, paid_out)
+  claim result.follows(authority, nights, paid_out)
 
   if authority.exemption?.credits_when_paid != true { return :when_due }
-  :when_paid(ledger.paid_off_dates(refunds, paid_out))
+  :when_paid(paid_off_dates(nights, paid_out))
 }
 
 // Returns none if the night isn't refundable, or if its credit is still waiting.
@@ -49,14 +91,98 @@ pub fn CreditTiming.date_for(self, taxed: NightTax) -> Date? {
   // The claims about filings call this too, so it has a claim of its own.
   claim match taxed.status {
     :refundable(since) if self is :when_due or taxed.refund == 0 => result == since
-    :refundable(_) => self is :when_paid(paid_off)
-      and result == paid_off.get((taxed.night.payer, taxed.settled_on()))
+    :refundable(_) =>
+      self is :when_paid(paid_off) and result == paid_off.get((taxed.night.payer, turn_of(taxed)))
     else => result is none
   }
 
   :refundable(since) = taxed.status else return none
   match self {
-    :when_paid(paid_off) if taxed.collected > 0 => paid_off.get((taxed.night.payer, since))
+    :when_paid(paid_off) if taxed.collected > 0 => paid_off.get((taxed.night.payer, turn_of(taxed)))
     :when_paid(_) | :when_due => since
   }
+}
+
+fn paid_off_dates(nights: [NightTax], paid_out: [NumberedPayment]) -> Map<(Party, Turn), Date> {
+  claim are_paid_off_on(result, nights, paid_out)
+
+  due = running_refunds(refunds_in_turn(nights))
+  paid = running_paid(paid_out)
+  var dates = Map<(Party, Turn), Date>()
+  for index, taxed in nights {
+    invariant every key, date in dates {
+      paid.reaches(key.0, due.through(key.0, key.1)) is some(first)
+        and date == max(first, key.1.due_on)
+    }
+
+    invariant every done in nights[..index] {
+      if done.status is :refundable(_) and done.refund > 0 {
+        is_paid_off_on(dates.get((done.night.payer, turn_of(done))), done, nights, paid_out)
+      }
+    }
+
+    if taxed.status is not :refundable(_) or taxed.refund == 0 { continue }
+
+    payer = taxed.night.payer
+    turn = turn_of(taxed)
+    if paid.reaches(payer, due.through(payer, turn)) is some(date) {
+      // A payment that's too early is only refused once the accounts are made, so it can get here.
+      dates[(payer, turn)] = max(date, turn.due_on)
+    }
+  }
+
+  dates
+}
+
+type Refund { payer: Party, turn: Turn, amount: Usd }
+
+spec fn total_through(refunds: [Refund], payer: Party, turn: Turn) -> Usd {
+  refunds.sum(it => if it.payer == payer and it.turn <= turn { it.amount } else { 0 })
+}
+
+fn refunds_in_turn(nights: [NightTax]) -> List<Refund> {
+  claim every payer: Party {
+    every turn: Turn {
+      total_through(result, payer, turn) == refunds_through(nights, payer, turn)
+    }
+  }
+
+  var refunds = List<Refund>()
+  for index, taxed in nights {
+    invariant every payer: Party {
+      every turn: Turn {
+        total_through(refunds, payer, turn) == refunds_through(nights[..index], payer, turn)
+      }
+    }
+
+    if taxed.refund == 0 { continue }
+    refunds.push(Refund { payer: taxed.night.payer, turn: turn_of(taxed), amount: taxed.refund })
+  }
+
+  refunds.sort_by(refund => refund.turn)
+  refunds
+}
+
+fn running_refunds(refunds: [Refund]) -> RunningTotals<Turn> {
+  claim every payer: Party {
+    every turn: Turn {
+      result.through(payer, turn) == total_through(refunds, payer, turn)
+    }
+  }
+
+  var due = RunningTotals<Turn>()
+  for refund in refunds { due.add(refund.payer, refund.turn, refund.amount) }
+  due
+}
+
+fn running_paid(payments: [NumberedPayment]) -> RunningTotals<Date> {
+  claim every payer: Party {
+    every date: Date {
+      result.through(payer, date) == paid_through(payments, payer, date)
+    }
+  }
+
+  var paid = RunningTotals<Date>()
+  for it in payments { paid.add(it.payment.payer, it.payment.on, it.payment.amount) }
+  paid
 }

@@ -69,32 +69,6 @@ pub spec fn is_balanced(lines: [Settlement], owed: [Balance], payments: [Numbere
   }
 }
 
-// Whether each line's date is the first by which it was due, and its payer's payments covered it
-// and their earlier lines. If there's no such day, it has no date.
-pub spec fn are_paid_off_on(
-  dates: Map<(Party, Date), Date>,
-  lines: [Settlement],
-  payments: [NumberedPayment],
-) -> Bool {
-  opaque
-  every line in lines {
-    is_paid_off_on(dates.get((line.payer, line.due_on)), line, lines, payments)
-  }
-}
-
-spec fn is_paid_off_on(
-  paid_off: Date?,
-  line: Settlement,
-  lines: [Settlement],
-  payments: [NumberedPayment],
-) -> Bool {
-  every date: Date {
-    (paid_off is some(first) and first <= date)
-      == (line.due_on <= date
-        and paid_through(payments, line.payer, date) >= due_through(lines, line.payer, line.due_on))
-  }
-}
-
 pub proof fn balances_unless_overpaid(
   lines: [Settlement],
   owed: [Balance],
@@ -223,54 +197,14 @@ pub fn first_overpayment(lines: [Settlement], payments: [NumberedPayment]) -> Ov
   none
 }
 
-// Returns the date on which each line was paid in full, by its payer and due date.
-pub fn paid_off_dates(
-  lines: [Settlement],
-  payments: [NumberedPayment],
-) -> Map<(Party, Date), Date> {
-  claim are_paid_off_on(result, lines, payments)
-
-  due = running_due(lines)
-  paid = running_paid(payments)
-  var dates = Map<(Party, Date), Date>()
-  for index, line in lines {
-    invariant every key, date in dates {
-      paid.reaches(key.0, due.through(key.0, key.1)) is some(first) and date == max(first, key.1)
-    }
-
-    invariant every done in lines[..index] {
-      is_paid_off_on(dates.get((done.payer, done.due_on)), done, lines, payments)
-    }
-
-    if paid.reaches(line.payer, due.through(line.payer, line.due_on)) is some(date) {
-      // A payment that's too early is only refused once the accounts are made, so it can get here.
-      dates[(line.payer, line.due_on)] = max(date, line.due_on)
-    }
-  }
-
-  dates
-}
-
-fn running_due(lines: [Settlement]) -> RunningTotals {
+fn running_due(lines: [Settlement]) -> RunningTotals<Date> {
   claim every payer: Party {
     every date: Date {
       result.through(payer, date) == due_through(lines, payer, date)
     }
   }
 
-  var due = RunningTotals()
+  var due = RunningTotals<Date>()
   for line in lines { due.add(line.payer, line.due_on, line.amount) }
   due
-}
-
-fn running_paid(payments: [NumberedPayment]) -> RunningTotals {
-  claim every payer: Party {
-    every date: Date {
-      result.through(payer, date) == paid_through(payments, payer, date)
-    }
-  }
-
-  var paid = RunningTotals()
-  for it in payments { paid.add(it.payment.payer, it.payment.on, it.payment.amount) }
-  paid
 }

@@ -328,9 +328,10 @@ fn Clerk.review(edit self, index: Size, today: Date) {
   }
 }
 
-// The dues are in the order in which they arose, and none is after today.
+// None of the dues is after today.
 fn Clerk.pay(edit self, payment: Payment, position: Size) {
   edit dues = if payment.kind is :refund { @refunds } else { @back_taxes }
+  dues.sort_by(due => (due.on, due.night.date, due.night.booking))
   var left: Usd = payment.amount
   for edit due in dues {
     if due.night.payer != payment.payer or due.amount <= 0 { continue }
@@ -354,13 +355,10 @@ fn Clerk.pay(edit self, payment: Payment, position: Size) {
 // Credits a refundable night on the first day that the rule allows.
 fn Clerk.take_credit(edit self, index: Size) {
   edit line = @lines[index]
-  :refundable(since) = line.status else return
-  if line.is_credited { return }
+  if line.status is not :refundable(_) or line.is_credited { return }
 
-  if @rule.credits_when_paid and line.collected != 0 {
-    dues = @refunds.filter(due => due.night.payer == line.night.payer and due.on == since)
-    if dues.any(due => due.paid < due.amount) { return }
-  }
+  is_owed = @refunds.any(due => due.night == line.night and due.paid < due.amount)
+  if @rule.credits_when_paid and is_owed { return }
 
   edit filing = @filings[@filings.size - 1]
   filing.taxable_rent -= line.night.rent

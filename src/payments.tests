@@ -213,20 +213,21 @@ fn crediting_when_paid(book: Book) -> Book {
   Book { ..book, authorities: [strict] }
 }
 
-test "a credit waits until its line is paid in full" {
+test "each night's credit waits until its refund is paid in full" {
   filings = account(crediting_when_paid(repaid_in_two_parts())).filings
-  expect filings.map(it => it.credited) == [0, 0, 150, 0]
-  expect filings.map(it => it.taxable_rent) == [2240, 160, -2400, 0]
-  expect filings.map(it => it.tax_due) == [140, 10, -150, 0]
-  expect filings.map(it => it.to_pay) == [140, 10, 0, 0]
-  expect filings.map(it => it.carried_forward) == [0, 0, 150, 150]
+  expect filings.map(it => it.credited) == [0, 100, 50, 0]
+  expect filings.map(it => it.taxable_rent) == [2240, -1440, -800, 0]
+  expect filings.map(it => it.tax_due) == [140, -90, -50, 0]
+  expect filings.map(it => it.to_pay) == [140, 0, 0, 0]
+  expect filings.map(it => it.carried_forward) == [0, 90, 140, 140]
   expect filings.map(it => it.refunded) == [0, 150, 0, 0]
 }
 
-test "part of a line earns no credit" {
-  book = crediting_when_paid(anns_book([refund(ann, february(2), each(100, 149.99))]))
+test "part of a line earns the credits of the nights that it settles" {
+  (paid, credit): (Amount, Usd) = each((100, 100), (149.99, 145))
+  book = crediting_when_paid(anns_book([refund(ann, february(2), paid)]))
   expect account(book).filings.map(it => (it.credited, it.carried_forward))
-    == [(0, 0), (0, 0), (0, 0), (0, 0)]
+    == [(0, 0), (credit, credit - 10), (0, credit - 10), (0, credit - 10)]
 }
 
 test "the nights on which nothing was collected are credited at once" {

@@ -3,7 +3,7 @@ import unicode
 import ./book { Book, Booking, Name, Party, Payment, RoomChange }
 import ./cashiers { Cashier }
 import ./exemption { Status }
-import ../lodging_tax { Account, assess }
+import ../lodging_tax { Account, Settlement, assess }
 import ./money { Amount }
 import ./motels { Motel, Offset, Rule, last_offset }
 import ./names
@@ -145,17 +145,25 @@ test "payments change no night, nor Collected or Refunded" (motel: Motel, cashie
     == unpaid.filings.map(it => (it.collected, it.refunded))
 }
 
-test "each credit is used once, or waits for its line" (motel: Motel, cashier: Cashier) {
-  result = account(motel, cashier.pay(motel, motel.book()))
-  unpaid = result.refunds.filter(line => line.paid < line.amount)
-  waiting = result.nights.filter(taxed => {
-    motel.rule.credits_when_paid
-      and taxed.collected > 0
-      and unpaid.any(
-        line => line.payer == taxed.night.payer and taxed.status == :refundable(line.due_on)
-      )
-  })
+// What's still owed on a line is owed for its newest nights.
+fn unpaid_nights(line: Settlement, nights: [NightTax]) -> List<NightTax> {
+  var own = nights.filter(
+    it => it.refund > 0 and it.night.payer == line.payer and it.settled_on() == line.due_on
+  )
+  own.sort_by(it => it.night.date)
 
+  var unpaid = List<NightTax>()
+  while unpaid.sum(it => it.refund) < line.amount - line.paid {
+    unpaid.push(own.pop() else panic("a line is the total of its nights"))
+  }
+
+  unpaid
+}
+
+test "each credit is used once, or waits for its own refund" (motel: Motel, cashier: Cashier) {
+  result = account(motel, cashier.pay(motel, motel.book()))
+  unpaid = result.refunds.flat_map(line => unpaid_nights(line, result.nights))
+  waiting = unpaid.filter(taxed => motel.rule.credits_when_paid and taxed.status is :refundable(_))
   expect result.filings.sum(it => it.to_pay) - (result.filings.last()?.carried_forward else 0)
     == result.nights.sum(it => it.tax) + waiting.sum(it => it.full_tax)
 }

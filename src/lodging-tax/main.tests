@@ -323,6 +323,39 @@ test "so is a coin that isn't one of the five" with scenarios {
   })
 }
 
+// The state takes 6.25% and $2 a night until its `changes`, and Ann stays from January 4 to 8.
+fn with_flat_tax(changes: [Str], as_of: Str = "2027-04-30") -> CommandResult {
+  book = `{"authorities": [{"name": "State", "percent": 6.25, "per_night": 2.00, `
+    + `"filing": "monthly", "rate_changes": [`
+    + changes.join(", ")
+    + `]}], "bookings": [{"guest": "Ann", "room": "4", "check_in": "2027-01-04", `
+    + `"check_out": "2027-01-08", "rent": {"nightly": 80}}]}`
+  write_file("flat.json", book)
+  run_command("json flat.json --as-of {as_of}")
+}
+
+test "so is a rate change that doesn't say what becomes of a flat tax" with scenarios {
+  with_tool(() => {
+    as_of = each("2027-01-05", "2027-04-30")
+    expect with_flat_tax([`{"on": "2027-01-06", "percent": 7}`], as_of) == CommandResult {
+      exit_code: 1,
+      stderr: "lodging-tax: authorities[0]: the rate change on 2027-01-06 needs per_night, "
+        + "since the rate before it has a flat tax (write 0 to end that tax)\n",
+    }
+  })
+}
+
+test "a rate change may keep a flat tax, or end it with 0" with scenarios {
+  with_tool(() => {
+    kept = `{"on": "2027-01-06", "percent": 7, "per_night": 2.00}`
+    ended = `{"on": "2027-01-06", "percent": 7, "per_night": 0}`
+    later = `{"on": "2027-02-01", "percent": 8}`
+    expect with_flat_tax([kept]).stdout.contains(`"tax_due":29.20,`)
+    expect with_flat_tax([ended]).stdout.contains(`"tax_due":25.20,`)
+    expect with_flat_tax([later, ended]).stdout.contains(`"tax_due":25.20,`)
+  })
+}
+
 test "a missing file or a wrong option exits with 2" with scenarios {
   with_tool(() => {
     expect run_command("stays x")

@@ -12,7 +12,7 @@ pub data Authority {
   exemption: Exemption? = none,  // With none, every night is taxed.
 }
 
-pub data RateChange { on: Date, percent: Percent, per_night: Amount = 0 }
+pub data RateChange { on: Date, percent: Percent, per_night: Amount? = none }
 
 pub table Frequency | months: Int {
   monthly           | 1
@@ -43,13 +43,13 @@ internal fn Authority.rate_on(self, date: Date) -> Rate {
     any change in @rate_changes {
       change.on <= date
         and result.percent == change.percent
-        and result.per_night == change.per_night
+        and result.per_night == (change.per_night else 0)
         and not any later in @rate_changes { change.on < later.on <= date }
     }
   }
 
   match @rate_changes.filter(change => change.on <= date).max_by(change => change.on) {
-    some(change) => Rate { percent: change.percent, per_night: change.per_night }
+    some(change) => Rate { percent: change.percent, per_night: change.per_night else 0 }
     none => Rate { percent: @percent, per_night: @per_night }
   }
 }

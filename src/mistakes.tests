@@ -1,5 +1,6 @@
 import ./authority { RateChange }
 import ./book { RoomChange }
+import ./money { Amount }
 import ./samples { acme, agreement, booking, day, refund, state }
 
 fn verdict(
@@ -22,6 +23,33 @@ test "mistakes in authorities" {
   expect verdict(authorities: [state, state]) == "authorities[1]: another authority is named State"
   expect verdict(authorities: [Authority { ..state, rate_changes: [change, change] }])
     == "authorities[0]: there are two changes on 2027-01-05"
+}
+
+type Day = Int where 1 <= it <= 7
+type Cents = Int where 0 <= it <= 2
+
+test "a flat tax lasts until another is written, or else the book is refused" (
+  first: Cents,
+  changes: Map<Day, Cents?>,
+) {
+  rate_changes = changes.map((on, cents) => RateChange {
+    on: day(on),
+    percent: 7,
+    per_night: cents.map(it => Amount(Usd.units(it))),
+  })
+
+  authority = Authority { ..state, per_night: Usd.units(first), rate_changes }
+  answer = verdict(authorities: [authority])
+  var written = first
+  for today in 1..=7 {
+    if changes.get(today) is some(some(cents)) { written = cents }
+    if authority.rate_on(day(today)).per_night != Usd.units(written) {
+      expect answer.starts_with("authorities[0]: the rate change on {day(today)} needs per_night")
+      return
+    }
+  }
+
+  expect answer == "ok"
 }
 
 test "mistakes in bookings" {

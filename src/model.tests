@@ -138,7 +138,7 @@ fn tax_on(authority: Authority, bill: [Night]) -> Usd {
   for night in bill {
     var percent = authority.percent, flat = authority.per_night
     for change in authority.rate_changes.sorted_by(change => change.on) {
-      if change.on <= night.date { (percent, flat) = (change.percent, change.per_night) }
+      if change.on <= night.date { (percent, flat) = (change.percent, change.per_night else 0) }
     }
 
     exact += night.rent.units * percent.units

@@ -102,6 +102,8 @@ None.
   change earlier periods, and so does changing `credits_when_paid`.
 - A book is refused if a room is booked twice on a night so far, or if an agreement's party has no
   booking. An amount can't be negative or above $1,000,000,000, which keeps totals within 64 bits.
+- A book is refused if a rate change of any date leaves out `per_night`, and the rate just before it
+  by date has a flat tax above zero. The earliest such change is named.
 - A book is refused if a payment of any date has an unknown authority, a payer who paid for no
   booking, or an amount of zero. If it has no other mistake, it's refused if a payment that counts
   is more than was still owed on its date. Either way, the payment that's named is the first by

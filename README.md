@@ -65,7 +65,7 @@ out. A *party* is `{"person": NAME}` or `{"company": NAME}`.
 |-|-|-|
 | `authorities` | `name`, `filing` | Returns are `monthly`, `quarterly` or `yearly` |
 | | `percent`, `per_night`? | The tax on rent, and a flat tax on each night |
-| | `rate_changes`? | Each has `on`, `percent` and `per_night`?, and replaces both parts of the rate |
+| | `rate_changes`? | Each has `on`, `percent` and `per_night`?, and replaces both parts of the rate. If the rate before it has a flat tax, it must give `per_night`, and 0 ends that tax |
 | | `exemption`? | `after_nights`, and true or false for `refunds_earlier_nights`, `honors_agreements` and `counts_company_rooms`. If `credits_when_paid`? is true, a night's credit waits until its own refund is paid in full |
 | `bookings` | `guest`, `paid_by`? | A name, and the party that paid if the guest didn't. A company's empty room has no guest |
 | | `room`, `room_changes`? | Each change has `on` and `room`. For a new rent or payer, start a new booking |

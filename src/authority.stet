@@ -12,6 +12,7 @@ pub data Authority {
   exemption: Exemption? = none,  // With none, every night is taxed.
 }
 
+// It may leave out `per_night` only if the rate before it has no flat tax.
 pub data RateChange { on: Date, percent: Percent, per_night: Amount? = none }
 
 pub table Frequency | months: Int {

@@ -13,6 +13,7 @@ pub type Entry = authority(Size) | booking(Size) | agreement(Size) | payment(Siz
 pub type Problem =
   | repeated_authority(Text)
   | two_changes_on(Date)
+  | flat_tax_left_out(on: Date)
   | no_nights
   | no_guest
   | total_without_check_out
@@ -41,6 +42,8 @@ fn Problem.message(self, entry: Entry) -> Text {
   match self {
     :repeated_authority(name) => "another authority is named {name}"
     :two_changes_on(date) => "there are two changes on {date}"
+    :flat_tax_left_out(date) => "the rate change on {date} needs per_night, "
+      + "since the rate before it has a flat tax (write 0 to end that tax)"
     :no_nights => "check_out must be after check_in"
     :no_guest => "a room needs a guest, unless a company paid for it"
     :total_without_check_out => "a total rent needs a check_out"
@@ -91,7 +94,20 @@ fn authority_problem(authority: Authority, earlier: [Authority]) -> Problem? {
     return :repeated_authority(authority.name)
   }
 
-  repeated_date(authority.rate_changes.map(change => change.on))
+  repeated_date(authority.rate_changes.map(change => change.on)) else flat_tax_problem(authority)
+}
+
+fn flat_tax_problem(authority: Authority) -> Problem? {
+  var flat_tax = authority.per_night
+  for change in authority.rate_changes.sorted_by(change => change.on) {
+    if change.per_night is some(written) {
+      flat_tax = written
+    } else if flat_tax > 0 {
+      return :flat_tax_left_out(change.on)
+    }
+  }
+
+  none
 }
 
 fn booking_problem(booking: Booking, authorities: [Authority]) -> Problem? {

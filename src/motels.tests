@@ -75,7 +75,7 @@ pub fn Motel.authority(self, name: Str, rule: Rule) -> Authority {
     name,
     percent: 6.25,
     rate_changes: [
-      RateChange { on: @date(9), percent: 5.5 },
+      RateChange { on: @date(9), percent: 5.5, per_night: 0 },
       RateChange { on: @date(4), percent: 7, per_night: 1 },
     ],
     filing: rule.filing,

@@ -326,6 +326,21 @@ test "nor does a renewal with other punctuation or accents" {
     == [(:person(first), 150, day(30))]
 }
 
+test "nor does a Turkish or Greek name that's renewed in capitals" {
+  (first, second) = each(
+    ("Ayşe Yılmaz", "AYŞE YILMAZ"),
+    ("Ayşe Yılmaz", "Ayse Yilmaz"),
+    ("Νίκος Παππάς", "ΝΙΚΟΣ ΠΑΠΠΑΣ"),
+  )
+
+  bookings = [booking(first, "4", 4, 25), booking(second, "4", 25, 46)]
+  result = account(city, bookings.map(it => Booking { ..it, rent: :nightly(80) }), as_of: 120)
+  expect result.stays.map(it => it.nights) == [42]
+  expect result.refunds.map(it => (it.payer, it.amount, it.due_on))
+    == [(:person(first), 150, day(33))]
+  expect result.tax() == 0
+}
+
 test "a company's stay goes on when its name is punctuated another way" {
   var bookings = renewed_as("Bob", "Cy")
   bookings[0].paid_by = :company("Acme Paving, Inc.")

@@ -65,6 +65,8 @@ test "other letters, digits and the marks of other scripts all count" {
     ("कमल-", "कमल-\u{93E}"),
     ("Crew #1", "Crew #2"),
     ("Cæsar", "Casar"),
+    ("Cæsar", "Caesar"),
+    ("Пётр", "Петр"),
   )
 
   expect not are_one_guest(first, second)

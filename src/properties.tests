@@ -391,6 +391,24 @@ test "every sign is ignored, even a musical note, which comes apart into a sign 
   }
 }
 
+const cased_letters: List<Char> = chars_in("Ll") + chars_in("Lu") + chars_in("Lt")
+
+test "every letter matches itself in either case" {
+  for letter in cased_letters {
+    name = "a{letter}"
+    expect names.loose_key(unicode.upper(name)) == names.loose_key(name)
+    expect names.loose_key(unicode.lower(name)) == names.loose_key(name)
+  }
+}
+
+test "every Greek letter matches its capital with no accents, which is how capitals are written" {
+  for letter in cased_letters.filter(it => unicode.script(it) is :greek) {
+    parts = unicode.nfd(unicode.upper("ν{letter}")).char_list()
+    capitals = Text.from_chars(parts.filter(it => unicode.is_letter(it)))
+    expect names.loose_key("ν{letter}") == names.loose_key(capitals)
+  }
+}
+
 type AccentCode = Int where 0x300 <= it <= 0x33F
 
 // Something to type after one of a name's letters.

@@ -30,12 +30,12 @@ None.
   don't show. So "De Luca" is "DeLuca", and "Li Nan" is "Lin An". Two guests with the same name need
   to be told apart in the book.
 - In the names of people and companies, wherever they appear, punctuation, symbols and the accents
-  on Latin letters are ignored too. Marks in other scripts count. A name of which nothing would be
-  left, such as "?", is matched as a room's is. An authority's name has to match exactly. Reports
-  show the first spelling in the bookings.
-- The strokes of ø, ł, đ, ħ and ŧ are accents, so "Łukasz" is "Lukasz". The apostrophes ʻ and ʼ are
-  punctuation, though Unicode calls them letters. Letters of their own, such as æ, ð and ı, still
-  count, so "Cæsar" isn't "Caesar".
+  on Latin and Greek letters are ignored too, and ı matches i. Marks in other scripts count. A name
+  of which nothing would be left, such as "?", is matched as a room's is. An authority's name has to
+  match exactly. Reports show the first spelling in the bookings.
+- The strokes of ø, ł, đ, ħ and ŧ are accents, so "Łukasz" is "Lukasz". So are Greek breathings and
+  the dots of ϊ. The apostrophes ʻ and ʼ are punctuation, though Unicode calls them letters. Letters
+  of their own, such as æ and ð, still count, so "Cæsar" isn't "Caesar".
 - A guest's stay goes on whoever pays, and even if a bill is unpaid. A company's stay goes on only
   while the company pays. Either stay can exempt a night, but the two are never joined end to end.
 - A company's several rooms are counted by how many it pays for each night, whichever rooms they

@@ -102,8 +102,8 @@ In the library and `json`, each row of `refunds_owed` has `cash`. Without `small
   refund may be more than it took. Its extra cents count as collected on the next night. If that
   night is exempt they're refunded, even under a rule that doesn't refund earlier nights.
 - **Two guests with nearly the same name.** Names that differ only in case, spaces, punctuation,
-  symbols or the accents on Latin letters are taken for one guest, or one company. Tell them apart
-  with letters or digits, as in "Jose Pena 2". A mark such as * won't do.
+  symbols, ı for i or the accents on Latin and Greek letters are taken for one guest, or one company.
+  Tell them apart with letters or digits, as in "Jose Pena 2". A mark such as * won't do.
 - **Which room an agreement is for.** It names no room, so it may still renew an old one, or go to a
   room whose guest is exempt by their own stay. Have it signed for enough `rooms` to cover those
   too, or have the new guest sign one in their own name.
@@ -191,7 +191,7 @@ Other tests on generated books check that:
 - A booking is never charged again once its tax has stopped, so entering just the tax that was
   charged changes nothing.
 - Spacing in names changes nothing, nor does the case of the letters A to Z. Nor do punctuation,
-  symbols and accents in a party's name.
+  symbols and accents in a party's name. There, every letter is also tried against its capital.
 - Neither the order of agreements, nor how rooms are divided among them, changes what's covered. A
   room that was exempt before any agreement costs no other room its cover.
 - Each row's Cash is accepted as a payment, and leaves no more cash to pay.

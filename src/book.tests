@@ -40,12 +40,13 @@ fn are_one_guest(first: Str, second: Str) -> Bool {
   respelled(bookings, [], []).0[1].guest == first
 }
 
-test "any accent on a Latin letter is ignored, in either case" {
+test "any accent on a Latin or Greek letter is ignored, in either case" {
   (accented, plain) = each(
     ("Nguyễn Thị Đặng", "nguyen thi dang"),
     ("İPEK ÇAĞLAR", "Ipek Caglar"),
     ("Łukasz Søren Ħili Ŧ", "LUKASZ SOREN HILI T"),
     ("Ǿ Ǣ", "O Æ"),
+    ("Μαρία", "Μαρια"),
     ("Zoë Иван", "Zoe Иван"),
   )
 
@@ -57,7 +58,7 @@ test "other letters, digits and the marks of other scripts all count" {
     ("Андрей", "Андреи"),
     ("Ann Андрей", "Ann Андреи"),
     ("Ann-й", "Ann-и"),
-    ("Μαρία", "Μαρια"),
+    ("Μαρία Андрей", "Μαρία Андреи"),
     ("かとう", "がとう"),
     ("ユーキ", "ユキ"),
     ("عَلي", "علي"),
@@ -77,4 +78,10 @@ test "a name that's all symbols is matched without its spaces, but with those sy
   expect not are_one_guest("??", "?")
   expect not are_one_guest("≠", "≮")
   expect not are_one_guest("#\u{FE0F}\u{20E3}", "*\u{FE0F}\u{20E3}")
+}
+
+test "ı and Greek accents still tell rooms apart" {
+  (first, second) = each(("Kır", "Kir"), ("Ήρα", "Ηρα"))
+  bookings: List<Booking> = [booking("Ann", first, 1, 2), booking("Bob", second, 1, 2)]
+  expect respelled(bookings, [], []).0 == bookings
 }

@@ -7,7 +7,8 @@ pub fn strict_key(name: Str) -> Text {
   unicode.name_key(Text.from_chars(letters))
 }
 
-// Also ignores punctuation, symbols and the accents on Latin letters, unless that leaves nothing.
+// Also ignores punctuation, symbols and the accents on Latin and Greek letters, unless that leaves
+// nothing.
 pub fn loose_key(name: Str) -> Text {
   strict = strict_key(name)
   var key = "", keeps_marks = true
@@ -18,8 +19,8 @@ pub fn loose_key(name: Str) -> Text {
     } else if is_sign(c) {
       keeps_marks = false
     } else {
-      key.push_char(without_stroke(c))
-      keeps_marks = unicode.script(c) is not :latin
+      key.push_char(plain_letter(c))
+      keeps_marks = unicode.script(c) is not :latin | :greek
     }
   }
 
@@ -37,10 +38,11 @@ fn is_sign(c: Char) -> Bool {
   unicode.is_punctuation_or_symbol(c) or c is '\u{2BB}' | '\u{2BC}'
 }
 
-// Unicode doesn't take these accents apart from their letters.
-table without_stroke(c: Char) -> Char {
+// Unicode doesn't take these accents apart from their letters. The capital of ı is that of i.
+table plain_letter(c: Char) -> Char {
   'đ'  => 'd'
   'ħ'  => 'h'
+  'ı'  => 'i'
   'ł'  => 'l'
   'ø'  => 'o'
   'ŧ'  => 't'

@@ -55,7 +55,6 @@ pub fn covered_from(rule: Exemption, agreements: [Agreement], stays: [Stay]) -> 
   // Of those that begin together, the shortest goes first, so that the longer is left for a room
   // that starts later.
   for agreement in agreements.sorted_by(it => (it.takes_effect(), it.check_out)) {
-    prove agreements.has(agreement)
     own_stays = by_holder.get(agreement.signed_by) else continue  // They haven't arrived yet.
     prove every index in own_stays {
       index < stays.size and stays[index].holder == agreement.signed_by

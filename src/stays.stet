@@ -143,7 +143,7 @@ fn Occupancy.add_holder(
     spec before = self
     for rank in continuing..tonight.size {
       invariant open_stays.size == rank and are_open(@stays, open_stays, holder, day)
-      invariant @has_links_of(before)
+      invariant @has_links_of(before)  // A new stay has no nights yet.
 
       stay = stay_around(holder, calendar, rank, day)
       prove stay.is_whole(nights)

@@ -20,6 +20,19 @@ fn turn_of(taxed: NightTax) -> Turn {
   Turn { due_on: taxed.settled_on(), night: taxed.night.date, booking: taxed.night.booking }
 }
 
+// The code and the claims share `turn_of`, so this says what its order is.
+claim every pair: (NightTax, NightTax) {
+  (one, other) = pair
+  (turn_of(one) <= turn_of(other))
+    == if one.settled_on() != other.settled_on() {
+      one.settled_on() < other.settled_on()
+    } else if one.night.date != other.night.date {
+      one.night.date < other.night.date
+    } else {
+      one.night.booking <= other.night.booking
+    }
+}
+
 pub spec fn CreditTiming.follows(
   self,
   authority: Authority,

@@ -46,7 +46,8 @@ None.
   its room. Other rooms go to the longest stay cheapest first, and in the book's order at one rent.
 - When a room is given up, the newest stay ends. Of stays that began on one day, those whose booking
   goes on or is renewed are kept first, then those whose guest does, and then those whose room does.
-  Each of that night's rooms counts for just one stay. Among equals, the first to get a room is kept.
+  Each of that night's rooms counts for just one stay. Among equals, the first to get a room is
+  kept.
 - But if an agreement of their holder was in effect on any of those stays' nights before that day,
   they all count as equals. An agreement is in effect from the later of its signing and its check-in
   until its check-out, even if it's too short or no authority honors it.

@@ -102,20 +102,21 @@ In the library and `json`, each row of `refunds_owed` has `cash`. Without `small
   refund may be more than it took. Its extra cents count as collected on the next night. If that
   night is exempt they're refunded, even under a rule that doesn't refund earlier nights.
 - **Two guests with nearly the same name.** Names that differ only in case, spaces, punctuation,
-  symbols, ı for i or the accents on Latin and Greek letters are taken for one guest, or one company.
-  Tell them apart with letters or digits, as in "Jose Pena 2". A mark such as * won't do.
+  symbols, ı for i or the accents on Latin and Greek letters are taken for one guest, or one
+  company. Tell them apart with letters or digits, as in "Jose Pena 2". A mark such as * won't do.
 - **Which room an agreement is for.** It names no room, so it may still renew an old one, or go to a
   room whose guest is exempt by their own stay. Have it signed for enough `rooms` to cover those
   too, or have the new guest sign one in their own name.
-- **Rooms that are taken together under an agreement.** Of rooms that a guest or company takes on one
-  day, the one that's kept longest normally has the long stay. But once any agreement of theirs has
-  been in effect on those nights, it may have freed a room. The long stay then keeps the first nights
-  of the cheapest room, or at one rent the first in the book, even if that room is given up first.
-  At one rent, enter the longer booking first. A company's guests can sign in their own names instead.
+- **Rooms that are taken together under an agreement.** Of rooms that a guest or company takes on
+  one day, the one that's kept longest normally has the long stay. But once any agreement of theirs
+  has been in effect on those nights, it may have freed a room. The long stay then keeps the first
+  nights of the cheapest room, or at one rent the first in the book, even if that room is given up
+  first. At one rent, enter the longer booking first. A company's guests can sign in their own names
+  instead.
 - **A company's agreed room whose occupant changes.** When a company gives up an older room, it's
   the newer room's stay that ends. The agreed nights in that stay are then saved only by their
-  guest's own stay. So if the room was empty, or its guest is replaced short of the threshold, they're
-  taxable again, even though the company keeps the room for as long as it promised.
+  guest's own stay. So if the room was empty, or its guest is replaced short of the threshold,
+  they're taxable again, even though the company keeps the room for as long as it promised.
 - **A move that's entered as a new booking.** On the day that a second room is taken, it may give
   the long stay to the wrong room. Enter the move in the old booking's `room_changes` instead. If
   the rent or the payer changes too, start the new booking on a later day.
@@ -166,9 +167,10 @@ names as they were matched. Reading the book, matching names and printing are on
   the credits still waiting, and so does To pay less the last Carried forward.
 - **Authorities.** An account depends on no other authority's rates or rule.
 
-Those claims are on `assess`, `covered_from`, `counted` and `CreditTiming.date_for`, and on the
-types `Facts` and `NightTax`. Most of their terms are in [src/promises.stet](src/promises.stet),
-[src/ledger.stet](src/ledger.stet) and [src/filings.stet](src/filings.stet).
+Those claims are on `assess`, `covered_from`, `counted`, `CreditTiming.date_for` and `turn_of`, and
+on the types `Facts` and `NightTax`. Most of their terms are in
+[src/promises.stet](src/promises.stet), [src/ledger.stet](src/ledger.stet),
+[src/credits.stet](src/credits.stet) and [src/filings.stet](src/filings.stet).
 
 The rest is only tested. Generated motels are compared with a [model](src/model.tests) that works
 one night at a time, which checks:

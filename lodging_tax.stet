@@ -149,6 +149,12 @@ pub fn assess(take book: Book, as_of: Date) -> Assessment fails Mistake {
   Book { authorities, bookings, agreements, payments, smallest_coin } = take book
   facts = Facts(bookings, agreements, payments, as_of)
   accounts = authorities.map(authority => account_for(authority, facts, smallest_coin else 0.01))
+
+  // The coin is only used for Cash.
+  prove every index, authority in authorities {
+    accounts[index].differs_only_in_cash(account_for(authority, facts, 0.01))
+  }
+
   refuse_overpayments(accounts, facts)
   prove every account in accounts { account.is_balanced(facts) } by {
     ledger.balances_unless_overpaid(

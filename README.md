@@ -172,7 +172,7 @@ on the types `Facts` and `NightTax`. Most of their terms are in
 [src/promises.stet](src/promises.stet), [src/ledger.stet](src/ledger.stet),
 [src/credits.stet](src/credits.stet) and [src/filings.stet](src/filings.stet).
 
-The rest is only tested. Generated motels are compared with a [model](src/model.tests) that works
+The rest is only tested. Generated motels are compared with a [model](src/models/clerk.tests) that works
 one night at a time, which checks:
 - That a valid book gets an answer, with no refusal or panic.
 - Each night's room and share of the rent.

@@ -1,7 +1,7 @@
 import ./src/authority { Exemption, Frequency, RateChange }
 import ./src/book { Agreement, Booking, Rent, RoomChange }
 import ./src/money { Amount, Usd }
-import ./src/samples { acme, agreement, booking, day, state }
+import ./src/helpers/samples { acme_booking, agreement, booking, day, state }
 
 // Takes 5%, stops after 10 nights, and allows nothing else.
 const town = Authority {
@@ -50,7 +50,8 @@ test "each authority applies its own threshold and its own rule on refunds" {
 }
 
 test "a company's changing occupants qualify only where the rule says so" {
-  bookings = List.filled_by(5, week => acme("Guest {week}", "4", 1 + week * 7, 8 + week * 7))
+  bookings =
+    List.filled_by(5, week => acme_booking("Guest {week}", "4", 1 + week * 7, 8 + week * 7))
   expect account(state, bookings).refunded() == 300
   expect account(town, bookings).tax() == 175
 }
@@ -150,16 +151,16 @@ test "leaving early under an agreement makes its nights taxable again" {
 }
 
 test "a company with an agreement for each room is covered for a room that starts a day late" {
-  bookings: List<Booking> = [acme("Ann", "1", 1, 61), acme("Bob", "2", 2, 61)]
+  bookings: List<Booking> = [acme_booking("Ann", "1", 1, 61), acme_booking("Bob", "2", 2, 61)]
   signed = agreement(:company("Acme"), 1, 61)
   expect account(state, bookings, [signed, signed], as_of: 20).tax() == 0
 }
 
 test "a crew that comes back is covered by the longer agreement, whichever was entered first" {
   bookings: List<Booking> = [
-    acme("Ann", "1", 1, 99),
-    acme("Bob", "2", 1, 5),
-    acme("Bob", "2", 10, 99),
+    acme_booking("Ann", "1", 1, 99),
+    acme_booking("Bob", "2", 1, 5),
+    acme_booking("Bob", "2", 10, 99),
   ]
   short = agreement(:company("Acme"), 1, 31)
   long = agreement(:company("Acme"), 1, 99)
@@ -171,8 +172,8 @@ test "a crew that comes back is covered by the longer agreement, whichever was e
 // Acme has had Bob's room since January 1. On February 25 it signs for one room from March 1, and
 // Cy arrives on March 2.
 fn with_a_late_worker(check_out: Int, earlier: List<Agreement> = []) -> Account {
-  bob = Booking { ..acme("Bob", "1", 1, 2), check_out: none, rent: :nightly(80) }
-  cy = Booking { ..acme("Cy", "2", 61, check_out), rent: :nightly(80) }
+  bob = Booking { ..acme_booking("Bob", "1", 1, 2), check_out: none, rent: :nightly(80) }
+  cy = Booking { ..acme_booking("Cy", "2", 61, check_out), rent: :nightly(80) }
   signed = Agreement { ..agreement(:company("Acme"), 60, 105), signed_on: day(56) }
   account(without_refunds(city), [bob, cy], earlier + [signed], as_of: 120)
 }
@@ -206,7 +207,7 @@ test "a guest who comes back after a night away is taxed from the start" {
 
 test "each payer gets back the tax that they paid, on the night of the threshold" {
   bookings: List<Booking> = [
-    acme("Ann", "4", 1, 11),
+    acme_booking("Ann", "4", 1, 11),
     Booking { ..booking("Ann", "4", 11, 16), paid_by: :person("Mom") },
     booking("Ann", "9", 16, 50),
   ]
@@ -287,7 +288,7 @@ test "quarters and years follow the calendar" {
 }
 
 test "each authority says when a stay crossed its threshold, or how far it has to go" {
-  bookings: List<Booking> = [acme("Bob", "4", 6, 99), acme("Ann", "4", 1, 6)]
+  bookings: List<Booking> = [acme_booking("Bob", "4", 6, 99), acme_booking("Ann", "4", 1, 6)]
   expect account(state, bookings, as_of: 20).stays
       .map(it => (it.holder.name(), it.nights, it.outcome))
     == [("Ann", 5, :fell_short), ("Acme", 20, :nights_to_go(10)), ("Bob", 15, :nights_to_go(15))]

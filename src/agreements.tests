@@ -1,7 +1,7 @@
 import ./book { Booking }
 import ./facts { Facts }
-import ./motels { Length }
-import ./samples { agreement, booking, day }
+import ./helpers/motels { Length }
+import ./helpers/samples { agreement, booking, day }
 
 const rule = Exemption {
   after_nights: 30,

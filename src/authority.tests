@@ -1,4 +1,4 @@
-import ./samples { day }
+import ./helpers/samples { day }
 
 test "a night is taxed at the rate of its own date" {
   town = Authority {

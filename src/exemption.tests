@@ -1,5 +1,5 @@
 import ./book { Party }
-import ./samples { day }
+import ./helpers/samples { day }
 
 const generous = Exemption {
   after_nights: 30,

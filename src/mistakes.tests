@@ -1,7 +1,7 @@
 import ./authority { RateChange }
 import ./book { RoomChange }
 import ./money { Amount }
-import ./samples { acme, agreement, booking, day, refund, state }
+import ./helpers/samples { acme_booking, agreement, booking, day, refund, state }
 
 fn verdict(
   bookings: List<Booking> = [],
@@ -75,7 +75,7 @@ test "mistakes in room changes" {
 }
 
 test "mistakes in agreements" {
-  bookings: List<Booking> = [acme("Ann", "4", 1, 8)]
+  bookings: List<Booking> = [acme_booking("Ann", "4", 1, 8)]
   expect verdict(bookings, [agreement(:company("Acme"), 1, 40)]) == "ok"
   expect verdict(bookings, [agreement(:person("Ann"), 40, 40)])
     == "agreements[0]: check_out must be after check_in"
@@ -87,7 +87,7 @@ test "mistakes in agreements" {
 
 test "mistakes in payments" {
   bookings: List<Booking> = [
-    acme("Ann", "4", 1, 8),
+    acme_booking("Ann", "4", 1, 8),
     Booking { ..booking("Bob", "5", 1, 8), paid_by: :person("Mom") },
   ]
   to_mom = refund(:person("Mom"), 9, 0.01)

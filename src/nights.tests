@@ -1,5 +1,5 @@
 import ./book { RoomChange }
-import ./samples { booking, day }
+import ./helpers/samples { booking, day }
 
 fn rents(booking_: Booking, as_of: Int) -> List<Amount> {
   list([booking_], day(as_of)).map(night => night.rent)

@@ -2,7 +2,7 @@
 import ./authority { Authority, Exemption }
 import ./book { Book, Booking, Party }
 import ../lodging_tax { Account, Amount, Balance, Coin, RefundBalance, Usd, assess }
-import ./samples { agreement, day, refund }
+import ./helpers/samples { agreement, day, refund }
 
 const state = Authority { ..samples.state, percent: 6.25 }
 const town = Authority { ..state, name: "Town", percent: 4 }

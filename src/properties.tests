@@ -1,15 +1,15 @@
 // Checks the whole library on generated motels, against a plain model and the rules in NOTES.md.
 import unicode
 import ./book { Book, Booking, Name, Party, Payment, RoomChange }
-import ./cashiers { Cashier }
+import ./helpers/cashiers { Cashier }
 import ./exemption { Status }
 import ../lodging_tax { Account, Settlement, assess }
 import ./money { Amount }
-import ./motels { Motel, Offset, Rule, last_offset }
+import ./helpers/motels { Motel, Offset, Rule, last_offset }
 import ./names
 import ./night_tax { NightTax }
 import ./nights { Night }
-import ./samples { day }
+import ./helpers/samples { day }
 
 fn account(motel: Motel, book: Book, offset: Int = last_offset) -> Account {
   assess(book, motel.date(offset)).accounts[0]

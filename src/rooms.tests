@@ -5,7 +5,7 @@ import ./book { Agreement, Book, Booking, Party }
 import ./exemption { Status }
 import ../lodging_tax { Account, Usd, assess }
 import ./money { Amount }
-import ./samples { day }
+import ./helpers/samples { day }
 
 const acme: Party = :company("Acme")
 

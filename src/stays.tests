@@ -1,6 +1,6 @@
 import ./book { RoomChange }
 import ./nights as all_nights
-import ./samples { acme, booking, day }
+import ./helpers/samples { acme_booking, booking, day }
 
 fn Stay.describe(self) -> Text {
   start = day(0).day_number()
@@ -45,45 +45,46 @@ test "the next guest in a room starts afresh, even if the same person pays" {
 }
 
 test "a company's stay goes on through new occupants, new rooms and empty nights" {
-  empty = Booking { ..acme("Ann", "4", 8, 10), guest: none }
-  expect stays_in([acme("Ann", "4", 1, 8), empty, acme("Bob", "7", 10, 15)])
+  empty = Booking { ..acme_booking("Ann", "4", 8, 10), guest: none }
+  expect stays_in([acme_booking("Ann", "4", 1, 8), empty, acme_booking("Bob", "7", 10, 15)])
     == ["Ann 1-7", "Acme 1-14", "Bob 10-14"]
 }
 
 test "a guest's stay goes on when the company stops paying" {
-  expect stays_in([acme("Ann", "4", 1, 8), booking("Ann", "4", 8, 15)]) == ["Ann 1-14", "Acme 1-7"]
+  expect stays_in([acme_booking("Ann", "4", 1, 8), booking("Ann", "4", 8, 15)])
+    == ["Ann 1-14", "Acme 1-7"]
 }
 
 test "a company's extra room doesn't share the long stay of its first" {
-  expect stays_of_last_night([acme("Ann", "4", 1, 41), acme("Bob", "1", 20, 25)])
+  expect stays_of_last_night([acme_booking("Ann", "4", 1, 41), acme_booking("Bob", "1", 20, 25)])
     == ["Acme 20-24", "Bob 20-24"]
 }
 
 test "a company's long stay keeps its guest, or else its room" {
   expect stays_of_last_night([
-    acme("Ann", "4", 1, 9),
-    acme("Bob", "4", 9, 10),
-    acme("Ann", "7", 9, 10),
+    acme_booking("Ann", "4", 1, 9),
+    acme_booking("Bob", "4", 9, 10),
+    acme_booking("Ann", "7", 9, 10),
   ]) == ["Acme 1-9", "Ann 1-9"]
 
   expect stays_of_last_night([
-    acme("Ann", "4", 1, 9),
-    acme("Bob", "1", 9, 10),
-    acme("Cy", "4", 9, 10),
+    acme_booking("Ann", "4", 1, 9),
+    acme_booking("Bob", "1", 9, 10),
+    acme_booking("Cy", "4", 9, 10),
   ]) == ["Acme 1-9", "Cy 9-9"]
 }
 
 test "a company's empty room keeps its long stay when it moves" {
   empty = Booking {
-    ..acme("Ann", "4", 1, 10),
+    ..acme_booking("Ann", "4", 1, 10),
     guest: none,
     room_changes: [RoomChange { on: day(9), room: "7" }],
   }
 
-  expect stays_of_last_night([acme("Bob", "4", 9, 10), empty]) == ["Acme 1-9"]
+  expect stays_of_last_night([acme_booking("Bob", "4", 9, 10), empty]) == ["Acme 1-9"]
 }
 
 test "when a company gives up its first room, the other carries on the long stay" {
-  expect stays_of_last_night([acme("Ann", "4", 1, 21), acme("Bob", "7", 15, 41)])
+  expect stays_of_last_night([acme_booking("Ann", "4", 1, 21), acme_booking("Bob", "7", 15, 41)])
     == ["Acme 1-40", "Bob 15-40"]
 }

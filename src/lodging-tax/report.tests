@@ -1,4 +1,4 @@
-import ../samples { day }
+import ../helpers/samples { day }
 
 test status_text {
   :taxable                   => "taxable"

@@ -1,10 +1,10 @@
 // Checks the library against a front desk, which writes whole bills and knows no night's tax.
-import ./authority { Authority, RateChange }
-import ./book { Book, Booking, Rent }
-import ../lodging_tax { Account, assess }
-import ./money { Percent, Usd }
-import ./nights { Night }
-import ./samples { booking, day, state }
+import ../authority { Authority, RateChange }
+import ../book { Book, Booking, Rent }
+import ../../lodging_tax { Account, assess }
+import ../money { Percent, Usd }
+import ../nights { Night }
+import ../helpers/samples { booking, day, state }
 
 type Nights = Int where 1 <= it <= 60
 type Rate { percent: Percent, per_night: Cents }

@@ -1,9 +1,9 @@
 // Generates small motels. The numbers are small, so that stays often touch, overlap and cross a
 // threshold.
 import time { Date }
-import ./authority { Authority, Exemption, Frequency, RateChange }
-import ./book { Agreement, Book, Booking, Name, Party, RoomChange }
-import ./money { Amount, Coin, Usd }
+import ../authority { Authority, Exemption, Frequency, RateChange }
+import ../book { Agreement, Book, Booking, Name, Party, RoomChange }
+import ../money { Amount, Coin, Usd }
 import ./samples { day }
 
 // A motel's days are counted from six days before the end of a month.

@@ -1,8 +1,8 @@
 // Helpers that several modules' tests share.
 import time { Date }
-import ./authority { Authority, Exemption }
-import ./book { Agreement, Booking, Party, Payment }
-import ./money { Amount }
+import ../authority { Authority, Exemption }
+import ../book { Agreement, Booking, Party, Payment }
+import ../money { Amount }
 
 // Counts from the start of 2027, so day(1) is January 1 and day(32) is February 1.
 pub fn day(number: Int) -> Date {
@@ -15,7 +15,7 @@ pub fn booking(guest: Str, room: Str, check_in: Int, check_out: Int) -> Booking 
 }
 
 // The same, paid for by the company Acme.
-pub fn acme(guest: Str, room: Str, check_in: Int, check_out: Int) -> Booking {
+pub fn acme_booking(guest: Str, room: Str, check_in: Int, check_out: Int) -> Booking {
   Booking { ..booking(guest, room, check_in, check_out), paid_by: :company("Acme") }
 }
 

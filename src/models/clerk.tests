@@ -1,18 +1,18 @@
 // A plain model of all the rules in NOTES.md, which calls none of the library's. The library looks
 // back over whole stays. The model is a clerk who works one night at a time, and never looks ahead.
 import time { Date }
-import ./authority { Authority, Exemption }
-import ./book { Agreement, Book, Booking, Party, Payment }
-import ./cashiers { Cashier }
-import ./crossings { Outcome, Progress }
-import ./exemption { Status }
-import ./filings { Filing }
-import ../lodging_tax { Balance, RefundBalance, assess }
-import ./mistakes { Mistake }
-import ./money { Coin, Usd }
-import ./motels { Motel, Offset, Rule, last_offset }
-import ./nights { Night }
-import ./settlements { Settlement }
+import ../authority { Authority, Exemption }
+import ../book { Agreement, Book, Booking, Party, Payment }
+import ../helpers/cashiers { Cashier }
+import ../crossings { Outcome, Progress }
+import ../exemption { Status }
+import ../filings { Filing }
+import ../../lodging_tax { Balance, RefundBalance, assess }
+import ../mistakes { Mistake }
+import ../money { Coin, Usd }
+import ../helpers/motels { Motel, Offset, Rule, last_offset }
+import ../nights { Night }
+import ../settlements { Settlement }
 
 // One night in the ledger. `hopes` has the runs that would free it by reaching the threshold.
 type Line {

@@ -1,27 +1,8 @@
 import ./src/authority { Exemption, Frequency, RateChange }
 import ./src/book { Agreement, Booking, Rent, RoomChange }
 import ./src/money { Amount, Usd }
-import ./src/helpers/samples { acme_booking, agreement, booking, day, state }
-
-// Takes 5%, stops after 10 nights, and allows nothing else.
-const town = Authority {
-  name: "Town",
-  percent: 5,
-  filing: :quarterly,
-  exemption: Exemption {
-    after_nights: 10,
-    refunds_earlier_nights: false,
-    honors_agreements: false,
-    counts_company_rooms: false,
-  },
-}
-
-// Its rate often gives a part of a cent.
-const city = Authority { ..state, name: "City", percent: 6.25 }
-
-fn without_refunds(authority: Authority) -> Authority {
-  rule = authority.exemption else panic("it has a rule")
-  Authority { ..authority, exemption: Exemption { ..rule, refunds_earlier_nights: false } }
+import ./src/helpers/samples {
+  acme_booking, agreement, booking, day, state, state_without_refunds, town,
 }
 
 fn account(
@@ -44,16 +25,16 @@ test "each authority applies its own threshold and its own rule on refunds" {
   never_exempt = Authority { ..town, name: "County", exemption: none }
   book = Book { authorities: [state, town, never_exempt], bookings: [booking("Ann", "4", 1, 41)] }
   expect assess(book, day(29)).accounts.map(it => (it.tax(), it.refunded()))
-    == [(290, 0), (50, 0), (145, 0)]
+    == [(145, 0), (40, 0), (116, 0)]
   expect assess(book, day(40)).accounts.map(it => (it.tax(), it.refunded()))
-    == [(0, 300), (50, 0), (200, 0)]
+    == [(0, 150), (40, 0), (160, 0)]
 }
 
 test "a company's changing occupants qualify only where the rule says so" {
   bookings =
     List.filled_by(5, week => acme_booking("Guest {week}", "4", 1 + week * 7, 8 + week * 7))
-  expect account(state, bookings).refunded() == 300
-  expect account(town, bookings).tax() == 175
+  expect account(state, bookings).refunded() == 150
+  expect account(town, bookings).tax() == 140
 }
 
 fn ann_pays(rent: Rent, check_in: Int, check_out: Int?) -> Booking {
@@ -68,7 +49,7 @@ test "a weekly rent's tax is rounded once a week, however the weeks are booked" 
     weeks
   }
 
-  result = account(city, bookings, as_of: 120)
+  result = account(state, bookings, as_of: 120)
   expect result.nights[..8].map(it => it.full_tax)
     == [3.13, 3.12, 3.13, 3.12, 3.13, 3.12, 3.13, 3.13]
   expect result.filings[..2].map(it => it.charged) == [87.52, 6.25]
@@ -76,19 +57,19 @@ test "a weekly rent's tax is rounded once a week, however the weeks are booked" 
 }
 
 test "a nightly rent's tax is rounded every night" {
-  expect account(city, [ann_pays(:nightly(50), 4, none)], as_of: 120).refunded() == 93.90
+  expect account(state, [ann_pays(:nightly(50), 4, none)], as_of: 120).refunded() == 93.90
 }
 
 test "a total rent's tax is rounded once, so no odd cents are left over to refund" {
-  entry = with_collected(ann_pays(:total(1999.60), 4, 44), city, 93.73)
-  result = account(without_refunds(city), [entry], as_of: 120)
+  entry = with_collected(ann_pays(:total(1999.60), 4, 44), state, 93.73)
+  result = account(state_without_refunds, [entry], as_of: 120)
   expect result.refunds.is_empty()
   expect result.filings[..2].map(it => it.tax_due) == [87.48, 6.25]
 }
 
 test "a bill is still rounded once if the rate changes during it" {
   raised = Authority {
-    ..city,
+    ..state,
     rate_changes: [RateChange { on: day(32), percent: 7.25, per_night: 1 }],
   }
 
@@ -98,37 +79,36 @@ test "a bill is still rounded once if the rate changes during it" {
 }
 
 test "tax that was rounded by the week is refunded as it was collected" {
-  authority = Authority { ..state, percent: 6.25 }
   weeks = List.filled_by(
     4,
     week => with_collected(
       Booking { ..booking("Ann", "4", 1 + week * 7, 8 + week * 7), rent: :weekly(350) },
-      authority,
+      state,
       21.88,
     ),
   )
 
-  unpaid = with_collected(booking("Ann", "4", 29, 36), town, 35)
-  book = Book { authorities: [authority, town], bookings: weeks + [unpaid] }
+  unpaid = with_collected(booking("Ann", "4", 29, 36), town, 28)
+  book = Book { authorities: [state, town], bookings: weeks + [unpaid] }
   expect assess(book, day(99)).accounts[0].refunded() == 87.52
 }
 
 test "the extra cents of a desk that rounds another way count as collected on the next night" {
   // This desk took $3.13 for each of 30 nights.
-  entry = with_collected(ann_pays(:weekly(350), 4, 44), city, 93.90)
-  expect account(city, [entry]).refunded() == 93.90
-  expect account(without_refunds(city), [entry]).refunds.map(it => (it.amount, it.first_night))
+  entry = with_collected(ann_pays(:weekly(350), 4, 44), state, 93.90)
+  expect account(state, [entry]).refunded() == 93.90
+  expect account(state_without_refunds, [entry]).refunds.map(it => (it.amount, it.first_night))
     == [(0.13, day(34))]
 }
 
 test "tax that was wrongly taken after the threshold goes back, but earlier nights' doesn't" {
-  expect account(town, [with_collected(booking("Ann", "4", 1, 15), town, 70)]).refunded() == 20
-  expect account(town, [with_collected(booking("Ann", "4", 1, 15), town, 50)]).refunded() == 0
+  expect account(town, [with_collected(booking("Ann", "4", 1, 15), town, 56)]).refunded() == 16
+  expect account(town, [with_collected(booking("Ann", "4", 1, 15), town, 40)]).refunded() == 0
 }
 
 test "a resident who moves on the day that she takes a second room stays exempt" {
   resident = Booking {
-    ..with_collected(booking("Ann", "4", 1, 21), town, 50),
+    ..with_collected(booking("Ann", "4", 1, 21), town, 40),
     room_changes: [RoomChange { on: day(15), room: "9" }],
   }
 
@@ -144,10 +124,10 @@ test "leaving early under an agreement makes its nights taxable again" {
   agreements: List<Agreement> = [agreement(:person("Ann"), 1, 61)]
   expect account(state, [booking("Ann", "4", 1, 11)], agreements, as_of: 10).tax() == 0
 
-  left = account(state, [with_collected(booking("Ann", "4", 1, 11), state, 25)], agreements, 11)
+  left = account(state, [with_collected(booking("Ann", "4", 1, 11), state, 12.50)], agreements, 11)
   expect left.nights.all(taxed => taxed.status == :taxable_again(day(11)))
-  expect left.tax() == 100
-  expect left.nights.sum(taxed => taxed.back_tax()) == 75
+  expect left.tax() == 50
+  expect left.nights.sum(taxed => taxed.back_tax()) == 37.50
 }
 
 test "a company with an agreement for each room is covered for a room that starts a day late" {
@@ -172,10 +152,10 @@ test "a crew that comes back is covered by the longer agreement, whichever was e
 // Acme has had Bob's room since January 1. On February 25 it signs for one room from March 1, and
 // Cy arrives on March 2.
 fn with_a_late_worker(check_out: Int, earlier: List<Agreement> = []) -> Account {
-  bob = Booking { ..acme_booking("Bob", "1", 1, 2), check_out: none, rent: :nightly(80) }
-  cy = Booking { ..acme_booking("Cy", "2", 61, check_out), rent: :nightly(80) }
+  bob = Booking { ..acme_booking("Bob", "1", 1, 2), check_out: none }
+  cy = acme_booking("Cy", "2", 61, check_out)
   signed = Agreement { ..agreement(:company("Acme"), 60, 105), signed_on: day(56) }
-  account(without_refunds(city), [bob, cy], earlier + [signed], as_of: 120)
+  account(state_without_refunds, [bob, cy], earlier + [signed], as_of: 120)
 }
 
 test "an agreement waits for a late worker, and isn't spent on a room that's already exempt" {
@@ -202,7 +182,7 @@ test "an agreement renews an exempt room only if that room's last one lasts unti
 }
 
 test "a guest who comes back after a night away is taxed from the start" {
-  expect account(town, [booking("Ann", "4", 1, 21), booking("Ann", "4", 22, 27)]).tax() == 75
+  expect account(town, [booking("Ann", "4", 1, 21), booking("Ann", "4", 22, 27)]).tax() == 60
 }
 
 test "each payer gets back the tax that they paid, on the night of the threshold" {
@@ -214,9 +194,9 @@ test "each payer gets back the tax that they paid, on the night of the threshold
 
   expect account(state, bookings, as_of: 29).refunds.is_empty()
   expect account(state, bookings).refunds.map(it => (it.payer, it.due_on, it.amount)) == [
-    (:company("Acme"), day(30), 100),
-    (:person("Mom"), day(30), 50),
-    (:person("Ann"), day(30), 150),
+    (:company("Acme"), day(30), 50),
+    (:person("Mom"), day(30), 25),
+    (:person("Ann"), day(30), 75),
   ]
 }
 
@@ -227,7 +207,7 @@ test "a broken agreement's tax is due at check-out" {
     Settlement {
       payer: :person("Ann"),
       due_on: day(11),
-      amount: 100,
+      amount: 50,
       nights: 10,
       first_night: day(1),
       last_night: day(10),
@@ -240,40 +220,40 @@ test "a refund is credited in the period of the threshold night" {
     Filing {
       first_day: day(1),
       last_day: day(31),
-      rent: 1000,
-      taxable_rent: 1000,
-      charged: 100,
-      tax_due: 100,
-      collected: 100,
-      to_pay: 100,
+      rent: 800,
+      taxable_rent: 800,
+      charged: 50,
+      tax_due: 50,
+      collected: 50,
+      to_pay: 50,
     },
     Filing {
       first_day: day(32),
       last_day: day(59),
-      rent: 2400,
-      taxable_rent: -1000,
-      charged: 200,
-      credited: 300,
-      tax_due: -100,
-      collected: 200,
-      refunded: 300,
-      carried_forward: 100,
+      rent: 1920,
+      taxable_rent: -800,
+      charged: 100,
+      credited: 150,
+      tax_due: -50,
+      collected: 100,
+      refunded: 150,
+      carried_forward: 50,
     },
-    Filing { first_day: day(60), last_day: day(90), brought_forward: 100, carried_forward: 100 },
+    Filing { first_day: day(60), last_day: day(90), brought_forward: 50, carried_forward: 50 },
   ]
 }
 
 test "a broken agreement is filed in the period of check-out" {
   left = account(state, [booking("Ann", "4", 22, 32)], [agreement(:person("Ann"), 22, 99)], 59)
   expect left.filings == [
-    Filing { first_day: day(1), last_day: day(31), rent: 1000 },
+    Filing { first_day: day(1), last_day: day(31), rent: 800 },
     Filing {
       first_day: day(32),
       last_day: day(59),
-      taxable_rent: 1000,
-      taxable_again: 100,
-      tax_due: 100,
-      to_pay: 100,
+      taxable_rent: 800,
+      taxable_again: 50,
+      tax_due: 50,
+      to_pay: 50,
     },
   ]
 }
@@ -281,7 +261,7 @@ test "a broken agreement is filed in the period of check-out" {
 test "quarters and years follow the calendar" {
   new_year: List<Booking> = [booking("Ann", "4", 0, 3)]
   expect account(town, new_year).filings.map(it => "{it.first_day} {it.last_day} {it.tax_due}")
-    == ["2026-10-01 2026-12-31 5.00", "2027-01-01 2027-03-31 10.00", "2027-04-01 2027-06-30 0.00"]
+    == ["2026-10-01 2026-12-31 4.00", "2027-01-01 2027-03-31 8.00", "2027-04-01 2027-06-30 0.00"]
   expect account(Authority { ..town, filing: :yearly }, new_year).filings.map(it => it.last_day)
     == [day(0), day(365)]
   expect account(town, []).filings.is_empty()
@@ -299,29 +279,26 @@ test "each authority says when a stay crossed its threshold, or how far it has t
 test "a renewal under another spelling doesn't break the stay" {
   renewed: List<Booking> = [booking("Ann Lee", "4", 1, 20), booking("ann  LEE", "9", 20, 41)]
   expect account(state, renewed).refunds.map(it => (it.payer, it.amount))
-    == [(:person("Ann Lee"), 300)]
+    == [(:person("Ann Lee"), 150)]
 }
 
 test "nor does a renewal with a space added, left out or pasted in from elsewhere" {
   spelling = each("Ann DeLuca", "Ann\u{A0}De Luca", "Ann De\u{3000}Luca", "Ann De Luca\u{200B}")
   renewed: List<Booking> = [booking("Ann De Luca", "4", 1, 20), booking(spelling, "4", 20, 41)]
   expect account(state, renewed).refunds.map(it => (it.payer, it.amount))
-    == [(:person("Ann De Luca"), 300)]
+    == [(:person("Ann De Luca"), 150)]
 }
 
-// Twenty nights in room 4 at $80, and then twenty more.
+// Twenty nights in room 4, and then twenty more.
 fn renewed_as(first: Str, second: Str) -> List<Booking> {
-  [booking(first, "4", 1, 21), booking(second, "4", 21, 41)].map(entry => Booking {
-    ..entry,
-    rent: :nightly(80),
-  })
+  [booking(first, "4", 1, 21), booking(second, "4", 21, 41)]
 }
 
 test "nor does a renewal with other punctuation or accents" {
   (first, second) =
     each(("Pat O'Neil", "Pat O’Neil"), ("José Peña", "Jose Pena"), ("Mary-Jo Lee", "Mary Jo Lee"))
 
-  result = account(city, renewed_as(first, second), as_of: 120)
+  result = account(state, renewed_as(first, second), as_of: 120)
   expect result.stays.map(it => it.nights) == [40]
   expect result.refunds.map(it => (it.payer, it.amount, it.due_on))
     == [(:person(first), 150, day(30))]
@@ -334,8 +311,8 @@ test "nor does a Turkish or Greek name that's renewed in capitals" {
     ("Νίκος Παππάς", "ΝΙΚΟΣ ΠΑΠΠΑΣ"),
   )
 
-  bookings = [booking(first, "4", 4, 25), booking(second, "4", 25, 46)]
-  result = account(city, bookings.map(it => Booking { ..it, rent: :nightly(80) }), as_of: 120)
+  bookings: List<Booking> = [booking(first, "4", 4, 25), booking(second, "4", 25, 46)]
+  result = account(state, bookings, as_of: 120)
   expect result.stays.map(it => it.nights) == [42]
   expect result.refunds.map(it => (it.payer, it.amount, it.due_on))
     == [(:person(first), 150, day(33))]
@@ -346,7 +323,7 @@ test "a company's stay goes on when its name is punctuated another way" {
   var bookings = renewed_as("Bob", "Cy")
   bookings[0].paid_by = :company("Acme Paving, Inc.")
   bookings[1].paid_by = :company("Acme Paving Inc")
-  result = account(city, bookings, as_of: 120)
+  result = account(state, bookings, as_of: 120)
   expect result.stays.filter(it => it.holder is :company(_)).map(it => it.nights) == [40]
   expect result.refunds.map(it => (it.payer, it.amount, it.due_on))
     == [(:company("Acme Paving, Inc."), 150, day(30))]
@@ -354,14 +331,14 @@ test "a company's stay goes on when its name is punctuated another way" {
 
 test "marks in other scripts tell guests apart, and so do symbols that are a whole name" {
   (first, second) = each(("रमा", "रीमा"), ("?", "-"))
-  result = account(city, renewed_as(first, second), as_of: 120)
+  result = account(state, renewed_as(first, second), as_of: 120)
   expect result.stays.map(it => it.nights) == [20, 20]
   expect result.refunds.is_empty()
 }
 
 test "punctuation tells rooms apart, and authorities" {
   book = Book {
-    authorities: [Authority { ..city, name: "St. Paul" }, Authority { ..city, name: "St Paul" }],
+    authorities: [Authority { ..state, name: "St. Paul" }, Authority { ..state, name: "St Paul" }],
     bookings: [booking("Ann", "1-12", 1, 2), booking("Bob", "11-2", 1, 2)],
   }
 
@@ -371,7 +348,7 @@ test "punctuation tells rooms apart, and authorities" {
 
 test "a book with a mistake gets no assessment" {
   expect account(state, [
-    with_collected(booking("Ann", "4", 1, 8), town, 35),
+    with_collected(booking("Ann", "4", 1, 8), town, 28),
   ]) fails mistakes.Mistake { entry: :booking(0), problem: :unknown_authority("Town") }
 }
 
@@ -384,13 +361,13 @@ test "a stay crosses its threshold at either end of the calendar, and on a leap 
   }
 
   result = assess(book, crossed).accounts[0]
-  expect result.refunds.map(it => (it.due_on, it.amount)) == [(crossed, 300)]
-  expect result.filings.last()?.credited == 300
+  expect result.refunds.map(it => (it.due_on, it.amount)) == [(crossed, 150)]
+  expect result.filings.last()?.credited == 150
 }
 
 test "the largest threshold is never reached" {
   rule = state.exemption else panic("the state has a rule")
   strict = Authority { ..state, exemption: Exemption { ..rule, after_nights: Int.max_value() } }
   expect account(strict, [booking("Ann", "4", 1, 41)], [agreement(:person("Ann"), 1, 61)], 40).tax()
-    == 400
+    == 200
 }

@@ -1,14 +1,7 @@
 import ./book { Booking }
 import ./facts { Facts }
 import ./helpers/motels { Length }
-import ./helpers/samples { agreement, booking, day }
-
-const rule = Exemption {
-  after_nights: 30,
-  refunds_earlier_nights: false,
-  honors_agreements: true,
-  counts_company_rooms: true,
-}
+import ./helpers/samples { agreement, booking, day, rule_without_refunds }
 
 fn stay(first: Int, last: Int, rank: Size = 0) -> Stay {
   Stay {
@@ -24,15 +17,19 @@ fn signed(check_in: Int, check_out: Int) -> Agreement {
 }
 
 fn starts(agreements: [Agreement], stays: [Stay]) -> List<Int?> {
-  covered_from(rule, agreements, stays).map(since => since.map(it => it - day(0).day_number()))
+  covered_from(rule_without_refunds, agreements, stays)
+    .map(since => since.map(it => it - day(0).day_number()))
 }
 
 test "an agreement has to be long enough, the holder's own and honored" {
   expect starts([signed(1, 31)], [stay(1, 3)]) == [1]
   expect starts([signed(1, 30)], [stay(1, 3)]) == [none]
   expect starts([agreement(:company("Ann"), 1, 31)], [stay(1, 3)]) == [none]
-  expect covered_from(Exemption { ..rule, honors_agreements: false }, [signed(1, 31)], [stay(1, 3)])
-    == [none]
+  expect covered_from(
+    Exemption { ..rule_without_refunds, honors_agreements: false },
+    [signed(1, 31)],
+    [stay(1, 3)],
+  ) == [none]
 }
 
 test "it covers nothing before it's signed, or before its own check-in" {
@@ -114,7 +111,7 @@ fn Holding.cover(self, agreements: [Agreement], older: List<Booking> = []) -> Li
   })
 
   stays = Facts(older + bookings, [], [], day(99)).occupancy.stays
-  covered_from(Exemption { ..rule, after_nights: @threshold }, agreements, stays)
+  covered_from(Exemption { ..rule_without_refunds, after_nights: @threshold }, agreements, stays)
 }
 
 test "it makes no difference how rooms are divided among agreements" (holding: Holding) {

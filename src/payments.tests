@@ -2,10 +2,11 @@
 import ./authority { Authority, Exemption }
 import ./book { Book, Booking, Party }
 import ../lodging_tax { Account, Amount, Balance, Coin, RefundBalance, Usd, assess }
-import ./helpers/samples { agreement, day, refund }
+import ./helpers/samples { agreement, day, refund, state }
 
-const state = Authority { ..samples.state, percent: 6.25 }
-const town = Authority { ..state, name: "Town", percent: 4 }
+// Has the state's rule, and takes $3.20 on a night at $80.
+const city = Authority { ..state, name: "City", percent: 4 }
+
 const ann: Party = :person("Ann Lee")
 const dee: Party = :person("Dee")
 
@@ -115,9 +116,9 @@ test "payments of one day are taken in the book's order" {
 
 test "the first payment that's too large is named, whatever its authority and kind" {
   for_state = refund(ann, march(5), 151)
-  for_town = Payment { ..for_state, authority: "Town" }
+  for_city = Payment { ..for_state, authority: "City" }
   back_tax = Payment { ..refund(ann, march(4), 1), kind: :back_tax }
-  book = Book { ..anns_book([for_town, for_state]), authorities: [state, town] }
+  book = Book { ..anns_book([for_city, for_state]), authorities: [state, city] }
   expect verdict(book)
     == "payments[0]: amount is more than the 96.00 that was still owed on 2027-03-05"
   expect verdict(anns_book([for_state, back_tax]))
@@ -142,7 +143,7 @@ test "with no payments, all of a refund is owed" {
 }
 
 test "a payment lowers what's owed for its own authority alone" {
-  book = Book { ..repaid_in_two_parts(), authorities: [state, town] }
+  book = Book { ..repaid_in_two_parts(), authorities: [state, city] }
   expect assess(book, day(february(28))).accounts.map(it => it.refunds_owed)
     == [[balance(ann, 50, february(2))], [balance(ann, 96, february(2))]]
   expect assess(book, day(april(30))).accounts.map(it => it.refunds_owed)
@@ -304,8 +305,8 @@ test "a row's cash is rounded once, and not line by line" {
 }
 
 test "each authority's cash is rounded by itself" {
-  var book = Book { ..anns_book([]), authorities: [state, town], smallest_coin: 0.05 }
-  book.bookings[0].tax_collected = Map.of_pairs([("State", 102.01), ("Town", 60.06)])
+  var book = Book { ..anns_book([]), authorities: [state, city], smallest_coin: 0.05 }
+  book.bookings[0].tax_collected = Map.of_pairs([("State", 102.01), ("City", 60.06)])
   expect assess(book, day(april(30))).accounts.map(it => it.refunds_owed.map(row => row.cash))
     == [[102.00], [60.05]]
 }

@@ -1,11 +1,10 @@
 // Guests and companies with several rooms at once, through the whole library.
 import time { Date }
-import ./authority { Authority, Exemption }
 import ./book { Agreement, Book, Booking, Party }
 import ./exemption { Status }
 import ../lodging_tax { Account, Usd, assess }
 import ./money { Amount }
-import ./helpers/samples { day }
+import ./helpers/samples { day, state, state_without_refunds }
 
 const acme: Party = :company("Acme")
 
@@ -39,14 +38,8 @@ fn account(
   refunds_earlier_nights: Bool = true,
   as_of: Int = 117,
 ) -> Account {
-  rule = samples.state.exemption else panic("the state has a rule")
-  state = Authority {
-    ..samples.state,
-    percent: 6.25,
-    exemption: Exemption { ..rule, refunds_earlier_nights },
-  }
-
-  assess(Book { authorities: [state], bookings, agreements }, night(as_of)).accounts[0]
+  authority = if refunds_earlier_nights { state } else { state_without_refunds }
+  assess(Book { authorities: [authority], bookings, agreements }, night(as_of)).accounts[0]
 }
 
 fn Account.tax(self) -> Usd { @nights.sum(taxed => taxed.tax) }

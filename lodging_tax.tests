@@ -1,55 +1,33 @@
-import ./src/authority { Exemption, Frequency, RateChange }
-import ./src/book { Agreement, Booking, Rent, RoomChange }
-import ./src/money { Amount, Usd }
 import ./src/helpers/samples {
-  acme_booking, agreement, booking, day, state, state_without_refunds, town,
-}
-
-fn account(
-  authority: Authority,
-  bookings: List<Booking>,
-  agreements: List<Agreement> = [],
-  as_of: Int = 99,
-) -> Account {
-  assess(Book { authorities: [authority], bookings, agreements }, day(as_of)).accounts[0]
-}
-
-fn Account.tax(self) -> Usd { @nights.sum(taxed => taxed.tax) }
-fn Account.refunded(self) -> Usd { @nights.sum(taxed => taxed.refund) }
-
-fn with_collected(entry: Booking, authority: Authority, amount: Amount) -> Booking {
-  Booking { ..entry, tax_collected: Map.of_pairs([(authority.name, amount)]) }
+  account, acme, acme_booking, agreement, ann, book_for, booking, day, state, state_rule,
+  state_without_refunds, total_refunds, total_tax, town, with_collected,
 }
 
 test "each authority applies its own threshold and its own rule on refunds" {
   never_exempt = Authority { ..town, name: "County", exemption: none }
   book = Book { authorities: [state, town, never_exempt], bookings: [booking("Ann", "4", 1, 41)] }
-  expect assess(book, day(29)).accounts.map(it => (it.tax(), it.refunded()))
+  expect assess(book, day(29)).accounts.map(it => (total_tax(it), total_refunds(it)))
     == [(145, 0), (40, 0), (116, 0)]
-  expect assess(book, day(40)).accounts.map(it => (it.tax(), it.refunded()))
+  expect assess(book, day(40)).accounts.map(it => (total_tax(it), total_refunds(it)))
     == [(0, 150), (40, 0), (160, 0)]
 }
 
 test "a company's changing occupants qualify only where the rule says so" {
   bookings =
     List.filled_by(5, week => acme_booking("Guest {week}", "4", 1 + week * 7, 8 + week * 7))
-  expect account(state, bookings).refunded() == 150
-  expect account(town, bookings).tax() == 140
-}
-
-fn ann_pays(rent: Rent, check_in: Int, check_out: Int?) -> Booking {
-  Booking { guest: "Ann", room: "4", check_in: day(check_in), check_out: check_out.map(day), rent }
+  expect total_refunds(account(book_for(state, bookings))) == 150
+  expect total_tax(account(book_for(town, bookings))) == 140
 }
 
 test "a weekly rent's tax is rounded once a week, however the weeks are booked" {
-  weeks = List.filled_by(6, week => ann_pays(:weekly(350), 4 + week * 7, 11 + week * 7))
+  weeks = List.filled_by(6, week => booking("Ann", "4", 4 + week * 7, 11 + week * 7, :weekly(350)))
   bookings: List<Booking> = if each(true, false) {
-    [ann_pays(:weekly(350), 4, none)]
+    [booking("Ann", "4", 4, none, :weekly(350))]
   } else {
     weeks
   }
 
-  result = account(state, bookings, as_of: 120)
+  result = account(book_for(state, bookings))
   expect result.nights[..8].map(it => it.full_tax)
     == [3.13, 3.12, 3.13, 3.12, 3.13, 3.12, 3.13, 3.13]
   expect result.filings[..2].map(it => it.charged) == [87.52, 6.25]
@@ -57,12 +35,13 @@ test "a weekly rent's tax is rounded once a week, however the weeks are booked" 
 }
 
 test "a nightly rent's tax is rounded every night" {
-  expect account(state, [ann_pays(:nightly(50), 4, none)], as_of: 120).refunded() == 93.90
+  book = book_for(state, [booking("Ann", "4", 4, none, :nightly(50))])
+  expect total_refunds(account(book)) == 93.90
 }
 
 test "a total rent's tax is rounded once, so no odd cents are left over to refund" {
-  entry = with_collected(ann_pays(:total(1999.60), 4, 44), state, 93.73)
-  result = account(state_without_refunds, [entry], as_of: 120)
+  entry = with_collected(booking("Ann", "4", 4, 44, :total(1999.60)), state, 93.73)
+  result = account(book_for(state_without_refunds, [entry]))
   expect result.refunds.is_empty()
   expect result.filings[..2].map(it => it.tax_due) == [87.48, 6.25]
 }
@@ -73,7 +52,7 @@ test "a bill is still rounded once if the rate changes during it" {
     rate_changes: [RateChange { on: day(32), percent: 7.25, per_night: 1 }],
   }
 
-  result = account(raised, [ann_pays(:weekly(300), 29, 36)], as_of: 120)
+  result = account(book_for(raised, [booking("Ann", "4", 29, 36, :weekly(300))]))
   expect result.nights.map(it => it.tax) == [2.68, 2.68, 2.68, 4.10, 4.11, 4.11, 4.10]
   expect result.filings[..2].map(it => it.tax_due) == [8.04, 16.42]
 }
@@ -82,7 +61,7 @@ test "tax that was rounded by the week is refunded as it was collected" {
   weeks = List.filled_by(
     4,
     week => with_collected(
-      Booking { ..booking("Ann", "4", 1 + week * 7, 8 + week * 7), rent: :weekly(350) },
+      booking("Ann", "4", 1 + week * 7, 8 + week * 7, :weekly(350)),
       state,
       21.88,
     ),
@@ -90,20 +69,22 @@ test "tax that was rounded by the week is refunded as it was collected" {
 
   unpaid = with_collected(booking("Ann", "4", 29, 36), town, 28)
   book = Book { authorities: [state, town], bookings: weeks + [unpaid] }
-  expect assess(book, day(99)).accounts[0].refunded() == 87.52
+  expect total_refunds(account(book)) == 87.52
 }
 
 test "the extra cents of a desk that rounds another way count as collected on the next night" {
   // This desk took $3.13 for each of 30 nights.
-  entry = with_collected(ann_pays(:weekly(350), 4, 44), state, 93.90)
-  expect account(state, [entry]).refunded() == 93.90
-  expect account(state_without_refunds, [entry]).refunds.map(it => (it.amount, it.first_night))
+  entry = with_collected(booking("Ann", "4", 4, 44, :weekly(350)), state, 93.90)
+  expect total_refunds(account(book_for(state, [entry]))) == 93.90
+  expect account(book_for(state_without_refunds, [entry])).refunds
+      .map(it => (it.amount, it.first_night))
     == [(0.13, day(34))]
 }
 
 test "tax that was wrongly taken after the threshold goes back, but earlier nights' doesn't" {
-  expect account(town, [with_collected(booking("Ann", "4", 1, 15), town, 56)]).refunded() == 16
-  expect account(town, [with_collected(booking("Ann", "4", 1, 15), town, 40)]).refunded() == 0
+  (collected, refunded): (Amount, Usd) = each((56, 16), (40, 0))
+  entry = with_collected(booking("Ann", "4", 1, 15), town, collected)
+  expect total_refunds(account(book_for(town, [entry]))) == refunded
 }
 
 test "a resident who moves on the day that she takes a second room stays exempt" {
@@ -113,27 +94,28 @@ test "a resident who moves on the day that she takes a second room stays exempt"
   }
 
   // The second room is her old one, or a cheaper one.
-  visitor = Booking { ..booking("Ann", each("4", "8"), 15, 17), rent: :nightly(60) }
-  result = account(town, [resident, visitor])
+  visitor = booking("Ann", each("4", "8"), 15, 17, :nightly(60))
+  result = account(book_for(town, [resident, visitor]))
   expect result.nights[10..20].all(taxed => taxed.status == :exempt)
   expect result.nights[20..].map(taxed => taxed.tax) == [3, 3]
   expect result.refunds.is_empty()
 }
 
 test "leaving early under an agreement makes its nights taxable again" {
-  agreements: List<Agreement> = [agreement(:person("Ann"), 1, 61)]
-  expect account(state, [booking("Ann", "4", 1, 11)], agreements, as_of: 10).tax() == 0
+  var book = book_for(state, [booking("Ann", "4", 1, 11)], [agreement(ann, 1, 61)])
+  expect total_tax(account(book, as_of: 10)) == 0
 
-  left = account(state, [with_collected(booking("Ann", "4", 1, 11), state, 12.50)], agreements, 11)
+  book.bookings[0] = with_collected(book.bookings[0], state, 12.50)
+  left = account(book, as_of: 11)
   expect left.nights.all(taxed => taxed.status == :taxable_again(day(11)))
-  expect left.tax() == 50
+  expect total_tax(left) == 50
   expect left.nights.sum(taxed => taxed.back_tax()) == 37.50
 }
 
 test "a company with an agreement for each room is covered for a room that starts a day late" {
   bookings: List<Booking> = [acme_booking("Ann", "1", 1, 61), acme_booking("Bob", "2", 2, 61)]
-  signed = agreement(:company("Acme"), 1, 61)
-  expect account(state, bookings, [signed, signed], as_of: 20).tax() == 0
+  signed = agreement(acme, 1, 61)
+  expect total_tax(account(book_for(state, bookings, [signed, signed]), as_of: 20)) == 0
 }
 
 test "a crew that comes back is covered by the longer agreement, whichever was entered first" {
@@ -142,20 +124,20 @@ test "a crew that comes back is covered by the longer agreement, whichever was e
     acme_booking("Bob", "2", 1, 5),
     acme_booking("Bob", "2", 10, 99),
   ]
-  short = agreement(:company("Acme"), 1, 31)
-  long = agreement(:company("Acme"), 1, 99)
+  short = agreement(acme, 1, 31)
+  long = agreement(acme, 1, 99)
   agreements: List<Agreement> = if each(true, false) { [short, long] } else { [long, short] }
-  result = account(state, bookings, agreements, as_of: 20)
+  result = account(book_for(state, bookings, agreements), as_of: 20)
   expect result.nights.filter(it => it.night.booking == 2).all(it => it.status == :exempt_for_now)
 }
 
 // Acme has had Bob's room since January 1. On February 25 it signs for one room from March 1, and
 // Cy arrives on March 2.
 fn with_a_late_worker(check_out: Int, earlier: List<Agreement> = []) -> Account {
-  bob = Booking { ..acme_booking("Bob", "1", 1, 2), check_out: none }
+  bob = acme_booking("Bob", "1", 1, none)
   cy = acme_booking("Cy", "2", 61, check_out)
-  signed = Agreement { ..agreement(:company("Acme"), 60, 105), signed_on: day(56) }
-  account(state_without_refunds, [bob, cy], earlier + [signed], as_of: 120)
+  signed = Agreement { ..agreement(acme, 60, 105), signed_on: day(56) }
+  account(book_for(state_without_refunds, [bob, cy], earlier + [signed]))
 }
 
 test "an agreement waits for a late worker, and isn't spent on a room that's already exempt" {
@@ -170,19 +152,19 @@ test "if the late worker leaves early, the company owes his tax" {
   result = with_a_late_worker(71)
   expect result.nights.filter(it => it.night.guest == "Cy").map(it => it.status)
     == List.filled(10, Status.taxable_again(day(71)))
-  expect result.back_taxes.map(it => (it.payer, it.amount, it.due_on))
-    == [(:company("Acme"), 50, day(71))]
+  expect result.back_taxes.map(it => (it.payer, it.amount, it.due_on)) == [(acme, 50, day(71))]
 }
 
 test "an agreement renews an exempt room only if that room's last one lasts until it begins" {
-  expect with_a_late_worker(105, [agreement(:company("Acme"), 1, 60)]).filings.map(it => it.tax_due)
+  expect with_a_late_worker(105, [agreement(acme, 1, 60)]).filings.map(it => it.tax_due)
     == [0, 0, 150, 0]
-  expect with_a_late_worker(105, [agreement(:company("Acme"), 1, 59)]).filings.map(it => it.tax_due)
+  expect with_a_late_worker(105, [agreement(acme, 1, 59)]).filings.map(it => it.tax_due)
     == [0, 0, 0, 0]
 }
 
 test "a guest who comes back after a night away is taxed from the start" {
-  expect account(town, [booking("Ann", "4", 1, 21), booking("Ann", "4", 22, 27)]).tax() == 60
+  book = book_for(town, [booking("Ann", "4", 1, 21), booking("Ann", "4", 22, 27)])
+  expect total_tax(account(book)) == 60
 }
 
 test "each payer gets back the tax that they paid, on the night of the threshold" {
@@ -192,20 +174,17 @@ test "each payer gets back the tax that they paid, on the night of the threshold
     booking("Ann", "9", 16, 50),
   ]
 
-  expect account(state, bookings, as_of: 29).refunds.is_empty()
-  expect account(state, bookings).refunds.map(it => (it.payer, it.due_on, it.amount)) == [
-    (:company("Acme"), day(30), 50),
-    (:person("Mom"), day(30), 25),
-    (:person("Ann"), day(30), 75),
-  ]
+  expect account(book_for(state, bookings), as_of: 29).refunds.is_empty()
+  expect account(book_for(state, bookings)).refunds.map(it => (it.payer, it.due_on, it.amount))
+    == [(acme, day(30), 50), (:person("Mom"), day(30), 25), (ann, day(30), 75)]
 }
 
 test "a broken agreement's tax is due at check-out" {
-  left = account(state, [booking("Ann", "4", 1, 11)], [agreement(:person("Ann"), 1, 61)])
+  left = account(book_for(state, [booking("Ann", "4", 1, 11)], [agreement(ann, 1, 61)]))
   expect left.refunds.is_empty()
   expect left.back_taxes == [
     Settlement {
-      payer: :person("Ann"),
+      payer: ann,
       due_on: day(11),
       amount: 50,
       nights: 10,
@@ -216,7 +195,7 @@ test "a broken agreement's tax is due at check-out" {
 }
 
 test "a refund is credited in the period of the threshold night" {
-  expect account(state, [booking("Ann", "4", 22, 56)], as_of: 60).filings == [
+  expect account(book_for(state, [booking("Ann", "4", 22, 56)]), as_of: 60).filings == [
     Filing {
       first_day: day(1),
       last_day: day(31),
@@ -244,8 +223,8 @@ test "a refund is credited in the period of the threshold night" {
 }
 
 test "a broken agreement is filed in the period of check-out" {
-  left = account(state, [booking("Ann", "4", 22, 32)], [agreement(:person("Ann"), 22, 99)], 59)
-  expect left.filings == [
+  book = book_for(state, [booking("Ann", "4", 22, 32)], [agreement(ann, 22, 99)])
+  expect account(book, as_of: 59).filings == [
     Filing { first_day: day(1), last_day: day(31), rent: 800 },
     Filing {
       first_day: day(32),
@@ -260,32 +239,34 @@ test "a broken agreement is filed in the period of check-out" {
 
 test "quarters and years follow the calendar" {
   new_year: List<Booking> = [booking("Ann", "4", 0, 3)]
-  expect account(town, new_year).filings.map(it => "{it.first_day} {it.last_day} {it.tax_due}")
+  expect account(book_for(town, new_year)).filings
+      .map(it => "{it.first_day} {it.last_day} {it.tax_due}")
     == ["2026-10-01 2026-12-31 4.00", "2027-01-01 2027-03-31 8.00", "2027-04-01 2027-06-30 0.00"]
-  expect account(Authority { ..town, filing: :yearly }, new_year).filings.map(it => it.last_day)
-    == [day(0), day(365)]
-  expect account(town, []).filings.is_empty()
+  yearly = Authority { ..town, filing: :yearly }
+  expect account(book_for(yearly, new_year)).filings.map(it => it.last_day) == [day(0), day(365)]
+  expect account(book_for(town, [])).filings.is_empty()
 }
 
 test "each authority says when a stay crossed its threshold, or how far it has to go" {
   bookings: List<Booking> = [acme_booking("Bob", "4", 6, 99), acme_booking("Ann", "4", 1, 6)]
-  expect account(state, bookings, as_of: 20).stays
+  expect account(book_for(state, bookings), as_of: 20).stays
       .map(it => (it.holder.name(), it.nights, it.outcome))
     == [("Ann", 5, :fell_short), ("Acme", 20, :nights_to_go(10)), ("Bob", 15, :nights_to_go(15))]
-  expect account(town, bookings, as_of: 20).stays.map(it => (it.holder.name(), it.outcome))
+  expect account(book_for(town, bookings), as_of: 20).stays
+      .map(it => (it.holder.name(), it.outcome))
     == [("Ann", :fell_short), ("Bob", :crossed(day(15)))]
 }
 
 test "a renewal under another spelling doesn't break the stay" {
   renewed: List<Booking> = [booking("Ann Lee", "4", 1, 20), booking("ann  LEE", "9", 20, 41)]
-  expect account(state, renewed).refunds.map(it => (it.payer, it.amount))
+  expect account(book_for(state, renewed)).refunds.map(it => (it.payer, it.amount))
     == [(:person("Ann Lee"), 150)]
 }
 
 test "nor does a renewal with a space added, left out or pasted in from elsewhere" {
   spelling = each("Ann DeLuca", "Ann\u{A0}De Luca", "Ann De\u{3000}Luca", "Ann De Luca\u{200B}")
   renewed: List<Booking> = [booking("Ann De Luca", "4", 1, 20), booking(spelling, "4", 20, 41)]
-  expect account(state, renewed).refunds.map(it => (it.payer, it.amount))
+  expect account(book_for(state, renewed)).refunds.map(it => (it.payer, it.amount))
     == [(:person("Ann De Luca"), 150)]
 }
 
@@ -298,7 +279,7 @@ test "nor does a renewal with other punctuation or accents" {
   (first, second) =
     each(("Pat O'Neil", "Pat O’Neil"), ("José Peña", "Jose Pena"), ("Mary-Jo Lee", "Mary Jo Lee"))
 
-  result = account(state, renewed_as(first, second), as_of: 120)
+  result = account(book_for(state, renewed_as(first, second)))
   expect result.stays.map(it => it.nights) == [40]
   expect result.refunds.map(it => (it.payer, it.amount, it.due_on))
     == [(:person(first), 150, day(30))]
@@ -312,18 +293,18 @@ test "nor does a Turkish or Greek name that's renewed in capitals" {
   )
 
   bookings: List<Booking> = [booking(first, "4", 4, 25), booking(second, "4", 25, 46)]
-  result = account(state, bookings, as_of: 120)
+  result = account(book_for(state, bookings))
   expect result.stays.map(it => it.nights) == [42]
   expect result.refunds.map(it => (it.payer, it.amount, it.due_on))
     == [(:person(first), 150, day(33))]
-  expect result.tax() == 0
+  expect total_tax(result) == 0
 }
 
 test "a company's stay goes on when its name is punctuated another way" {
   var bookings = renewed_as("Bob", "Cy")
   bookings[0].paid_by = :company("Acme Paving, Inc.")
   bookings[1].paid_by = :company("Acme Paving Inc")
-  result = account(state, bookings, as_of: 120)
+  result = account(book_for(state, bookings))
   expect result.stays.filter(it => it.holder is :company(_)).map(it => it.nights) == [40]
   expect result.refunds.map(it => (it.payer, it.amount, it.due_on))
     == [(:company("Acme Paving, Inc."), 150, day(30))]
@@ -331,7 +312,7 @@ test "a company's stay goes on when its name is punctuated another way" {
 
 test "marks in other scripts tell guests apart, and so do symbols that are a whole name" {
   (first, second) = each(("रमा", "रीमा"), ("?", "-"))
-  result = account(state, renewed_as(first, second), as_of: 120)
+  result = account(book_for(state, renewed_as(first, second)))
   expect result.stays.map(it => it.nights) == [20, 20]
   expect result.refunds.is_empty()
 }
@@ -347,9 +328,8 @@ test "punctuation tells rooms apart, and authorities" {
 }
 
 test "a book with a mistake gets no assessment" {
-  expect account(state, [
-    with_collected(booking("Ann", "4", 1, 8), town, 28),
-  ]) fails mistakes.Mistake { entry: :booking(0), problem: :unknown_authority("Town") }
+  book = book_for(state, [with_collected(booking("Ann", "4", 1, 8), town, 28)])
+  expect account(book) fails Mistake { entry: :booking(0), problem: :unknown_authority("Town") }
 }
 
 test "a stay crosses its threshold at either end of the calendar, and on a leap day" {
@@ -366,8 +346,11 @@ test "a stay crosses its threshold at either end of the calendar, and on a leap 
 }
 
 test "the largest threshold is never reached" {
-  rule = state.exemption else panic("the state has a rule")
-  strict = Authority { ..state, exemption: Exemption { ..rule, after_nights: Int.max_value() } }
-  expect account(strict, [booking("Ann", "4", 1, 41)], [agreement(:person("Ann"), 1, 61)], 40).tax()
-    == 200
+  strict = Authority {
+    ..state,
+    exemption: Exemption { ..state_rule, after_nights: Int.max_value() },
+  }
+
+  book = book_for(strict, [booking("Ann", "4", 1, 41)], [agreement(ann, 1, 61)])
+  expect total_tax(account(book, as_of: 40)) == 200
 }

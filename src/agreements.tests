@@ -1,20 +1,7 @@
 import ./book { Booking }
 import ./facts { Facts }
 import ./helpers/motels { Length }
-import ./helpers/samples { agreement, booking, day, rule_without_refunds }
-
-fn stay(first: Int, last: Int, rank: Size = 0) -> Stay {
-  Stay {
-    holder: :person("Ann"),
-    rank,
-    first: day(first).day_number(),
-    last: day(last).day_number(),
-  }
-}
-
-fn signed(check_in: Int, check_out: Int) -> Agreement {
-  agreement(:person("Ann"), check_in, check_out)
-}
+import ./helpers/samples { agreement, ann, booking, day, rule_without_refunds, stay }
 
 fn starts(agreements: [Agreement], stays: [Stay]) -> List<Int?> {
   covered_from(rule_without_refunds, agreements, stays)
@@ -22,70 +9,76 @@ fn starts(agreements: [Agreement], stays: [Stay]) -> List<Int?> {
 }
 
 test "an agreement has to be long enough, the holder's own and honored" {
-  expect starts([signed(1, 31)], [stay(1, 3)]) == [1]
-  expect starts([signed(1, 30)], [stay(1, 3)]) == [none]
+  expect starts([agreement(ann, 1, 31)], [stay(1, 3)]) == [1]
+  expect starts([agreement(ann, 1, 30)], [stay(1, 3)]) == [none]
   expect starts([agreement(:company("Ann"), 1, 31)], [stay(1, 3)]) == [none]
   expect covered_from(
     Exemption { ..rule_without_refunds, honors_agreements: false },
-    [signed(1, 31)],
+    [agreement(ann, 1, 31)],
     [stay(1, 3)],
   ) == [none]
 }
 
 test "it covers nothing before it's signed, or before its own check-in" {
-  expect starts([Agreement { ..signed(1, 31), signed_on: day(3) }], [stay(1, 9)]) == [3]
-  expect starts([Agreement { ..signed(5, 35), signed_on: day(1) }], [stay(1, 9)]) == [5]
-  expect starts([Agreement { ..signed(1, 31), signed_on: day(10) }], [stay(1, 9)]) == [none]
+  expect starts([Agreement { ..agreement(ann, 1, 31), signed_on: day(3) }], [stay(1, 9)]) == [3]
+  expect starts([Agreement { ..agreement(ann, 5, 35), signed_on: day(1) }], [stay(1, 9)]) == [5]
+  expect starts([Agreement { ..agreement(ann, 1, 31), signed_on: day(10) }], [stay(1, 9)]) == [none]
 }
 
 test "it covers nothing if it's signed once its own nights are over" {
-  expect starts([Agreement { ..signed(1, 31), signed_on: day(30) }], [stay(1, 40)]) == [30]
-  expect starts([Agreement { ..signed(1, 31), signed_on: day(31) }], [stay(1, 40)]) == [none]
+  expect starts([Agreement { ..agreement(ann, 1, 31), signed_on: day(30) }], [stay(1, 40)]) == [30]
+  expect starts([Agreement { ..agreement(ann, 1, 31), signed_on: day(31) }], [stay(1, 40)])
+    == [none]
 }
 
 test "after a break, it counts only if enough of it is left" {
-  expect starts([signed(1, 41)], [stay(1, 5), stay(11, 12)]) == [1, 11]
-  expect starts([signed(1, 41)], [stay(1, 5), stay(12, 13)]) == [1, none]
+  expect starts([agreement(ann, 1, 41)], [stay(1, 5), stay(11, 12)]) == [1, 11]
+  expect starts([agreement(ann, 1, 41)], [stay(1, 5), stay(12, 13)]) == [1, none]
 }
 
 test "a second room needs an agreement for a second room" {
   stays = [stay(1, 50), stay(1, 2, rank: 1)]
-  expect starts([signed(1, 31)], stays) == [1, none]
-  expect starts([Agreement { ..signed(1, 31), rooms: 2 }], stays) == [1, 1]
-  expect starts([signed(1, 31), signed(1, 31)], stays) == [1, 1]
+  expect starts([agreement(ann, 1, 31)], stays) == [1, none]
+  expect starts([Agreement { ..agreement(ann, 1, 31), rooms: 2 }], stays) == [1, 1]
+  expect starts([agreement(ann, 1, 31), agreement(ann, 1, 31)], stays) == [1, 1]
 }
 
 test "a new agreement goes to the new room, and not to one that's already tax-free" {
-  expect starts([signed(20, 60), signed(1, 31)], [stay(1, 70), stay(20, 59, rank: 1)]) == [1, 20]
-  expect starts([signed(40, 80)], [stay(1, 90), stay(40, 79, rank: 1)]) == [none, 40]
+  expect starts(
+    [agreement(ann, 20, 60), agreement(ann, 1, 31)],
+    [stay(1, 70), stay(20, 59, rank: 1)],
+  ) == [1, 20]
+  expect starts([agreement(ann, 40, 80)], [stay(1, 90), stay(40, 79, rank: 1)]) == [none, 40]
 }
 
 test "a resident's agreement doesn't cover a visitor's room, if it begins by her threshold night" {
   stays = [stay(1, 90), stay(50, 51, rank: 1)]
-  expect starts([signed(30, 200)], stays) == [30, none]
-  expect starts([signed(31, 200)], stays) == [none, 50]
-  expect starts([Agreement { ..signed(30, 200), signed_on: day(31) }], stays) == [none, 50]
+  expect starts([agreement(ann, 30, 200)], stays) == [30, none]
+  expect starts([agreement(ann, 31, 200)], stays) == [none, 50]
+  expect starts([Agreement { ..agreement(ann, 30, 200), signed_on: day(31) }], stays) == [none, 50]
 }
 
 test "nor does the renewal of one, once the first has run out" {
-  overlapping = [signed(1, 41), signed(35, 200)]
+  overlapping = [agreement(ann, 1, 41), agreement(ann, 35, 200)]
   expect starts(overlapping, [stay(1, 90), stay(41, 42, rank: 1)]) == [1, 41]
   expect starts(overlapping, [stay(1, 90), stay(42, 43, rank: 1)]) == [1, none]
 }
 
 test "a renewal has to take effect by the check-out of an agreement that the stay itself used" {
   stays = [stay(1, 90), stay(50, 51, rank: 1)]
-  expect starts([signed(1, 41), signed(41, 200)], stays) == [1, none]
-  expect starts([signed(1, 41), Agreement { ..signed(41, 200), signed_on: day(42) }], stays)
-    == [1, 50]
+  expect starts([agreement(ann, 1, 41), agreement(ann, 41, 200)], stays) == [1, none]
+  expect starts(
+    [agreement(ann, 1, 41), Agreement { ..agreement(ann, 41, 200), signed_on: day(42) }],
+    stays,
+  ) == [1, 50]
 
   // The first of these was never the resident's.
-  expect starts([signed(31, 70), signed(40, 200)], stays) == [none, 50]
+  expect starts([agreement(ann, 31, 70), agreement(ann, 40, 200)], stays) == [none, 50]
 }
 
 test "a crew keeps its agreement if another room's runs out while it's away" {
   stays = [stay(1, 90), stay(35, 38, rank: 1), stay(43, 90, rank: 1)]
-  expect starts([signed(1, 41), signed(35, 200)], stays) == [1, 35, 43]
+  expect starts([agreement(ann, 1, 41), agreement(ann, 35, 200)], stays) == [1, 35, 43]
 }
 
 // One holder's rooms and agreements. The agreements begin within days of each other, so they
@@ -98,7 +91,7 @@ type Holding { threshold: Few, visits: [Visit; 8], papers: [Paper; 3] }
 
 fn Holding.agreements(self) -> List<Agreement> {
   @papers.map(paper => Agreement {
-    ..signed(paper.start, paper.start + paper.nights),
+    ..agreement(ann, paper.start, paper.start + paper.nights),
     signed_on: day(paper.signed),
     rooms: paper.rooms,
   })

@@ -1,4 +1,4 @@
-import ./helpers/samples { acme_booking, agreement, booking, refund }
+import ./helpers/samples { acme, acme_booking, agreement, ann, booking, refund }
 
 test "names that differ only in case or spacing get the first spelling" {
   var book = Book {
@@ -28,14 +28,14 @@ test "a payment's payer gets the bookings' spelling" {
   }
 
   book.unify_spellings()
-  expect book.payments == [refund(:person("José Peña"), 9, 5), refund(:company("Acme"), 9, 5)]
+  expect book.payments == [refund(:person("José Peña"), 9, 5), refund(acme, 9, 5)]
 }
 
 test "a person who pays for a guest's room doesn't hold it" {
   gift = Booking { ..booking("Ann", "4", 1, 8), paid_by: :person("Mom") }
   expect gift.payer() == :person("Mom")
-  expect gift.holders() == [:person("Ann")]
-  expect acme_booking("Ann", "4", 1, 8).holders() == [:person("Ann"), :company("Acme")]
+  expect gift.holders() == [ann]
+  expect acme_booking("Ann", "4", 1, 8).holders() == [ann, acme]
 }
 
 fn are_one_guest(first: Str, second: Str) -> Bool {

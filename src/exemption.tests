@@ -1,9 +1,4 @@
-import ./book { Party }
-import ./helpers/samples { day, rule_without_refunds, state_rule }
-
-fn stay(first: Int, last: Int, holder: Party = :person("Ann")) -> Stay {
-  Stay { holder, rank: 0, first: day(first).day_number(), last: day(last).day_number() }
-}
+import ./helpers/samples { acme, day, rule_without_refunds, state_rule, stay }
 
 fn plain(held: Stay) -> Standing { Standing { stay: held, is_agreed: false } }
 fn agreed(held: Stay) -> Standing { Standing { stay: held, is_agreed: true } }
@@ -20,13 +15,13 @@ test "the threshold night is the last to be charged" {
 }
 
 test "a company's stay helps only where the rule counts it" {
-  standings = [plain(stay(31, 31)), plain(stay(1, 31, :company("Acme")))]
+  standings = [plain(stay(31, 31)), plain(stay(1, 31, acme))]
   expect status(state_rule, standings, 31) == :exempt
   expect status(Exemption { ..state_rule, counts_company_rooms: false }, standings, 31) == :taxable
 }
 
 test "a refund is due when the first of a night's stays gets there" {
-  expect status(state_rule, [plain(stay(5, 50)), plain(stay(1, 50, :company("Acme")))], 5)
+  expect status(state_rule, [plain(stay(5, 50)), plain(stay(1, 50, acme))], 5)
     == :refundable(day(30))
 }
 
@@ -38,7 +33,7 @@ test "an agreed night waits to see how the stay ends" {
 }
 
 test "a broken agreement waits for the night's other stay, if that could refund it" {
-  standings = [agreed(stay(1, 10)), plain(stay(1, 20, :company("Acme")))]
+  standings = [agreed(stay(1, 10)), plain(stay(1, 20, acme))]
   expect status(state_rule, standings, 5, as_of: 20) == :exempt_for_now
   expect status(state_rule, standings, 5, as_of: 21) == :taxable_again(day(21))
   expect status(rule_without_refunds, standings, 5, as_of: 20) == :taxable_again(day(11))

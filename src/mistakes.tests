@@ -1,15 +1,13 @@
 import ./authority { RateChange }
 import ./book { RoomChange }
+import ./helpers/samples {
+  acme, acme_booking, agreement, ann, book_for, booking, day, refund, state,
+}
 import ./money { Amount }
-import ./helpers/samples { acme_booking, agreement, booking, day, refund, state }
 
-fn verdict(
-  bookings: List<Booking> = [],
-  agreements: List<Agreement> = [],
-  authorities: List<Authority> = [state],
-  payments: List<Payment> = [],
-) -> Text {
-  check(Book { authorities, bookings, agreements, payments }) catch mistake { return "{mistake}" }
+// The mistake that `check` finds, or else "ok". It doesn't look for payments that are too large.
+fn checked(book: Book) -> Text {
+  check(book) catch mistake { return "{mistake}" }
   "ok"
 }
 
@@ -20,8 +18,9 @@ fn week_with_moves(days: [Int]) -> Booking {
 
 test "mistakes in authorities" {
   change = RateChange { on: day(5), percent: 7 }
-  expect verdict(authorities: [state, state]) == "authorities[1]: another authority is named State"
-  expect verdict(authorities: [Authority { ..state, rate_changes: [change, change] }])
+  expect checked(Book { authorities: [state, state], bookings: [] })
+    == "authorities[1]: another authority is named State"
+  expect checked(book_for(Authority { ..state, rate_changes: [change, change] }, []))
     == "authorities[0]: there are two changes on 2027-01-05"
 }
 
@@ -39,7 +38,7 @@ test "a flat tax lasts until another is written, or else the book is refused" (
   })
 
   authority = Authority { ..state, per_night: Usd.units(first), rate_changes }
-  answer = verdict(authorities: [authority])
+  answer = checked(book_for(authority, []))
   var written = first
   for today in 1..=7 {
     if changes.get(today) is some(some(cents)) { written = cents }
@@ -54,34 +53,35 @@ test "a flat tax lasts until another is written, or else the book is refused" (
 
 test "mistakes in bookings" {
   week = booking("Ann", "4", 1, 8)
-  expect verdict([week, booking("Bob", "5", 8, 8)])
+  expect checked(book_for(state, [week, booking("Bob", "5", 8, 8)]))
     == "bookings[1]: check_out must be after check_in"
-  expect verdict([Booking { ..week, guest: none, paid_by: :person("Mom") }])
+  expect checked(book_for(state, [Booking { ..week, guest: none, paid_by: :person("Mom") }]))
     == "bookings[0]: a room needs a guest, unless a company paid for it"
-  expect verdict([Booking { ..week, guest: none, paid_by: :company("Acme") }]) == "ok"
-  expect verdict([Booking { ..week, check_out: none, rent: :total(300) }])
+  expect checked(book_for(state, [Booking { ..week, guest: none, paid_by: acme }])) == "ok"
+  expect checked(book_for(state, [Booking { ..week, check_out: none, rent: :total(300) }]))
     == "bookings[0]: a total rent needs a check_out"
-  expect verdict([Booking { ..week, tax_collected: Map.of_pairs([("Stat", 5)]) }])
+  expect checked(book_for(state, [Booking { ..week, tax_collected: Map.of_pairs([("Stat", 5)]) }]))
     == "bookings[0]: tax_collected names Stat, which isn't an authority"
 }
 
 test "mistakes in room changes" {
-  expect verdict([week_with_moves([7, 2])]) == "ok"
-  expect verdict([week_with_moves([3, 3])]) == "bookings[0]: there are two changes on 2027-01-03"
+  expect checked(book_for(state, [week_with_moves([7, 2])])) == "ok"
+  expect checked(book_for(state, [week_with_moves([3, 3])]))
+    == "bookings[0]: there are two changes on 2027-01-03"
 
   outside = each(1, 8)
-  expect verdict([week_with_moves([outside])])
+  expect checked(book_for(state, [week_with_moves([outside])]))
     == "bookings[0]: the room change on {day(outside)} isn't between check_in and check_out"
 }
 
 test "mistakes in agreements" {
   bookings: List<Booking> = [acme_booking("Ann", "4", 1, 8)]
-  expect verdict(bookings, [agreement(:company("Acme"), 1, 40)]) == "ok"
-  expect verdict(bookings, [agreement(:person("Ann"), 40, 40)])
+  expect checked(book_for(state, bookings, [agreement(acme, 1, 40)])) == "ok"
+  expect checked(book_for(state, bookings, [agreement(ann, 40, 40)]))
     == "agreements[0]: check_out must be after check_in"
-  expect verdict(bookings, [agreement(:person("Acme"), 1, 40)])
+  expect checked(book_for(state, bookings, [agreement(:person("Acme"), 1, 40)]))
     == "agreements[0]: Acme isn't the guest of any booking"
-  expect verdict(bookings, [agreement(:company("Ann"), 1, 40)])
+  expect checked(book_for(state, bookings, [agreement(:company("Ann"), 1, 40)]))
     == "agreements[0]: no booking was paid by the company Ann"
 }
 
@@ -91,19 +91,21 @@ test "mistakes in payments" {
     Booking { ..booking("Bob", "5", 1, 8), paid_by: :person("Mom") },
   ]
   to_mom = refund(:person("Mom"), 9, 0.01)
-  expect verdict(bookings, payments: [to_mom, refund(:company("Acme"), 9, 5)]) == "ok"
-  expect verdict(bookings, payments: [to_mom, Payment { ..to_mom, authority: "state" }])
-    == "payments[1]: state isn't an authority"
-  expect verdict(bookings, payments: [Payment { ..to_mom, amount: 0 }])
+  expect checked(book_for(state, bookings, payments: [to_mom, refund(acme, 9, 5)])) == "ok"
+  expect checked(book_for(state, bookings, payments: [
+    to_mom,
+    Payment { ..to_mom, authority: "state" },
+  ])) == "payments[1]: state isn't an authority"
+  expect checked(book_for(state, bookings, payments: [Payment { ..to_mom, amount: 0 }]))
     == "payments[0]: amount must be more than zero"
-  expect verdict(bookings, payments: [refund(:person("Ann"), 9, 5)])
+  expect checked(book_for(state, bookings, payments: [refund(ann, 9, 5)]))
     == "payments[0]: no booking was paid by the person Ann"
-  expect verdict(bookings, payments: [refund(:company("Mom"), 9, 5)])
+  expect checked(book_for(state, bookings, payments: [refund(:company("Mom"), 9, 5)]))
     == "payments[0]: no booking was paid by the company Mom"
 }
 
 test "payments are checked by date, and then in the book's order" {
-  zeros = [9, 8, 8].map(on => refund(:person("Ann"), on, 0))
-  expect verdict([booking("Ann", "4", 1, 8)], payments: zeros)
+  zeros = [9, 8, 8].map(on => refund(ann, on, 0))
+  expect checked(book_for(state, [booking("Ann", "4", 1, 8)], payments: zeros))
     == "payments[1]: amount must be more than zero"
 }

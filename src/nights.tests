@@ -1,8 +1,8 @@
 import ./book { RoomChange }
 import ./helpers/samples { booking, day }
 
-fn rents(booking_: Booking, as_of: Int) -> List<Amount> {
-  list([booking_], day(as_of)).map(night => night.rent)
+fn rents(entry: Booking, as_of: Int) -> List<Amount> {
+  list([entry], day(as_of)).map(night => night.rent)
 }
 
 test "the day of check-out isn't a night, and nor are days to come" {
@@ -12,14 +12,14 @@ test "the day of check-out isn't a night, and nor are days to come" {
 }
 
 test "a guest who is still here has every night so far" {
-  expect rents(Booking { ..booking("Ann", "4", 1, 2), check_out: none }, 40).size == 40
+  expect rents(booking("Ann", "4", 1, none), 40).size == 40
 }
 
 test "weekly and total rents are shared to the cent" {
-  expect rents(Booking { ..booking("Ann", "4", 1, 9), rent: :weekly(300) }, 99)
+  expect rents(booking("Ann", "4", 1, 9, :weekly(300)), 99)
     == [42.86, 42.86, 42.86, 42.86, 42.86, 42.85, 42.85, 42.86]
 
-  three_nights = Booking { ..booking("Ann", "4", 1, 4), rent: :total(100) }
+  three_nights = booking("Ann", "4", 1, 4, :total(100))
   expect rents(three_nights, 99) == [33.34, 33.33, 33.33]
   expect rents(three_nights, 2) == [33.34, 33.33]
 }

@@ -1,60 +1,42 @@
 // Examples of payments, through the whole library. A night's state tax is $5.
+import ../lodging_tax { assess }
 import ./authority { Authority, Exemption }
-import ./book { Book, Booking, Party }
-import ../lodging_tax { Account, Amount, Balance, Coin, RefundBalance, Usd, assess }
-import ./helpers/samples { agreement, day, refund, state }
+import ./book { Book, Booking }
+import ./helpers/samples {
+  account, agreement, ann, april, back_tax, book_for, booking, day, dee, february, march, refund,
+  state, verdict, with_collected,
+}
+import ./ledger { Balance }
+import ./money { Amount, Coin }
+import ./till { RefundBalance }
 
 // Has the state's rule, and takes $3.20 on a night at $80.
 const city = Authority { ..state, name: "City", percent: 4 }
 
-const ann: Party = :person("Ann Lee")
-const dee: Party = :person("Dee")
-
-fn february(date: Int) -> Int { 31 + date }
-fn march(date: Int) -> Int { 59 + date }
-fn april(date: Int) -> Int { 90 + date }
-
-// Each guest has a room of their own.
-fn stay(guest: Str, check_in: Int, check_out: Int? = none) -> Booking {
-  Booking {
-    guest,
-    room: guest,
-    check_in: day(check_in),
-    check_out: check_out.map(day),
-    rent: :nightly(80),
-  }
-}
-
 // $150 falls due to Ann on February 2.
 fn anns_book(payments: List<Payment>) -> Book {
-  Book { authorities: [state], bookings: [stay("Ann Lee", 4)], payments }
+  book_for(state, [booking("Ann", "4", 4, none)], payments: payments)
 }
 
 fn repaid_in_two_parts() -> Book {
-  anns_book([refund(:person("ann  lee"), march(5), 50), refund(ann, february(2), 100)])
+  anns_book([refund(:person(" a nn"), march(5), 50), refund(ann, february(2), 100)])
 }
 
 // The desk went on taking Ann's tax, so $5 more falls due on each of February 3 to 7.
 fn overcharged(payments: List<Payment>) -> Book {
-  booking = Booking {
-    ..stay("Ann Lee", 4, february(8)),
-    tax_collected: Map.of_pairs([("State", 175)]),
-  }
-
-  Book { authorities: [state], bookings: [booking], payments }
+  overtaxed = with_collected(booking("Ann", "4", 4, february(8)), state, 175)
+  book_for(state, [overtaxed], payments: payments)
 }
 
 // Dee owes $60 from February 6, and pays $40 of it. Then $150 falls due to her on April 24.
 fn dees_book() -> Book {
   Book {
     authorities: [state],
-    bookings: [stay("Dee", 25, february(6)), stay("Dee", march(26))],
+    bookings: [booking("Dee", "7", 25, february(6)), booking("Dee", "7", march(26), none)],
     agreements: [agreement(dee, 25, march(25))],
-    payments: [Payment { ..refund(dee, march(3), 40), kind: :back_tax }],
+    payments: [back_tax(dee, march(3), 40)],
   }
 }
-
-fn account(book: Book, as_of: Int = april(30)) -> Account { assess(book, day(as_of)).accounts[0] }
 
 test "a line is paid in parts, and a payment counts from its date" {
   (as_of, paid) = each(
@@ -80,11 +62,6 @@ test "back tax that's paid settles no refund" {
   expect result.refunds.map(it => (it.amount, it.paid)) == [(150, 0)]
 }
 
-fn verdict(book: Book, as_of: Int = april(30)) -> Text {
-  _ = account(book, as_of) catch mistake { return "{mistake}" }
-  "ok"
-}
-
 test "a cent too much is refused, once that payment counts" {
   var book = repaid_in_two_parts()
   book.payments[0].amount = 50.01
@@ -105,8 +82,8 @@ test "a payment's other mistakes are refused even before it counts" {
     == "payments[0]: amount must be more than zero"
   expect verdict(anns_book([Payment { ..in_june, authority: "County" }]))
     == "payments[0]: County isn't an authority"
-  expect verdict(anns_book([Payment { ..in_june, payer: :company("Ann Lee") }]))
-    == "payments[0]: no booking was paid by the company Ann Lee"
+  expect verdict(anns_book([Payment { ..in_june, payer: :company("Ann") }]))
+    == "payments[0]: no booking was paid by the company Ann"
 }
 
 test "payments of one day are taken in the book's order" {
@@ -117,11 +94,10 @@ test "payments of one day are taken in the book's order" {
 test "the first payment that's too large is named, whatever its authority and kind" {
   for_state = refund(ann, march(5), 151)
   for_city = Payment { ..for_state, authority: "City" }
-  back_tax = Payment { ..refund(ann, march(4), 1), kind: :back_tax }
   book = Book { ..anns_book([for_city, for_state]), authorities: [state, city] }
   expect verdict(book)
     == "payments[0]: amount is more than the 96.00 that was still owed on 2027-03-05"
-  expect verdict(anns_book([for_state, back_tax]))
+  expect verdict(anns_book([for_state, back_tax(ann, march(4), 1)]))
     == "payments[1]: amount is more than the 0.00 that was still owed on 2027-03-04"
 }
 
@@ -164,27 +140,30 @@ test "a guest may owe and be owed at once" {
 
 test "balances are in the order of their lines" {
   var book = anns_book([refund(:company("Acme Inc"), february(10), 20)])
-  book.bookings.push(Booking { ..stay("Bob", 1), paid_by: :company("Acme, Inc.") })
+  book.bookings.push(Booking { ..booking("Bob", "5", 1, none), paid_by: :company("Acme, Inc.") })
   expect account(book).refunds_owed
     == [balance(:company("Acme, Inc."), 130, 30), balance(ann, 150, february(2))]
 }
 
 test "a line that's paid in full doesn't keep its payer's place" {
   var book = overcharged([refund(ann, february(8), 157)])
-  book.bookings.push(stay("Dee", 5))
+  book.bookings.push(booking("Dee", "7", 5, none))
   expect account(book).refunds_owed
     == [balance(dee, 150, february(3)), balance(ann, 18, february(4))]
 }
 
 test "a person and a company with one name are paid separately" {
-  var book = anns_book([refund(:company("Ann Lee"), february(2), 150)])
-  book.bookings.push(Booking { ..stay("Bob", 4), paid_by: :company("Ann Lee") })
+  var book = anns_book([refund(:company("Ann"), february(2), 150)])
+  book.bookings.push(Booking { ..booking("Bob", "5", 4, none), paid_by: :company("Ann") })
   expect account(book).refunds_owed == [balance(ann, 150, february(2))]
 }
 
 test "a negative return is carried forward until it's used up" {
   var book = anns_book([])
-  book.bookings += [stay("Bob", march(1), march(11)), stay("Cy", april(1), april(26))]
+  book.bookings += [
+    booking("Bob", "5", march(1), march(11)),
+    booking("Cy", "6", april(1), april(26)),
+  ]
   filings = account(book).filings
   expect filings.map(it => it.tax_due) == [140, -140, 50, 125]
   expect filings.map(it => it.brought_forward) == [0, 0, 140, 90]
@@ -252,8 +231,8 @@ test "a payment before the first period is refused where credits wait, too" {
 
 // All that was `collected` falls due to Ann on February 2.
 fn till_book(collected: Amount, smallest_coin: Coin?) -> Book {
-  booking = Booking { ..stay("Ann Lee", 4), tax_collected: Map.of_pairs([("State", collected)]) }
-  Book { authorities: [state], bookings: [booking], smallest_coin }
+  entry = with_collected(booking("Ann", "4", 4, none), state, collected)
+  Book { ..book_for(state, [entry]), smallest_coin }
 }
 
 fn amounts_and_cash(book: Book) -> List<(Usd, Usd)> {
@@ -331,7 +310,7 @@ test "part of a night's refund earns no credit" {
 
 test "a line's nights are settled oldest first, and one date's in the book's order" {
   var book = crediting_when_paid(anns_book([refund(ann, february(3), 20)]))
-  book.bookings.push(Booking { ..stay("Ann Lee", 4), room: "1", rent: :nightly(160) })
+  book.bookings.push(booking("Ann", "1", 4, none, :nightly(160)))
   expect account(book).filings[1].credited == 20
   book.bookings.reverse()
   expect account(book).filings[1].credited == 15

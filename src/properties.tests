@@ -1,19 +1,16 @@
 // Checks the whole library on generated motels, against a plain model and the rules in NOTES.md.
 import unicode
+import ../lodging_tax { Account, assess }
 import ./book { Book, Booking, Name, Party, Payment, RoomChange }
-import ./helpers/cashiers { Cashier }
 import ./exemption { Status }
-import ../lodging_tax { Account, Settlement, assess }
-import ./money { Amount }
+import ./helpers/cashiers { Cashier }
 import ./helpers/motels { Motel, Offset, Rule, last_offset }
-import ./names
+import ./helpers/samples { day }
+import ./money { Amount }
 import ./night_tax { NightTax }
 import ./nights { Night }
-import ./helpers/samples { day }
-
-fn account(motel: Motel, book: Book, offset: Int = last_offset) -> Account {
-  assess(book, motel.date(offset)).accounts[0]
-}
+import ./settlements { Settlement }
+import ./names
 
 // The model. It works on whole bookings, and calls none of the library's rules.
 
@@ -62,7 +59,7 @@ fn NightTax.number(self) -> Int { @night.date.day_number() - day(0).day_number()
 
 test "without agreements, the nights that go free are those of the model" (motel: Motel) {
   book = Book { ..motel.book(), agreements: [] }
-  nights = account(motel, book).nights
+  nights = motel.account(book).nights
   for taxed in nights {
     for holder in taxed.holders() {
       tonight =
@@ -83,7 +80,7 @@ test "without agreements, the nights that go free are those of the model" (motel
 
 test "no night ends up tax-free unless a stay around it reached the threshold" (motel: Motel) {
   book = motel.book()
-  for taxed in account(motel, book).nights.filter(it => not it.status.is_taxed()) {
+  for taxed in motel.account(book).nights.filter(it => not it.status.is_taxed()) {
     expect taxed.holders().any(
       holder => free_rooms(book, Rule { ..motel.rule, refunds: true }, holder, taxed.number()) > 0
     )
@@ -94,7 +91,7 @@ test "no night ends up tax-free unless a stay around it reached the threshold" (
 
 test "refunds stay within what was collected, on any day" (motel: Motel, later: Offset) {
   book = motel.book()
-  result = account(motel, book, later)
+  result = motel.account(book, later)
   expect result.refunds.sum(refund => refund.amount)
     == result.filings.sum(filing => filing.refunded)
   for index, booking in book.bookings {
@@ -106,9 +103,9 @@ test "refunds stay within what was collected, on any day" (motel: Motel, later: 
 
 fn expect_the_past_to_stand(motel: Motel) {
   book = motel.book()
-  at_the_end = account(motel, book)
+  at_the_end = motel.account(book)
   for today in 0..last_offset {
-    so_far = account(motel, book, today)
+    so_far = motel.account(book, today)
     ended = so_far.filings.filter(filing => filing.last_day <= motel.date(today))
     expect ended == at_the_end.filings[..ended.size]
     expect Set.of(so_far.refunds)
@@ -126,11 +123,11 @@ test "nor do they where rooms tie" (motel: Motel) { expect_the_past_to_stand(mot
 
 test "nor do later payments change a period that has ended" (motel: Motel, cashier: Cashier) {
   book = cashier.pay(motel, motel.book())
-  at_the_end = account(motel, book)
+  at_the_end = motel.account(book)
   for today in 0..last_offset {
     entered = book.payments.filter(payment => payment.on <= motel.date(today))
-    so_far = account(motel, Book { ..book, payments: entered }, today)
-    expect so_far == account(motel, book, today)
+    so_far = motel.account(Book { ..book, payments: entered }, today)
+    expect so_far == motel.account(book, today)
 
     ended = so_far.filings.filter(filing => filing.last_day <= motel.date(today))
     expect ended == at_the_end.filings[..ended.size]
@@ -138,8 +135,8 @@ test "nor do later payments change a period that has ended" (motel: Motel, cashi
 }
 
 test "payments change no night, nor Collected or Refunded" (motel: Motel, cashier: Cashier) {
-  unpaid = account(motel, motel.book())
-  paid = account(motel, cashier.pay(motel, motel.book()))
+  unpaid = motel.account(motel.book())
+  paid = motel.account(cashier.pay(motel, motel.book()))
   expect paid.nights == unpaid.nights
   expect paid.filings.map(it => (it.collected, it.refunded))
     == unpaid.filings.map(it => (it.collected, it.refunded))
@@ -161,7 +158,7 @@ fn unpaid_nights(line: Settlement, nights: [NightTax]) -> List<NightTax> {
 }
 
 test "each credit is used once, or waits for its own refund" (motel: Motel, cashier: Cashier) {
-  result = account(motel, cashier.pay(motel, motel.book()))
+  result = motel.account(cashier.pay(motel, motel.book()))
   unpaid = result.refunds.flat_map(line => unpaid_nights(line, result.nights))
   waiting = unpaid.filter(taxed => motel.rule.credits_when_paid and taxed.status is :refundable(_))
   expect result.filings.sum(it => it.to_pay) - (result.filings.last()?.carried_forward else 0)
@@ -172,7 +169,7 @@ test "paying back any number of nights earns just their credits" (drawn: Motel) 
   var motel = copy drawn
   (motel.rule.refunds, motel.rule.credits_when_paid) = (true, true)
   var book = motel.book()
-  nights = account(motel, book).nights
+  nights = motel.account(book).nights
   var earned = nights.filter(it => it.status is :refundable(_) and it.collected == 0)
 
   in_turn = nights.filter(it => it.refund > 0).sorted_by(it => (it.settled_on(), it.night.date))
@@ -186,20 +183,20 @@ test "paying back any number of nights earns just their credits" (drawn: Motel) 
     })
 
     if taxed.status is :refundable(_) { earned.push(taxed) }
-    expect account(motel, book).filings.sum(it => it.credited) == earned.sum(it => it.full_tax)
+    expect motel.account(book).filings.sum(it => it.credited) == earned.sum(it => it.full_tax)
   }
 }
 
 test "the smallest coin changes no figure but Cash" (motel: Motel, cashier: Cashier) {
   book = cashier.pay(motel, motel.book())
-  var result = account(motel, book)
+  var result = motel.account(book)
   for edit row in result.refunds_owed { row.cash = row.amount }
-  expect result == account(motel, Book { ..book, smallest_coin: none })
+  expect result == motel.account(Book { ..book, smallest_coin: none })
 }
 
 test "each row's cash is accepted as a payment, and leaves none to pay" (motel: Motel) {
   var book = motel.book()
-  rows = account(motel, book).refunds_owed.filter(row => row.cash > 0)
+  rows = motel.account(book).refunds_owed.filter(row => row.cash > 0)
   book.payments = rows.map(row => Payment {
     on: motel.date(last_offset),
     authority: "State",
@@ -208,7 +205,7 @@ test "each row's cash is accepted as a payment, and leaves none to pay" (motel: 
     amount: row.cash,
   })
 
-  expect account(motel, book).refunds_owed.all(row => row.cash == 0)
+  expect motel.account(book).refunds_owed.all(row => row.cash == 0)
 }
 
 fn outcomes(result: Account) -> Map<(Text, Int), Status> {
@@ -256,17 +253,17 @@ fn renewed_every_night(book: Book, whole: Account) -> List<Booking> {
 test "renewing every night changes no night" (drawn: Motel) {
   motel = each(drawn, drawn.with_ties())
   book = motel.book()
-  whole = account(motel, book)
+  whole = motel.account(book)
   bookings = renewed_every_night(book, whole)
-  expect outcomes(account(motel, Book { ..book, bookings })) == outcomes(whole)
+  expect outcomes(motel.account(Book { ..book, bookings })) == outcomes(whole)
 }
 
 test "nor does entering those backwards, where no two bookings have one rent" (drawn: Motel) {
   motel = drawn.without_ties()
   book = motel.book()
-  whole = account(motel, book)
+  whole = motel.account(book)
   bookings = renewed_every_night(book, whole).reversed()
-  expect outcomes(account(motel, Book { ..book, bookings })) == outcomes(whole)
+  expect outcomes(motel.account(Book { ..book, bookings })) == outcomes(whole)
 }
 
 test "moving every guest to a new room every night changes no stay" (motel: Motel) {
@@ -277,7 +274,7 @@ test "moving every guest to a new room every night changes no stay" (motel: Mote
     booking.room_changes = dates[1..].map(on => RoomChange { on, room: "{index} {on}" })
   }
 
-  expect Set.of(account(motel, moved).stays) == Set.of(account(motel, book).stays)
+  expect Set.of(motel.account(moved).stays) == Set.of(motel.account(book).stays)
 }
 
 test "swapping rooms every night never brings a booking's tax back" (motel: Motel) {
@@ -290,7 +287,7 @@ test "swapping rooms every night never brings a booking's tax back" (motel: Mote
     booking.room_changes = copy rooms[1..]
   }
 
-  for nights in account(motel, book).nights.chunks_by(taxed => taxed.night.booking) {
+  for nights in motel.account(book).nights.chunks_by(taxed => taxed.night.booking) {
     expect nights.map(taxed => not taxed.status.was_charged()).is_sorted()
   }
 }
@@ -300,13 +297,13 @@ test "renumbering the rooms changes no tax, refund or return" (drawn: Motel, num
   rooms: List<Text> = ["east", "west", "north", "south"]
   renumbered = Map.of([0, 1, 2, 3], at => (rooms[at], "{numbers[at]} {rooms[at]}"))
   var book = motel.book()
-  before = account(motel, book)
+  before = motel.account(book)
   for edit booking in book.bookings {
     booking.room = renumbered[booking.room]
     for edit change in booking.room_changes { change.room = renumbered[change.room] }
   }
 
-  after = account(motel, book)
+  after = motel.account(book)
   expect after.nights.map(it => (it.status, it.tax, it.collected, it.refund))
     == before.nights.map(it => (it.status, it.tax, it.collected, it.refund))
   expect Account { ..after, nights: before.nights } == before
@@ -316,7 +313,7 @@ test "entering just the tax that was charged changes nothing" (motel: Motel, lat
   var blank = motel.book()
   for edit booking in blank.bookings { booking.tax_collected = none }
 
-  charged = account(motel, blank).nights.filter(taxed => taxed.status.was_charged())
+  charged = motel.account(blank).nights.filter(taxed => taxed.status.was_charged())
   var entered = copy blank
   for index, edit booking in entered.bookings {
     total: Amount =
@@ -324,14 +321,14 @@ test "entering just the tax that was charged changes nothing" (motel: Motel, lat
     booking.tax_collected = Map.of_pairs([("State", total)])
   }
 
-  expect account(motel, entered) == account(motel, blank)
-  expect account(motel, entered, later) == account(motel, blank, later)
+  expect motel.account(entered) == motel.account(blank)
+  expect motel.account(entered, later) == motel.account(blank, later)
 }
 
 test "another authority changes nothing" (motel: Motel, other: Rule) {
   book = motel.book()
   both = Book { ..book, authorities: [motel.authority("Town", other)] + book.authorities }
-  expect assess(both, motel.date(last_offset)).accounts[1] == account(motel, book)
+  expect assess(both, motel.date(last_offset)).accounts[1] == motel.account(book)
 }
 
 // Spaces of all widths, and marks that come along unseen when a name is pasted.
@@ -368,7 +365,7 @@ test "case and spacing in any name change nothing" (motel: Motel, slips: List<Sl
   }
 
   for edit agreement in book.agreements { typist.retype_party(edit agreement.signed_by) }
-  expect account(motel, book) == account(motel, motel.book())
+  expect motel.account(book) == motel.account(motel.book())
 }
 
 fn chars_in(category: Str) -> List<Char> {
@@ -447,5 +444,5 @@ test "nor do a party's punctuation and accents" (motel: Motel, flourishes: List<
   }
 
   for edit agreement in book.agreements { scribe.adorn_party(edit agreement.signed_by) }
-  expect account(motel, book) == account(motel, motel.book())
+  expect motel.account(book) == motel.account(motel.book())
 }

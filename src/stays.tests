@@ -1,5 +1,5 @@
-import ./book { RoomChange }
 import ./nights as all_nights
+import ./book { RoomChange }
 import ./helpers/samples { acme_booking, booking, day }
 
 fn Stay.describe(self) -> Text {

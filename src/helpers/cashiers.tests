@@ -1,10 +1,10 @@
 // Generates payments for a motel. Any amount at all would nearly always be refused, so these are
 // worked out from the lines of the book with no payments.
-import ../book { Book, Payment, PaymentKind }
 import ../../lodging_tax { Account, assess }
+import ../book { Book, Payment, PaymentKind }
 import ../money { Usd }
-import ./motels { Motel, Offset, last_offset }
 import ../settlements { Settlement }
+import ./motels { Motel, Offset, last_offset }
 
 type Portion = everything | oldest_line | a_cent_short_of_a_line | half | a_cent
 

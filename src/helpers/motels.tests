@@ -1,10 +1,11 @@
 // Generates small motels. The numbers are small, so that stays often touch, overlap and cross a
 // threshold.
 import time { Date }
+import ../../lodging_tax { Account }
 import ../authority { Authority, Exemption, Frequency, RateChange }
 import ../book { Agreement, Book, Booking, Name, Party, RoomChange }
 import ../money { Amount, Coin, Usd }
-import ./samples { day }
+import ./samples { account, day }
 
 // A motel's days are counted from six days before the end of a month.
 pub table Season | first_day: Int {
@@ -69,6 +70,11 @@ pub type Motel {
 }
 
 pub fn Motel.date(self, offset: Int) -> Date { day(@season.first_day + offset) }
+
+// The book's account on one of the motel's days.
+pub fn Motel.account(self, book: Book, offset: Int = last_offset) -> Account {
+  account(book, @season.first_day + offset)
+}
 
 pub fn Motel.authority(self, name: Str, rule: Rule) -> Authority {
   Authority {

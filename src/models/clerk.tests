@@ -1,18 +1,20 @@
 // A plain model of all the rules in NOTES.md, which calls none of the library's. The library looks
 // back over whole stays. The model is a clerk who works one night at a time, and never looks ahead.
 import time { Date }
+import ../../lodging_tax { assess }
 import ../authority { Authority, Exemption }
 import ../book { Agreement, Book, Booking, Party, Payment }
-import ../helpers/cashiers { Cashier }
 import ../crossings { Outcome, Progress }
 import ../exemption { Status }
 import ../filings { Filing }
-import ../../lodging_tax { Balance, RefundBalance, assess }
+import ../helpers/cashiers { Cashier }
+import ../helpers/motels { Motel, Offset, Rule, last_offset }
+import ../ledger { Balance }
 import ../mistakes { Mistake }
 import ../money { Coin, Usd }
-import ../helpers/motels { Motel, Offset, Rule, last_offset }
 import ../nights { Night }
 import ../settlements { Settlement }
+import ../till { RefundBalance }
 
 // One night in the ledger. `hopes` has the runs that would free it by reaching the threshold.
 type Line {

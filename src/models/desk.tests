@@ -1,10 +1,9 @@
 // Checks the library against a front desk, which writes whole bills and knows no night's tax.
 import ../authority { Authority, RateChange }
-import ../book { Book, Booking, Rent }
-import ../../lodging_tax { Account, assess }
+import ../book { Book, Rent }
+import ../helpers/samples { account, book_for, booking, day, state }
 import ../money { Percent, Usd }
 import ../nights { Night }
-import ../helpers/samples { booking, day, state }
 
 type Nights = Int where 1 <= it <= 60
 type Rate { percent: Percent, per_night: Cents }
@@ -13,7 +12,7 @@ type Cents = Int where 0 <= it <= 999
 // One guest, who checks in on day 1. The rate changes on the day `change_on`.
 type Desk { rent: Rent, nights: Nights, rate: Rate, change_on: Nights, later_rate: Rate }
 
-fn Desk.account(self, as_of: Int) -> Account {
+fn Desk.book(self) -> Book {
   change = RateChange {
     on: day(@change_on),
     percent: @later_rate.percent,
@@ -27,8 +26,7 @@ fn Desk.account(self, as_of: Int) -> Account {
     rate_changes: [change],
   }
 
-  entry = Booking { ..booking("Ann", "4", 1, 1 + @nights), rent: @rent }
-  assess(Book { authorities: [authority], bookings: [entry] }, day(as_of)).accounts[0]
+  book_for(authority, [booking("Ann", "4", 1, 1 + @nights, @rent)])
 }
 
 fn Desk.rate_of(self, night: Night) -> Rate {
@@ -54,14 +52,14 @@ fn Desk.takes(self, nights: [Night]) -> Usd {
 }
 
 test "the full taxes of any first nights are what the desk takes" (desk: Desk, as_of: Nights) {
-  taxed = desk.account(as_of).nights
+  taxed = account(desk.book(), as_of).nights
   for count in 1..=taxed.size {
     expect taxed[..count].sum(it => it.full_tax) == desk.takes(taxed[..count].map(it => it.night))
   }
 }
 
 test "a long stay gets back just what the desk took" (desk: Desk) {
-  result = desk.account(99)
+  result = account(desk.book())
   charged = result.nights.first_items(30).map(it => it.night)
   expect result.refunds.sum(it => it.amount)
     == if desk.nights < 30 { 0 } else { desk.takes(charged) }

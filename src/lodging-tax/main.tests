@@ -14,6 +14,48 @@ fn expect_output(arguments: Str, expected: Str) {
   expect run_command(arguments) == CommandResult { stdout: expected }
 }
 
+// One of a book's fields, and its value. That's written by hand, so that the format is tested too.
+type Field { name: Text, value: Text }
+
+// Writes book.json, which is `base` with these fields.
+fn write_book(fields: [Field], base: [u8] = `{}`) {
+  var book = json.parse(base).root().tree()
+  for field in fields {
+    expect book.put(field.name, json.parse(field.value).root().tree())
+  }
+
+  write_file("book.json", book.json())
+}
+
+fn list_of(name: Str, items: [Str]) -> Field { Field { name, value: "[{items.join(", ")}]" } }
+
+fn smallest_coin(value: Str) -> Field { Field { name: "smallest_coin", value } }
+
+fn just_the_state() -> Field {
+  state = `{"name": "State", "percent": 6.25, "filing": "monthly", "exemption": {`
+    + `"after_nights": 30, "refunds_earlier_nights": true, `
+    + `"honors_agreements": true, "counts_company_rooms": true}}`
+  list_of("authorities", [state])
+}
+
+fn anns_booking(collected: Str) -> Field {
+  booking = `{"guest": "Ann Lee", "room": "4", "check_in": "2027-01-04", `
+    + `"rent": {"nightly": 80}, "tax_collected": {"State": `
+    + collected
+    + `}}`
+  list_of("bookings", [booking])
+}
+
+fn refund_to_ann(amount: Str, on: Str = "2027-02-09") -> Text {
+  `{"authority": "State", "payer": {"person": "ann lee"}, "kind": "refund", `
+    + "\"on\": \"{on}\", \"amount\": {amount}}"
+}
+
+// Writes the example, with one refund to Ann.
+fn write_example_with_refund(amount: Str) {
+  write_book([list_of("payments", [refund_to_ann(amount)])], base: example)
+}
+
 test "the example's stays" with scenarios {
   with_tool(() => {
     expected = """
@@ -82,7 +124,7 @@ test "the example's refunds" with scenarios {
 
 test "what's owed in the example, once Ann has had part of her refund" with scenarios {
   with_tool(() => {
-    write_file("paid.json", example.replace(`"agreements"`, with_refund("70")))
+    write_example_with_refund("70")
     expected = """
       As of the night of 2027-02-28
 
@@ -103,11 +145,11 @@ test "what's owed in the example, once Ann has had part of her refund" with scen
       None.
 
       """
-    expect_output("owed paid.json --as-of 2027-02-28", expected)
-    expect run_command("refunds paid.json --as-of 2027-02-28").stdout
+    expect_output("owed book.json --as-of 2027-02-28", expected)
+    expect run_command("refunds book.json --as-of 2027-02-28").stdout
       .contains("Ann Lee       71.89      23  2027-01-11   2027-02-02  70.00\n")
 
-    printed = json.parse(run_command("json paid.json --as-of 2027-02-28").stdout)
+    printed = json.parse(run_command("json book.json --as-of 2027-02-28").stdout)
     state = printed.at("accounts").item(0)
     expect state.at("refunds_owed").item(1).json()
       == `{"since":"2027-02-02","payer":{"person":"Ann Lee"},"amount":1.89,"cash":1.89}`
@@ -116,50 +158,33 @@ test "what's owed in the example, once Ann has had part of her refund" with scen
   })
 }
 
-const nickels = `"smallest_coin": 0.05`
-
-// Writes till.json, with these `fields` and the state as its one authority.
-fn write_book(fields: [Str]) {
-  state = `"authorities": [{"name": "State", "percent": 6.25, "filing": "monthly", "exemption": {`
-    + `"after_nights": 30, "refunds_earlier_nights": true, `
-    + `"honors_agreements": true, "counts_company_rooms": true}}]`
-  write_file("till.json", `{` + state + ", " + fields.join(", ") + `}`)
-}
-
-fn anns_stay(collected: Str) -> Text {
-  `"bookings": [{"guest": "Ann Lee", "room": "4", "check_in": "2027-01-04", `
-    + `"rent": {"nightly": 80}, "tax_collected": {"State": `
-    + collected
-    + `}}]`
-}
-
-fn till_report(command: Str) -> Text {
-  result = run_command("{command} till.json --as-of 2027-04-30")
+fn report_on_book(command: Str) -> Text {
+  result = run_command("{command} book.json --as-of 2027-04-30")
   expect result.exit_code == 0 and result.stderr == ""
   result.stdout
 }
 
 fn expect_owed(refunds: Str, back_tax: Str = "None.") {
-  expect till_report("owed")
+  expect report_on_book("owed")
     == "As of the night of 2027-04-30\n\n"
       + "State: refunds to pay\n{refunds}\n\nState: back tax to collect\n{back_tax}\n"
 }
 
 test "with a smallest coin, refunds to pay have a Cash column" with scenarios {
   with_tool(() => {
-    write_book([anns_stay("71.87"), nickels])
+    write_book([just_the_state(), anns_booking("71.87"), smallest_coin("0.05")])
     refunds = """
       Since       Payer    Amount   Cash
       2027-02-02  Ann Lee   71.87  71.85
       """
     expect_owed(refunds)
-    expect till_report("json").contains(`"amount":71.87,"cash":71.85}`)
+    expect report_on_book("json").contains(`"amount":71.87,"cash":71.85}`)
   })
 }
 
 test "so they do if that coin is a penny" with scenarios {
   with_tool(() => {
-    write_book([anns_stay("102.37"), `"smallest_coin": 0.01`])
+    write_book([just_the_state(), anns_booking("102.37"), smallest_coin("0.01")])
     refunds = """
       Since       Payer    Amount    Cash
       2027-02-02  Ann Lee  102.37  102.37
@@ -170,46 +195,52 @@ test "so they do if that coin is a penny" with scenarios {
 
 test "with no smallest coin, only the JSON has cash" with scenarios {
   with_tool(() => {
-    write_book([anns_stay("71.87")])
+    write_book([just_the_state(), anns_booking("71.87")])
     refunds = """
       Since       Payer    Amount
       2027-02-02  Ann Lee   71.87
       """
     expect_owed(refunds)
-    expect till_report("json").contains(`"amount":71.87,"cash":71.87}`)
+    expect report_on_book("json").contains(`"amount":71.87,"cash":71.87}`)
   })
 }
 
 test "a row with no cash to pay is listed until it's paid" with scenarios {
   with_tool(() => {
-    to_ann = `{"authority": "State", "payer": {"person": "Ann Lee"}, "kind": "refund", `
-    in_cash = to_ann + `"on": "2027-02-03", "amount": 71.85}`
-    by_check = to_ann + `"on": "2027-02-09", "amount": 0.02}`
-    write_book([anns_stay("71.87"), nickels, `"payments": [` + in_cash + "]"])
+    unpaid = [just_the_state(), anns_booking("71.87"), smallest_coin("0.05")]
+    in_cash = refund_to_ann("71.85", on: "2027-02-03")
+    by_check = refund_to_ann("0.02")
+    write_book(unpaid + [list_of("payments", [in_cash])])
     refunds = """
       Since       Payer    Amount  Cash
       2027-02-02  Ann Lee    0.02  0.00
       """
     expect_owed(refunds)
 
-    write_book([anns_stay("71.87"), nickels, `"payments": [` + "{in_cash}, {by_check}]"])
+    write_book(unpaid + [list_of("payments", [in_cash, by_check])])
     expect_owed("None.")
   })
 }
 
 test "back tax has no cash figure" with scenarios {
   with_tool(() => {
-    bookings = `"bookings": [{"guest": "Dee", "room": "7", "rent": {"nightly": 80.16}, `
-      + `"check_in": "2027-01-25", "check_out": "2027-02-06"}]`
-    agreements = `"agreements": [{"signed_by": {"person": "Dee"}, "signed_on": "2027-01-25", `
-      + `"check_in": "2027-01-25", "check_out": "2027-03-25"}]`
-    write_book([bookings, agreements, nickels])
+    booking = `{"guest": "Dee", "room": "7", "rent": {"nightly": 80.16}, `
+      + `"check_in": "2027-01-25", "check_out": "2027-02-06"}`
+    agreement = `{"signed_by": {"person": "Dee"}, "signed_on": "2027-01-25", `
+      + `"check_in": "2027-01-25", "check_out": "2027-03-25"}`
+    write_book([
+      just_the_state(),
+      list_of("bookings", [booking]),
+      list_of("agreements", [agreement]),
+      smallest_coin("0.05"),
+    ])
+
     back_tax = """
       Since       Payer  Amount
       2027-02-06  Dee     60.12
       """
     expect_owed("None.", back_tax)
-    expect till_report("json").contains(
+    expect report_on_book("json").contains(
       `"back_taxes_owed":[{"since":"2027-02-06","payer":{"person":"Dee"},"amount":60.12}]`
     )
   })
@@ -245,13 +276,13 @@ test "the example's filings" with scenarios {
 
 test "the filings show payments, and credit that's brought forward" with scenarios {
   with_tool(() => {
-    write_file("paid.json", example.replace(`"agreements"`, with_refund("70")))
+    write_example_with_refund("70")
     expected = """
       2027-02-01  2027-02-28         70.00           0.00             0.00    0.00           132.52
       2027-03-01  (open)              0.00           0.00           132.52    0.00           132.52
       """
-    expect run_command("filings paid.json --as-of 2027-03-01").stdout.contains(expected)
-    expect run_command("json paid.json --as-of 2027-03-01").stdout.contains(
+    expect run_command("filings book.json --as-of 2027-03-01").stdout.contains(expected)
+    expect run_command("json book.json --as-of 2027-03-01").stdout.contains(
       `"refunds_paid":70.00,"back_tax_paid":0.00,`
         + `"brought_forward":0.00,"to_pay":0.00,"carried_forward":132.52}`
     )
@@ -267,44 +298,43 @@ test "the JSON has the same amounts" with scenarios {
   })
 }
 
-// Returns the complaint about the example, once `before` is replaced by `after`.
-fn complaint(before: Str, after: Str) -> Text {
-  write_file("edited.json", example.replace(before, after))
-  result = run_command("filings edited.json --as-of 2027-02-28")
+// Returns why book.json is refused.
+fn complaint() -> Text {
+  result = run_command("filings book.json --as-of 2027-02-28")
   expect result.exit_code == 1 and result.stdout == ""
   result.stderr
 }
 
-test "a mistake in the book is reported with its place" with scenarios {
-  with_tool(() => {
-    expect complaint(`"room": "7"`, `"room": "9"`)
-      == "lodging-tax: bookings[4]: bookings[1] already has room 9 on 2027-01-25\n"
-    expect complaint("tax_collected", "tax_colected")
-      .contains("line 23: tax_colected isn't allowed")
-    expect complaint("21.88", "21.875").contains("bookings[0].tax_collected")
-    expect complaint("21.88", "-21.88").contains("bookings[0].tax_collected")
-    expect complaint("6.25", "625").contains("authorities[0].percent")
-    expect complaint(`"after_nights": 45`, `"after_nights": 0`).contains("must be at least 1")
-  })
+// The same for the example, once `right` is mistyped as `wrong`.
+fn complaint_about_typo(right: Str, wrong: Str) -> Text {
+  write_file("book.json", example.replace(right, wrong))
+  complaint()
 }
 
-// Returns what to put in place of `"agreements"`, to give the example a refund to Ann on
-// February 9.
-fn with_refund(amount: Str) -> Text {
-  `"payments": [{"on": "2027-02-09", "authority": "State", "payer": {"person": "ann lee"}, `
-    + `"kind": "refund", "amount": `
-    + amount
-    + `}], "agreements"`
+test "a mistake in the book is reported with its place" with scenarios {
+  with_tool(() => {
+    expect complaint_about_typo(`"room": "7"`, `"room": "9"`)
+      == "lodging-tax: bookings[4]: bookings[1] already has room 9 on 2027-01-25\n"
+    expect complaint_about_typo("tax_collected", "tax_colected")
+      .contains("line 23: tax_colected isn't allowed")
+    expect complaint_about_typo("21.88", "21.875").contains("bookings[0].tax_collected")
+    expect complaint_about_typo("21.88", "-21.88").contains("bookings[0].tax_collected")
+    expect complaint_about_typo("6.25", "625").contains("authorities[0].percent")
+    expect complaint_about_typo(`"after_nights": 45`, `"after_nights": 0`)
+      .contains("must be at least 1")
+  })
 }
 
 test "so is a mistake in a payment" with scenarios {
   with_tool(() => {
-    expect complaint(`"agreements"`, with_refund(each("71.90", "1000000000")))
+    write_example_with_refund(each("71.90", "1000000000"))
+    expect complaint()
       == "lodging-tax: payments[0]: amount is more than the 71.89 that was still owed on 2027-02-09\n"
-    expect complaint(`"agreements"`, with_refund("0.00"))
-      == "lodging-tax: payments[0]: amount must be more than zero\n"
+    write_example_with_refund("0.00")
+    expect complaint() == "lodging-tax: payments[0]: amount must be more than zero\n"
     for amount in ["-1", "0.001", "1000000000.01"] {
-      expect complaint(`"agreements"`, with_refund(amount)).contains("payments[0].amount")
+      write_example_with_refund(amount)
+      expect complaint().contains("payments[0].amount")
     }
   })
 }
@@ -312,26 +342,28 @@ test "so is a mistake in a payment" with scenarios {
 test "so is a coin that isn't one of the five" with scenarios {
   with_tool(() => {
     for coin in ["0", "0.03", "5.00", "0.50", "-0.05"] {
-      expect complaint(`"agreements"`, `"smallest_coin": ` + coin + `, "agreements"`)
+      write_book([smallest_coin(coin)], base: example)
+      expect complaint()
         == "lodging-tax: \"smallest_coin\": must be 0.01, 0.05, 0.10, 0.25 or 1.00\n"
     }
 
     for coin in ["0.051", "1e30", `"nickel"`, "true"] {
-      expect complaint(`"agreements"`, `"smallest_coin": ` + coin + `, "agreements"`)
-        .contains("smallest_coin")
+      write_book([smallest_coin(coin)], base: example)
+      expect complaint().contains("smallest_coin")
     }
   })
 }
 
 // The state takes 6.25% and $2 a night until its `changes`, and Ann stays from January 4 to 8.
 fn with_flat_tax(changes: [Str], as_of: Str = "2027-04-30") -> CommandResult {
-  book = `{"authorities": [{"name": "State", "percent": 6.25, "per_night": 2.00, `
+  state = `{"name": "State", "percent": 6.25, "per_night": 2.00, `
     + `"filing": "monthly", "rate_changes": [`
     + changes.join(", ")
-    + `]}], "bookings": [{"guest": "Ann", "room": "4", "check_in": "2027-01-04", `
-    + `"check_out": "2027-01-08", "rent": {"nightly": 80}}]}`
-  write_file("flat.json", book)
-  run_command("json flat.json --as-of {as_of}")
+    + `]}`
+  booking = `{"guest": "Ann", "room": "4", "check_in": "2027-01-04", `
+    + `"check_out": "2027-01-08", "rent": {"nightly": 80}}`
+  write_book([list_of("authorities", [state]), list_of("bookings", [booking])])
+  run_command("json book.json --as-of {as_of}")
 }
 
 test "so is a rate change that doesn't say what becomes of a flat tax" with scenarios {

@@ -148,7 +148,7 @@ test "an agreement waits for a late worker, and isn't spent on a room that's alr
   expect result.filings.map(it => it.tax_due) == [150, 0, 0, 0]
 }
 
-test "if the late worker leaves early, the company owes his tax" {
+test "if a late worker leaves before his agreement ends, the company owes his tax" {
   result = with_a_late_worker(71)
   expect result.nights.filter(it => it.night.guest == "Cy").map(it => it.status)
     == List.filled(10, Status.taxable_again(day(71)))
@@ -263,7 +263,7 @@ test "a renewal under another spelling doesn't break the stay" {
     == [(:person("Ann Lee"), 150)]
 }
 
-test "nor does a renewal with a space added, left out or pasted in from elsewhere" {
+test "a renewal keeps the stay with a space added, left out or pasted in from elsewhere" {
   spelling = each("Ann DeLuca", "Ann\u{A0}De Luca", "Ann De\u{3000}Luca", "Ann De Luca\u{200B}")
   renewed: List<Booking> = [booking("Ann De Luca", "4", 1, 20), booking(spelling, "4", 20, 41)]
   expect account(book_for(state, renewed)).refunds.map(it => (it.payer, it.amount))
@@ -275,7 +275,7 @@ fn renewed_as(first: Str, second: Str) -> List<Booking> {
   [booking(first, "4", 1, 21), booking(second, "4", 21, 41)]
 }
 
-test "nor does a renewal with other punctuation or accents" {
+test "a renewal with other punctuation or accents keeps the stay" {
   (first, second) =
     each(("Pat O'Neil", "Pat O’Neil"), ("José Peña", "Jose Pena"), ("Mary-Jo Lee", "Mary Jo Lee"))
 
@@ -285,7 +285,7 @@ test "nor does a renewal with other punctuation or accents" {
     == [(:person(first), 150, day(30))]
 }
 
-test "nor does a Turkish or Greek name that's renewed in capitals" {
+test "a Turkish or Greek name that's renewed in capitals keeps its stay" {
   (first, second) = each(
     ("Ayşe Yılmaz", "AYŞE YILMAZ"),
     ("Ayşe Yılmaz", "Ayse Yilmaz"),

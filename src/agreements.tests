@@ -19,19 +19,19 @@ test "an agreement has to be long enough, the holder's own and honored" {
   ) == [none]
 }
 
-test "it covers nothing before it's signed, or before its own check-in" {
+test "an agreement covers nothing before it's signed, or before its own check-in" {
   expect starts([Agreement { ..agreement(ann, 1, 31), signed_on: day(3) }], [stay(1, 9)]) == [3]
   expect starts([Agreement { ..agreement(ann, 5, 35), signed_on: day(1) }], [stay(1, 9)]) == [5]
   expect starts([Agreement { ..agreement(ann, 1, 31), signed_on: day(10) }], [stay(1, 9)]) == [none]
 }
 
-test "it covers nothing if it's signed once its own nights are over" {
+test "an agreement covers nothing if it's signed once its own nights are over" {
   expect starts([Agreement { ..agreement(ann, 1, 31), signed_on: day(30) }], [stay(1, 40)]) == [30]
   expect starts([Agreement { ..agreement(ann, 1, 31), signed_on: day(31) }], [stay(1, 40)])
     == [none]
 }
 
-test "after a break, it counts only if enough of it is left" {
+test "after a break, an agreement counts only if enough of it is left" {
   expect starts([agreement(ann, 1, 41)], [stay(1, 5), stay(11, 12)]) == [1, 11]
   expect starts([agreement(ann, 1, 41)], [stay(1, 5), stay(12, 13)]) == [1, none]
 }
@@ -58,7 +58,7 @@ test "a resident's agreement doesn't cover a visitor's room, if it begins by her
   expect starts([Agreement { ..agreement(ann, 30, 200), signed_on: day(31) }], stays) == [none, 50]
 }
 
-test "nor does the renewal of one, once the first has run out" {
+test "a resident's renewal doesn't cover a visitor's room, once her first agreement has run out" {
   overlapping = [agreement(ann, 1, 41), agreement(ann, 35, 200)]
   expect starts(overlapping, [stay(1, 90), stay(41, 42, rank: 1)]) == [1, 41]
   expect starts(overlapping, [stay(1, 90), stay(42, 43, rank: 1)]) == [1, none]

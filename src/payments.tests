@@ -62,7 +62,7 @@ test "back tax that's paid settles no refund" {
   expect result.refunds.map(it => (it.amount, it.paid)) == [(150, 0)]
 }
 
-test "a cent too much is refused, once that payment counts" {
+test "a payment of a cent too much is refused, once it counts" {
   var book = repaid_in_two_parts()
   book.payments[0].amount = 50.01
   expect verdict(book, each(march(5), april(30)))
@@ -76,7 +76,7 @@ test "a payment is refused before its line is due, and even before the first per
     == "payments[0]: amount is more than the 0.00 that was still owed on {day(on)}"
 }
 
-test "a payment's other mistakes are refused even before it counts" {
+test "a payment of zero, or with a wrong authority or payer, is refused even before it counts" {
   in_june = refund(ann, 152, 150)
   expect verdict(anns_book([Payment { ..in_june, amount: 0 }]))
     == "payments[0]: amount must be more than zero"
@@ -224,7 +224,7 @@ test "a credit doesn't wait for the payer's later lines" {
   expect account(book).filings.map(it => it.credited) == [0, 0, 150, 0]
 }
 
-test "a payment before the first period is refused where credits wait, too" {
+test "where credits wait, a payment before the first period is refused" {
   expect verdict(crediting_when_paid(anns_book([refund(ann, 0, 150)])))
     == "payments[0]: amount is more than the 0.00 that was still owed on 2026-12-31"
 }

@@ -119,9 +119,11 @@ test "later nights never change a period that has ended, or a refund that was du
   expect_the_past_to_stand(motel)
 }
 
-test "nor do they where rooms tie" (motel: Motel) { expect_the_past_to_stand(motel.with_ties()) }
+test "later nights never change an ended period or a refund, even where rooms tie" (motel: Motel) {
+  expect_the_past_to_stand(motel.with_ties())
+}
 
-test "nor do later payments change a period that has ended" (motel: Motel, cashier: Cashier) {
+test "later payments never change a period that has ended" (motel: Motel, cashier: Cashier) {
   book = cashier.pay(motel, motel.book())
   at_the_end = motel.account(book)
   for today in 0..last_offset {
@@ -258,7 +260,9 @@ test "renewing every night changes no night" (drawn: Motel) {
   expect outcomes(motel.account(Book { ..book, bookings })) == outcomes(whole)
 }
 
-test "nor does entering those backwards, where no two bookings have one rent" (drawn: Motel) {
+test "entering nightly renewals backwards changes no night, where no two bookings have one rent" (
+  drawn: Motel,
+) {
   motel = drawn.without_ties()
   book = motel.book()
   whole = motel.account(book)
@@ -436,7 +440,10 @@ fn Scribe.adorn_party(edit self, edit party: Party) {
   }
 }
 
-test "nor do a party's punctuation and accents" (motel: Motel, flourishes: List<Flourish>) {
+test "punctuation and accents in a party's name change nothing" (
+  motel: Motel,
+  flourishes: List<Flourish>,
+) {
   var book = motel.book(), scribe = Scribe { flourishes }
   for edit booking in book.bookings {
     if edit booking.guest is some(name) { scribe.adorn(edit name) }

@@ -32,7 +32,7 @@ test "of two rooms that are taken together, the short one is taxed" {
   expect_only_bobs_refund([acme_booking("Cy", short, 1, 30), bob], tax: 145)
 }
 
-test "so it is if the long one is renewed weekly, even on the day that the other is given up" {
+test "a room that's renewed weekly keeps the long stay, even on the day that another is given up" {
   (short, long) = either_numbering()
   weeks = List.filled_by(6, week => acme_booking("Bob", long, 1 + week * 7, min(8 + week * 7, 41)))
   expect_only_bobs_refund([acme_booking("Cy", short, 1, 11)] + weeks, tax: 50)
@@ -163,20 +163,20 @@ test "a company owes nothing when both of its guests stay as promised" {
   expect result.filings.all(it => it.tax_due == 0)
 }
 
-test "the second guest's nights are exempt for now, until his own stay reaches the threshold" {
+test "a company's second guest is exempt for now, until his own stay reaches the threshold" {
   as_of = each(38, 48, 49, april(30))
   status: Status = if as_of < 49 { :exempt_for_now } else { :exempt_as_agreed(day(49)) }
   expect with_a_second_room([acme_booking("Cy", "2", 20, 60)], as_of).nights[..16]
     .all(it => it.status == status)
 }
 
-test "if he leaves early, the company owes their tax on that day" {
+test "if a company's second guest leaves early, it owes his agreed nights' tax on that day" {
   expect with_a_second_room([acme_booking("Cy", "2", 20, 41)]).back_taxes
       .map(it => (it.payer, it.amount, it.due_on))
     == [(acme, 80, day(41))]
 }
 
-test "so it does if another guest takes his place" {
+test "a company owes back tax if another guest takes its second guest's place" {
   result = with_a_second_room([acme_booking("Cy", "2", 20, 41), acme_booking("Dee", "2", 41, 60)])
   expect result.back_taxes.map(it => (it.payer, it.amount, it.due_on)) == [(acme, 80, day(41))]
 }

@@ -28,12 +28,12 @@ test "renewals and room changes don't break a stay" {
   expect stays_in([booking("Ann", "2", 15, 22), moved, booking("Ann", "4", 1, 8)]) == ["Ann 1-21"]
 }
 
-test "nor does keeping the old room for a night while moving" {
+test "keeping the old room for a night while moving doesn't break a stay" {
   expect stays_in([booking("Ann", "4", 1, 11), booking("Ann", "7", 10, 21)])
     == ["Ann 1-20", "Ann 10-10"]
 }
 
-test "a night away does" {
+test "a night away breaks a stay" {
   expect stays_in([booking("Ann", "4", 1, 8), booking("Ann", "4", 9, 15)])
     == ["Ann 1-7", "Ann 9-14"]
 }

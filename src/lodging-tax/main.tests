@@ -182,7 +182,7 @@ test "with a smallest coin, refunds to pay have a Cash column" with scenarios {
   })
 }
 
-test "so they do if that coin is a penny" with scenarios {
+test "refunds to pay have a Cash column even if the smallest coin is a penny" with scenarios {
   with_tool(() => {
     write_book([just_the_state(), anns_booking("102.37"), smallest_coin("0.01")])
     refunds = """
@@ -289,7 +289,7 @@ test "the filings show payments, and credit that's brought forward" with scenari
   })
 }
 
-test "the JSON has the same amounts" with scenarios {
+test "the example's JSON has the amounts that `refunds` prints" with scenarios {
   with_tool(() => {
     printed = json.parse(run_command("json motel.json --as-of 2027-02-28").stdout)
     expect printed.at("accounts").item(0).at("refunds").item(0).json()
@@ -325,7 +325,7 @@ test "a mistake in the book is reported with its place" with scenarios {
   })
 }
 
-test "so is a mistake in a payment" with scenarios {
+test "a mistake in a payment is reported with its place" with scenarios {
   with_tool(() => {
     write_example_with_refund(each("71.90", "1000000000"))
     expect complaint()
@@ -339,7 +339,7 @@ test "so is a mistake in a payment" with scenarios {
   })
 }
 
-test "so is a coin that isn't one of the five" with scenarios {
+test "a coin that isn't one of the five is refused" with scenarios {
   with_tool(() => {
     for coin in ["0", "0.03", "5.00", "0.50", "-0.05"] {
       write_book([smallest_coin(coin)], base: example)
@@ -366,7 +366,7 @@ fn with_flat_tax(changes: [Str], as_of: Str = "2027-04-30") -> CommandResult {
   run_command("json book.json --as-of {as_of}")
 }
 
-test "so is a rate change that doesn't say what becomes of a flat tax" with scenarios {
+test "a rate change is refused if it doesn't say what becomes of a flat tax" with scenarios {
   with_tool(() => {
     as_of = each("2027-01-05", "2027-04-30")
     expect with_flat_tax([`{"on": "2027-01-06", "percent": 7}`], as_of) == CommandResult {

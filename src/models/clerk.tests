@@ -465,17 +465,22 @@ test "an account is the clerk's, once every stay is settled" (motel: Motel) {
   expect_the_clerks_account(motel, motel.book(), last_offset)
 }
 
-test "an account is the clerk's, on any day before that" (motel: Motel, offset: Offset) {
+test "an account is the clerk's, while stays are still going" (motel: Motel, offset: Offset) {
   expect_the_clerks_account(motel, motel.book(), offset)
 }
 
-test "so is one whose rooms tie" (drawn: Motel, offset: Offset) {
+test "an account is the clerk's, where rooms tie" (drawn: Motel, offset: Offset) {
   motel = drawn.with_ties()
   expect_the_clerks_account(motel, motel.book(), offset)
   expect_the_clerks_account(motel, motel.book(), last_offset)
 }
 
-test "so is one with payments" (motel: Motel, town: Rule, cashier: Cashier, offset: Offset) {
+test "an account is the clerk's, with payments" (
+  motel: Motel,
+  town: Rule,
+  cashier: Cashier,
+  offset: Offset,
+) {
   book = cashier.pay(motel, motel.book_with_town(town))
   expect_the_clerks_account(motel, book, offset)
   expect_the_clerks_account(motel, book, last_offset)

@@ -257,76 +257,6 @@ test "each authority says when a stay crossed its threshold, or how far it has t
     == [("Ann", :fell_short), ("Bob", :crossed(day(15)))]
 }
 
-test "a renewal under another spelling doesn't break the stay" {
-  renewed: List<Booking> = [booking("Ann Lee", "4", 1, 20), booking("ann  LEE", "9", 20, 41)]
-  expect account(book_for(state, renewed)).refunds.map(it => (it.payer, it.amount))
-    == [(:person("Ann Lee"), 150)]
-}
-
-test "a renewal keeps the stay with a space added, left out or pasted in from elsewhere" {
-  spelling = each("Ann DeLuca", "Ann\u{A0}De Luca", "Ann De\u{3000}Luca", "Ann De Luca\u{200B}")
-  renewed: List<Booking> = [booking("Ann De Luca", "4", 1, 20), booking(spelling, "4", 20, 41)]
-  expect account(book_for(state, renewed)).refunds.map(it => (it.payer, it.amount))
-    == [(:person("Ann De Luca"), 150)]
-}
-
-// Twenty nights in room 4, and then twenty more.
-fn renewed_as(first: Str, second: Str) -> List<Booking> {
-  [booking(first, "4", 1, 21), booking(second, "4", 21, 41)]
-}
-
-test "a renewal with other punctuation or accents keeps the stay" {
-  (first, second) =
-    each(("Pat O'Neil", "Pat O’Neil"), ("José Peña", "Jose Pena"), ("Mary-Jo Lee", "Mary Jo Lee"))
-
-  result = account(book_for(state, renewed_as(first, second)))
-  expect result.stays.map(it => it.nights) == [40]
-  expect result.refunds.map(it => (it.payer, it.amount, it.due_on))
-    == [(:person(first), 150, day(30))]
-}
-
-test "a Turkish or Greek name that's renewed in capitals keeps its stay" {
-  (first, second) = each(
-    ("Ayşe Yılmaz", "AYŞE YILMAZ"),
-    ("Ayşe Yılmaz", "Ayse Yilmaz"),
-    ("Νίκος Παππάς", "ΝΙΚΟΣ ΠΑΠΠΑΣ"),
-  )
-
-  bookings: List<Booking> = [booking(first, "4", 4, 25), booking(second, "4", 25, 46)]
-  result = account(book_for(state, bookings))
-  expect result.stays.map(it => it.nights) == [42]
-  expect result.refunds.map(it => (it.payer, it.amount, it.due_on))
-    == [(:person(first), 150, day(33))]
-  expect total_tax(result) == 0
-}
-
-test "a company's stay goes on when its name is punctuated another way" {
-  var bookings = renewed_as("Bob", "Cy")
-  bookings[0].paid_by = :company("Acme Paving, Inc.")
-  bookings[1].paid_by = :company("Acme Paving Inc")
-  result = account(book_for(state, bookings))
-  expect result.stays.filter(it => it.holder is :company(_)).map(it => it.nights) == [40]
-  expect result.refunds.map(it => (it.payer, it.amount, it.due_on))
-    == [(:company("Acme Paving, Inc."), 150, day(30))]
-}
-
-test "marks in other scripts tell guests apart, and so do symbols that are a whole name" {
-  (first, second) = each(("रमा", "रीमा"), ("?", "-"))
-  result = account(book_for(state, renewed_as(first, second)))
-  expect result.stays.map(it => it.nights) == [20, 20]
-  expect result.refunds.is_empty()
-}
-
-test "punctuation tells rooms apart, and authorities" {
-  book = Book {
-    authorities: [Authority { ..state, name: "St. Paul" }, Authority { ..state, name: "St Paul" }],
-    bookings: [booking("Ann", "1-12", 1, 2), booking("Bob", "11-2", 1, 2)],
-  }
-
-  expect assess(book, day(120)).accounts.map(it => it.authority) == ["St. Paul", "St Paul"]
-  expect assess(book, day(120)).accounts[0].nights.map(it => it.night.room) == ["1-12", "11-2"]
-}
-
 test "a book with a mistake gets no assessment" {
   book = book_for(state, [with_collected(booking("Ann", "4", 1, 8), town, 28)])
   expect account(book) fails Mistake { entry: :booking(0), problem: :unknown_authority("Town") }

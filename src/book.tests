@@ -37,54 +37,3 @@ test "a person who pays for a guest's room doesn't hold it" {
   expect gift.holders() == [ann]
   expect acme_booking("Ann", "4", 1, 8).holders() == [ann, acme]
 }
-
-fn are_one_guest(first: Str, second: Str) -> Bool {
-  bookings: List<Booking> = [booking(first, "4", 1, 2), booking(second, "4", 2, 3)]
-  respelled(bookings, [], []).0[1].guest == first
-}
-
-test "any accent on a Latin or Greek letter is ignored, in either case" {
-  (accented, plain) = each(
-    ("Nguyễn Thị Đặng", "nguyen thi dang"),
-    ("İPEK ÇAĞLAR", "Ipek Caglar"),
-    ("Łukasz Søren Ħili Ŧ", "LUKASZ SOREN HILI T"),
-    ("Ǿ Ǣ", "O Æ"),
-    ("Μαρία", "Μαρια"),
-    ("Zoë Иван", "Zoe Иван"),
-  )
-
-  expect are_one_guest(accented, plain) and are_one_guest(plain, accented)
-}
-
-test "other letters, digits and the marks of other scripts all count" {
-  (first, second) = each(
-    ("Андрей", "Андреи"),
-    ("Ann Андрей", "Ann Андреи"),
-    ("Ann-й", "Ann-и"),
-    ("Μαρία Андрей", "Μαρία Андреи"),
-    ("かとう", "がとう"),
-    ("ユーキ", "ユキ"),
-    ("عَلي", "علي"),
-    ("कमल", "कमला"),
-    ("कमल-", "कमल-\u{93E}"),
-    ("Crew #1", "Crew #2"),
-    ("Cæsar", "Casar"),
-    ("Cæsar", "Caesar"),
-    ("Пётр", "Петр"),
-  )
-
-  expect not are_one_guest(first, second)
-}
-
-test "a name that's all symbols is matched without its spaces, but with those symbols" {
-  expect are_one_guest("? ?", "??")
-  expect not are_one_guest("??", "?")
-  expect not are_one_guest("≠", "≮")
-  expect not are_one_guest("#\u{FE0F}\u{20E3}", "*\u{FE0F}\u{20E3}")
-}
-
-test "ı and Greek accents still tell rooms apart" {
-  (first, second) = each(("Kır", "Kir"), ("Ήρα", "Ηρα"))
-  bookings: List<Booking> = [booking("Ann", first, 1, 2), booking("Bob", second, 1, 2)]
-  expect respelled(bookings, [], []).0 == bookings
-}

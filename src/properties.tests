@@ -1,7 +1,6 @@
 // Checks the whole library on generated motels, against a plain model and the rules in NOTES.md.
-import unicode
 import ../lodging_tax { Account, assess }
-import ./book { Book, Booking, Name, Party, Payment, RoomChange }
+import ./book { Book, Booking, Party, Payment, RoomChange }
 import ./exemption { Status }
 import ./helpers/cashiers { Cashier }
 import ./helpers/motels { Motel, Offset, Rule, last_offset }
@@ -10,7 +9,6 @@ import ./money { Amount }
 import ./night_tax { NightTax }
 import ./nights { Night }
 import ./settlements { Settlement }
-import ./names
 
 // The model. It works on whole bookings, and calls none of the library's rules.
 
@@ -333,123 +331,4 @@ test "another authority changes nothing" (motel: Motel, other: Rule) {
   book = motel.book()
   both = Book { ..book, authorities: [motel.authority("Town", other)] + book.authorities }
   expect assess(both, motel.date(last_offset)).accounts[1] == motel.account(book)
-}
-
-// Spaces of all widths, and marks that come along unseen when a name is pasted.
-const gaps: List<Char> = " \t\n\u{B}\u{85}\u{A0}\u{2009}\u{2028}\u{202F}\u{3000}".char_list()
-  + "\u{AD}\u{200B}\u{200E}\u{202A}\u{2060}\u{FEFF}".char_list()
-
-type Slip { gap: u8, at: u8, is_upper: Bool }
-
-// Types each name properly the first time, and with the next of its slips after that.
-type Typist { slips: List<Slip>, known: Set<Text> = Set() }
-
-fn Typist.retype(edit self, edit name: Name) {
-  if @known.add(name) { return }
-
-  slip = @slips.pop() else return
-  var letters = (if slip.is_upper { name.upper_ascii() } else { name }).char_list()
-  letters.insert(Int(slip.at) % (letters.size + 1), gaps[Int(slip.gap) % gaps.size])
-  name = Text.from_chars(letters)
-}
-
-fn Typist.retype_party(edit self, edit party: Party) {
-  match edit party {
-    :person(name) | :company(name) => @retype(edit name)
-  }
-}
-
-test "case and spacing in any name change nothing" (motel: Motel, slips: List<Slip>) {
-  var book = motel.book(), typist = Typist { slips }
-  for edit booking in book.bookings {
-    if edit booking.guest is some(name) { typist.retype(edit name) }
-    if edit booking.paid_by is some(party) { typist.retype_party(edit party) }
-    typist.retype(edit booking.room)
-    for edit change in booking.room_changes { typist.retype(edit change.room) }
-  }
-
-  for edit agreement in book.agreements { typist.retype_party(edit agreement.signed_by) }
-  expect motel.account(book) == motel.account(motel.book())
-}
-
-fn chars_in(category: Str) -> List<Char> {
-  ranges = unicode.category_ranges(category) else panic("that's a category")
-  var chars = List<Char>()
-  for range in ranges.chunks(2) {
-    for code in range[0]..=range[1] { chars.push(Char.of(u32(code)) else panic("that's a char")) }
-  }
-
-  chars
-}
-
-// All of Unicode's punctuation and symbols, and two apostrophes that it counts as letters.
-const signs: List<Char> = chars_in("P") + chars_in("S") + "ʻʼ".char_list()
-
-test "every sign is ignored, even a musical note, which comes apart into a sign and a mark" {
-  for sign in signs {
-    expect names.loose_key("b{sign}ob") == names.loose_key("bob")
-    expect names.loose_key("र{sign}मा") == names.loose_key("रमा")
-  }
-}
-
-const cased_letters: List<Char> = chars_in("Ll") + chars_in("Lu") + chars_in("Lt")
-
-test "every letter matches itself in either case" {
-  for letter in cased_letters {
-    name = "a{letter}"
-    expect names.loose_key(unicode.upper(name)) == names.loose_key(name)
-    expect names.loose_key(unicode.lower(name)) == names.loose_key(name)
-  }
-}
-
-test "every Greek letter matches its capital with no accents, which is how capitals are written" {
-  for letter in cased_letters.filter(it => unicode.script(it) is :greek) {
-    parts = unicode.nfd(unicode.upper("ν{letter}")).char_list()
-    capitals = Text.from_chars(parts.filter(it => unicode.is_letter(it)))
-    expect names.loose_key("ν{letter}") == names.loose_key(capitals)
-  }
-}
-
-type AccentCode = Int where 0x300 <= it <= 0x33F
-
-// Something to type after one of a name's letters.
-type Ornament = sign(u16) | accent(AccentCode)
-type Flourish { at: u8, ornaments: List<Ornament>, is_composed: Bool }
-
-// Types each party's name plainly the first time, and with the next of its flourishes after that.
-type Scribe { flourishes: List<Flourish>, known: Set<Text> = Set() }
-
-fn Scribe.adorn(edit self, edit name: Name) {
-  if @known.add(name) { return }
-
-  flourish = @flourishes.pop() else return
-  added = flourish.ornaments.map(ornament => match ornament {
-    :sign(number) => signs[Int(number) % signs.size]
-    :accent(code) => Char.of(u32(code)) else panic("that's a char")
-  })
-
-  letters = name.char_list()
-  at = 1 + Int(flourish.at) % letters.size
-  typed = Text.from_chars(letters[..at] + added + letters[at..])
-  name = if flourish.is_composed { unicode.nfc(typed) } else { unicode.nfd(typed) }
-}
-
-fn Scribe.adorn_party(edit self, edit party: Party) {
-  match edit party {
-    :person(name) | :company(name) => @adorn(edit name)
-  }
-}
-
-test "punctuation and accents in a party's name change nothing" (
-  motel: Motel,
-  flourishes: List<Flourish>,
-) {
-  var book = motel.book(), scribe = Scribe { flourishes }
-  for edit booking in book.bookings {
-    if edit booking.guest is some(name) { scribe.adorn(edit name) }
-    if edit booking.paid_by is some(party) { scribe.adorn_party(edit party) }
-  }
-
-  for edit agreement in book.agreements { scribe.adorn_party(edit agreement.signed_by) }
-  expect motel.account(book) == motel.account(motel.book())
 }

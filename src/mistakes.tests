@@ -1,7 +1,8 @@
 import ./authority { RateChange }
 import ./book { RoomChange }
+import ./helpers/books { anns_book }
 import ./helpers/samples {
-  acme, acme_booking, agreement, ann, book_for, booking, day, refund, state,
+  acme, acme_booking, agreement, ann, book_for, booking, day, refund, state, verdict,
 }
 import ./money { Amount }
 
@@ -108,4 +109,14 @@ test "payments are checked by date, and then in the book's order" {
   zeros = [9, 8, 8].map(on => refund(ann, on, 0))
   expect checked(book_for(state, [booking("Ann", "4", 1, 8)], payments: zeros))
     == "payments[1]: amount must be more than zero"
+}
+
+test "a payment of zero, or with a wrong authority or payer, is refused even before it counts" {
+  in_june = refund(ann, 152, 150)
+  expect verdict(anns_book([Payment { ..in_june, amount: 0 }]))
+    == "payments[0]: amount must be more than zero"
+  expect verdict(anns_book([Payment { ..in_june, authority: "County" }]))
+    == "payments[0]: County isn't an authority"
+  expect verdict(anns_book([Payment { ..in_june, payer: :company("Ann") }]))
+    == "payments[0]: no booking was paid by the company Ann"
 }

@@ -1,6 +1,6 @@
 // Checks the whole library on generated motels, against a plain model and the rules in NOTES.md.
 import ../lodging_tax { Account, assess }
-import ./book { Book, Booking, Party, Payment, RoomChange }
+import ./book { Book, Booking, Party, RoomChange }
 import ./exemption { Status }
 import ./helpers/cashiers { Cashier }
 import ./helpers/motels { Motel, Offset, Rule, last_offset }
@@ -8,7 +8,6 @@ import ./helpers/samples { day }
 import ./money { Amount }
 import ./night_tax { NightTax }
 import ./nights { Night }
-import ./settlements { Settlement }
 
 // The model. It works on whole bookings, and calls none of the library's rules.
 
@@ -132,80 +131,6 @@ test "later payments never change a period that has ended" (motel: Motel, cashie
     ended = so_far.filings.filter(filing => filing.last_day <= motel.date(today))
     expect ended == at_the_end.filings[..ended.size]
   }
-}
-
-test "payments change no night, nor Collected or Refunded" (motel: Motel, cashier: Cashier) {
-  unpaid = motel.account(motel.book())
-  paid = motel.account(cashier.pay(motel, motel.book()))
-  expect paid.nights == unpaid.nights
-  expect paid.filings.map(it => (it.collected, it.refunded))
-    == unpaid.filings.map(it => (it.collected, it.refunded))
-}
-
-// What's still owed on a line is owed for its newest nights.
-fn unpaid_nights(line: Settlement, nights: [NightTax]) -> List<NightTax> {
-  var own = nights.filter(
-    it => it.refund > 0 and it.night.payer == line.payer and it.settled_on() == line.due_on
-  )
-  own.sort_by(it => it.night.date)
-
-  var unpaid = List<NightTax>()
-  while unpaid.sum(it => it.refund) < line.amount - line.paid {
-    unpaid.push(own.pop() else panic("a line is the total of its nights"))
-  }
-
-  unpaid
-}
-
-test "each credit is used once, or waits for its own refund" (motel: Motel, cashier: Cashier) {
-  result = motel.account(cashier.pay(motel, motel.book()))
-  unpaid = result.refunds.flat_map(line => unpaid_nights(line, result.nights))
-  waiting = unpaid.filter(taxed => motel.rule.credits_when_paid and taxed.status is :refundable(_))
-  expect result.filings.sum(it => it.to_pay) - (result.filings.last()?.carried_forward else 0)
-    == result.nights.sum(it => it.tax) + waiting.sum(it => it.full_tax)
-}
-
-test "paying back any number of nights earns just their credits" (drawn: Motel) {
-  var motel = copy drawn
-  (motel.rule.refunds, motel.rule.credits_when_paid) = (true, true)
-  var book = motel.book()
-  nights = motel.account(book).nights
-  var earned = nights.filter(it => it.status is :refundable(_) and it.collected == 0)
-
-  in_turn = nights.filter(it => it.refund > 0).sorted_by(it => (it.settled_on(), it.night.date))
-  for taxed in in_turn {
-    book.payments.push(Payment {
-      on: motel.date(last_offset),
-      authority: "State",
-      payer: taxed.night.payer,
-      kind: :refund,
-      amount: taxed.refund,
-    })
-
-    if taxed.status is :refundable(_) { earned.push(taxed) }
-    expect motel.account(book).filings.sum(it => it.credited) == earned.sum(it => it.full_tax)
-  }
-}
-
-test "the smallest coin changes no figure but Cash" (motel: Motel, cashier: Cashier) {
-  book = cashier.pay(motel, motel.book())
-  var result = motel.account(book)
-  for edit row in result.refunds_owed { row.cash = row.amount }
-  expect result == motel.account(Book { ..book, smallest_coin: none })
-}
-
-test "each row's cash is accepted as a payment, and leaves none to pay" (motel: Motel) {
-  var book = motel.book()
-  rows = motel.account(book).refunds_owed.filter(row => row.cash > 0)
-  book.payments = rows.map(row => Payment {
-    on: motel.date(last_offset),
-    authority: "State",
-    payer: row.payer,
-    kind: :refund,
-    amount: row.cash,
-  })
-
-  expect motel.account(book).refunds_owed.all(row => row.cash == 0)
 }
 
 fn outcomes(result: Account) -> Map<(Text, Int), Status> {

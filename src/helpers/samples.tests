@@ -50,6 +50,9 @@ pub const town = Authority {
   },
 }
 
+// Has the state's rule, and takes $3.20 on a night at $80.
+pub const city = Authority { ..state, name: "City", percent: 4 }
+
 pub const ann: Party = :person("Ann")
 pub const dee: Party = :person("Dee")
 pub const acme: Party = :company("Acme")

@@ -1,3 +1,4 @@
+import ./src/helpers/motels { Motel, Rule, last_offset }
 import ./src/helpers/samples {
   account, acme, acme_booking, agreement, ann, book_for, booking, day, state, state_rule,
   state_without_refunds, total_refunds, total_tax, town, with_collected,
@@ -283,4 +284,10 @@ test "the largest threshold is never reached" {
 
   book = book_for(strict, [booking("Ann", "4", 1, 41)], [agreement(ann, 1, 61)])
   expect total_tax(account(book, as_of: 40)) == 200
+}
+
+test "another authority changes nothing" (motel: Motel, other: Rule) {
+  book = motel.book()
+  both = Book { ..book, authorities: [motel.authority("Town", other)] + book.authorities }
+  expect assess(both, motel.date(last_offset)).accounts[1] == motel.account(book)
 }

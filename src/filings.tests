@@ -1,4 +1,7 @@
+import ./book { Book }
 import ./helpers/books { anns_book, dees_book, repaid_in_two_parts }
+import ./helpers/cashiers { Cashier }
+import ./helpers/motels { Motel, last_offset }
 import ./helpers/samples { account, april, booking, march }
 
 test "a negative return is carried forward until it's used up" {
@@ -28,4 +31,39 @@ test "back tax is sent to the authority before the guest has paid it" {
   expect filings.map(it => it.collected) == [0, 0, 30, 120]
   expect filings.map(it => it.to_pay) == [0, 60, 30, 0]
   expect filings.map(it => it.carried_forward) == [0, 0, 0, 30]
+}
+
+fn expect_the_past_to_stand(motel: Motel) {
+  book = motel.book()
+  at_the_end = motel.account(book)
+  for today in 0..last_offset {
+    so_far = motel.account(book, today)
+    ended = so_far.filings.filter(filing => filing.last_day <= motel.date(today))
+    expect ended == at_the_end.filings[..ended.size]
+    expect Set.of(so_far.refunds)
+      == Set.of(at_the_end.refunds.filter(it => it.due_on <= motel.date(today)))
+    expect Set.of(so_far.back_taxes)
+      == Set.of(at_the_end.back_taxes.filter(it => it.due_on <= motel.date(today)))
+  }
+}
+
+test "later nights never change a period that has ended, or a refund that was due" (motel: Motel) {
+  expect_the_past_to_stand(motel)
+}
+
+test "later nights never change an ended period or a refund, even where rooms tie" (motel: Motel) {
+  expect_the_past_to_stand(motel.with_ties())
+}
+
+test "later payments never change a period that has ended" (motel: Motel, cashier: Cashier) {
+  book = cashier.pay(motel, motel.book())
+  at_the_end = motel.account(book)
+  for today in 0..last_offset {
+    entered = book.payments.filter(payment => payment.on <= motel.date(today))
+    so_far = motel.account(Book { ..book, payments: entered }, today)
+    expect so_far == motel.account(book, today)
+
+    ended = so_far.filings.filter(filing => filing.last_day <= motel.date(today))
+    expect ended == at_the_end.filings[..ended.size]
+  }
 }

@@ -1,12 +1,16 @@
 // Guests and companies with several rooms at once, through the whole library.
+import time { Date }
 import ../lodging_tax { Account }
-import ./book { Agreement, Booking }
+import ./book { Agreement, Book, Booking, RoomChange }
 import ./exemption { Status }
+import ./helpers/motels { Motel, last_offset }
 import ./helpers/samples {
   account, acme, acme_booking, agreement, ann, april, book_for, booking, day, state,
   state_without_refunds, total_tax,
 }
 import ./money { Amount, Usd }
+import ./night_tax { NightTax }
+import ./nights { Night }
 
 fn in_either_order(bookings: List<Booking>) -> List<Booking> {
   if each(true, false) { bookings } else { bookings.reversed() }
@@ -179,4 +183,96 @@ test "if a company's second guest leaves early, it owes his agreed nights' tax o
 test "a company owes back tax if another guest takes its second guest's place" {
   result = with_a_second_room([acme_booking("Cy", "2", 20, 41), acme_booking("Dee", "2", 41, 60)])
   expect result.back_taxes.map(it => (it.payer, it.amount, it.due_on)) == [(acme, 80, day(41))]
+}
+
+fn outcomes(result: Account) -> Map<(Text, Date), Status> {
+  Map.of(result.nights, taxed => ((taxed.night.room, taxed.night.date), taxed.status))
+}
+
+// Renews on every night but that of a room change. A new booking for a new room can't say which of
+// its holder's rooms it follows on from.
+fn renewals(booking: Booking, nights: [NightTax]) -> List<Booking> {
+  var renewed = List<Booking>()
+  for taxed in nights {
+    Night { date, room, rent, .. } = taxed.night
+    check_out = date.plus_days(1)
+    if booking.room_changes.any(change => change.on == date) {
+      edit latest = renewed[renewed.size - 1]
+      latest.check_out = check_out
+      latest.room_changes.push(RoomChange { on: date, room })
+      since = latest.check_in
+      latest.rent =
+        :total(nights.filter(it => since <= it.night.date <= date).sum(it => it.night.rent))
+    } else {
+      renewed.push(Booking {
+        ..booking,
+        room,
+        room_changes: [],
+        check_in: date,
+        check_out,
+        rent: :nightly(rent),
+      })
+    }
+  }
+
+  renewed
+}
+
+fn renewed_every_night(book: Book, whole: Account) -> List<Booking> {
+  var renewed = List<Booking>()
+  for index, booking in book.bookings {
+    renewed.append(renewals(booking, whole.nights.filter(taxed => taxed.night.booking == index)))
+  }
+
+  renewed
+}
+
+test "renewing every night changes no night" (drawn: Motel) {
+  motel = each(drawn, drawn.with_ties())
+  book = motel.book()
+  whole = motel.account(book)
+  bookings = renewed_every_night(book, whole)
+  expect outcomes(motel.account(Book { ..book, bookings })) == outcomes(whole)
+}
+
+test "entering nightly renewals backwards changes no night, where no two bookings have one rent" (
+  drawn: Motel,
+) {
+  motel = drawn.without_ties()
+  book = motel.book()
+  whole = motel.account(book)
+  bookings = renewed_every_night(book, whole).reversed()
+  expect outcomes(motel.account(Book { ..book, bookings })) == outcomes(whole)
+}
+
+test "swapping rooms every night never brings a booking's tax back" (motel: Motel) {
+  var book = motel.book()
+  count = book.bookings.size
+  for index, edit booking in book.bookings {
+    dates = booking.check_in.through(booking.last_night() else motel.date(last_offset))
+    rooms = dates.map(on => RoomChange { on, room: "{(index + on.day_number()) % count}" })
+    booking.room = rooms[0].room
+    booking.room_changes = copy rooms[1..]
+  }
+
+  for nights in motel.account(book).nights.chunks_by(taxed => taxed.night.booking) {
+    expect nights.map(taxed => not taxed.status.was_charged()).is_sorted()
+  }
+}
+
+test "renumbering the rooms changes no tax, refund or return" (drawn: Motel, numbers: [u8; 4]) {
+  motel = drawn.with_ties()
+  rooms: List<Text> = ["east", "west", "north", "south"]
+  renumbered = Map.of([0, 1, 2, 3], at => (rooms[at], "{numbers[at]} {rooms[at]}"))
+  var book = motel.book()
+  before = motel.account(book)
+  for edit booking in book.bookings {
+    booking.room = renumbered[booking.room]
+    for edit change in booking.room_changes { change.room = renumbered[change.room] }
+  }
+
+  after = motel.account(book)
+  expect after.nights.map(it => (it.status, it.tax, it.collected, it.refund))
+    == before.nights.map(it => (it.status, it.tax, it.collected, it.refund))
+  expect Account { ..after, nights: before.nights } == before
 }

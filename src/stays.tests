@@ -1,5 +1,6 @@
 import ./nights as all_nights
 import ./book { RoomChange }
+import ./helpers/motels { Motel, last_offset }
 import ./helpers/samples { acme_booking, booking, day }
 
 fn Stay.describe(self) -> Text {
@@ -87,4 +88,15 @@ test "a company's empty room keeps its long stay when it moves" {
 test "when a company gives up its first room, the other carries on the long stay" {
   expect stays_of_last_night([acme_booking("Ann", "4", 1, 21), acme_booking("Bob", "7", 15, 41)])
     == ["Acme 1-40", "Bob 15-40"]
+}
+
+test "moving every guest to a new room every night changes no stay" (motel: Motel) {
+  book = motel.book()
+  var moved = copy book
+  for index, edit booking in moved.bookings {
+    dates = booking.check_in.through(booking.last_night() else motel.date(last_offset))
+    booking.room_changes = dates[1..].map(on => RoomChange { on, room: "{index} {on}" })
+  }
+
+  expect Set.of(motel.account(moved).stays) == Set.of(motel.account(book).stays)
 }

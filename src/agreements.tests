@@ -1,7 +1,12 @@
+import ../lodging_tax { Account }
 import ./book { Booking }
+import ./exemption { Status }
 import ./facts { Facts }
 import ./helpers/motels { Length }
-import ./helpers/samples { agreement, ann, booking, day, rule_without_refunds, stay }
+import ./helpers/samples {
+  account, acme, acme_booking, agreement, ann, book_for, booking, day, rule_without_refunds, state,
+  state_without_refunds, stay, total_tax,
+}
 
 fn starts(agreements: [Agreement], stays: [Stay]) -> List<Int?> {
   covered_from(rule_without_refunds, agreements, stays)
@@ -79,6 +84,56 @@ test "a renewal has to take effect by the check-out of an agreement that the sta
 test "a crew keeps its agreement if another room's runs out while it's away" {
   stays = [stay(1, 90), stay(35, 38, rank: 1), stay(43, 90, rank: 1)]
   expect starts([agreement(ann, 1, 41), agreement(ann, 35, 200)], stays) == [1, 35, 43]
+}
+
+test "a company with an agreement for each room is covered for a room that starts a day late" {
+  bookings: List<Booking> = [acme_booking("Ann", "1", 1, 61), acme_booking("Bob", "2", 2, 61)]
+  signed = agreement(acme, 1, 61)
+  expect total_tax(account(book_for(state, bookings, [signed, signed]), as_of: 20)) == 0
+}
+
+test "a crew that comes back is covered by the longer agreement, whichever was entered first" {
+  bookings: List<Booking> = [
+    acme_booking("Ann", "1", 1, 99),
+    acme_booking("Bob", "2", 1, 5),
+    acme_booking("Bob", "2", 10, 99),
+  ]
+  short = agreement(acme, 1, 31)
+  long = agreement(acme, 1, 99)
+  agreements: List<Agreement> = if each(true, false) { [short, long] } else { [long, short] }
+  result = account(book_for(state, bookings, agreements), as_of: 20)
+  expect result.nights.filter(it => it.night.booking == 2).all(it => it.status == :exempt_for_now)
+}
+
+// Acme has had Bob's room since January 1. On February 25 it signs for one room from March 1, and
+// Cy arrives on March 2.
+fn with_a_late_worker(check_out: Int, earlier: List<Agreement> = []) -> Account {
+  bob = acme_booking("Bob", "1", 1, none)
+  cy = acme_booking("Cy", "2", 61, check_out)
+  signed = Agreement { ..agreement(acme, 60, 105), signed_on: day(56) }
+  account(book_for(state_without_refunds, [bob, cy], earlier + [signed]))
+}
+
+test "an agreement waits for a late worker, and isn't spent on a room that's already exempt" {
+  result = with_a_late_worker(105)
+  expect result.nights
+    .filter(it => it.night.guest == "Cy")[..30]
+    .all(it => it.status == :exempt_as_agreed(day(90)))
+  expect result.filings.map(it => it.tax_due) == [150, 0, 0, 0]
+}
+
+test "if a late worker leaves before his agreement ends, the company owes his tax" {
+  result = with_a_late_worker(71)
+  expect result.nights.filter(it => it.night.guest == "Cy").map(it => it.status)
+    == List.filled(10, Status.taxable_again(day(71)))
+  expect result.back_taxes.map(it => (it.payer, it.amount, it.due_on)) == [(acme, 50, day(71))]
+}
+
+test "an agreement renews an exempt room only if that room's last one lasts until it begins" {
+  expect with_a_late_worker(105, [agreement(acme, 1, 60)]).filings.map(it => it.tax_due)
+    == [0, 0, 150, 0]
+  expect with_a_late_worker(105, [agreement(acme, 1, 59)]).filings.map(it => it.tax_due)
+    == [0, 0, 0, 0]
 }
 
 // One holder's rooms and agreements. The agreements begin within days of each other, so they

@@ -1,8 +1,64 @@
-import ./book { Book }
+import ./authority { Authority }
+import ./book { Book, Booking }
 import ./helpers/books { anns_book, dees_book, repaid_in_two_parts }
 import ./helpers/cashiers { Cashier }
 import ./helpers/motels { Motel, last_offset }
-import ./helpers/samples { account, april, booking, march }
+import ./helpers/samples {
+  account, agreement, ann, april, book_for, booking, day, march, state, town,
+}
+
+test "a refund is credited in the period of the threshold night" {
+  expect account(book_for(state, [booking("Ann", "4", 22, 56)]), as_of: 60).filings == [
+    Filing {
+      first_day: day(1),
+      last_day: day(31),
+      rent: 800,
+      taxable_rent: 800,
+      charged: 50,
+      tax_due: 50,
+      collected: 50,
+      to_pay: 50,
+    },
+    Filing {
+      first_day: day(32),
+      last_day: day(59),
+      rent: 1920,
+      taxable_rent: -800,
+      charged: 100,
+      credited: 150,
+      tax_due: -50,
+      collected: 100,
+      refunded: 150,
+      carried_forward: 50,
+    },
+    Filing { first_day: day(60), last_day: day(90), brought_forward: 50, carried_forward: 50 },
+  ]
+}
+
+test "a broken agreement is filed in the period of check-out" {
+  book = book_for(state, [booking("Ann", "4", 22, 32)], [agreement(ann, 22, 99)])
+  expect account(book, as_of: 59).filings == [
+    Filing { first_day: day(1), last_day: day(31), rent: 800 },
+    Filing {
+      first_day: day(32),
+      last_day: day(59),
+      taxable_rent: 800,
+      taxable_again: 50,
+      tax_due: 50,
+      to_pay: 50,
+    },
+  ]
+}
+
+test "quarters and years follow the calendar" {
+  new_year: List<Booking> = [booking("Ann", "4", 0, 3)]
+  expect account(book_for(town, new_year)).filings
+      .map(it => "{it.first_day} {it.last_day} {it.tax_due}")
+    == ["2026-10-01 2026-12-31 4.00", "2027-01-01 2027-03-31 8.00", "2027-04-01 2027-06-30 0.00"]
+  yearly = Authority { ..town, filing: :yearly }
+  expect account(book_for(yearly, new_year)).filings.map(it => it.last_day) == [day(0), day(365)]
+  expect account(book_for(town, [])).filings.is_empty()
+}
 
 test "a negative return is carried forward until it's used up" {
   var book = anns_book([])

@@ -5,8 +5,8 @@ import ./book { Agreement, Book, Booking, RoomChange }
 import ./exemption { Status }
 import ./helpers/motels { Motel, last_offset }
 import ./helpers/samples {
-  account, acme, acme_booking, agreement, ann, april, book_for, booking, day, state,
-  state_without_refunds, total_tax,
+  account, acme, acme_booking, agreement, ann, book_for, booking, day, state, state_without_refunds,
+  total_tax, town, with_collected,
 }
 import ./money { Amount, Usd }
 import ./night_tax { NightTax }
@@ -120,6 +120,20 @@ test "a stay whose guest or room goes on is kept, and a guest counts for more th
   expect result.nights.all(it => (it.tax > 0) == (it.night.guest == "Cy"))
 }
 
+test "a resident who moves on the day that she takes a second room stays exempt" {
+  resident = Booking {
+    ..with_collected(booking("Ann", "4", 1, 21), town, 40),
+    room_changes: [RoomChange { on: day(15), room: "9" }],
+  }
+
+  // The second room is her old one, or a cheaper one.
+  visitor = booking("Ann", each("4", "8"), 15, 17, :nightly(60))
+  result = account(book_for(town, [resident, visitor]))
+  expect result.nights[10..20].all(taxed => taxed.status == :exempt)
+  expect result.nights[20..].map(taxed => taxed.tax) == [3, 3]
+  expect result.refunds.is_empty()
+}
+
 type Nights = Int where 1 <= it <= 45
 
 // A room that's taken on night 1, and booked for `term` nights at a time.
@@ -151,38 +165,6 @@ test "with no agreement, rooms that are taken together are each taxed as if alon
   alone = rooms.flat_map(room => account(book_for(authority, room)).nights)
   expect together.map(it => (it.status, it.tax, it.refund))
     == alone.map(it => (it.status, it.tax, it.refund))
-}
-
-// Earlier nights aren't refunded. Acme signs for Bob's nights 1 to 35, and for a second room on
-// nights 20 to 59. Its second stay ends when Bob leaves.
-fn with_a_second_room(bookings: List<Booking>, as_of: Int = april(30)) -> Account {
-  bob = acme_booking("Bob", "1", 1, 36)
-  agreements = [agreement(acme, 1, 36), agreement(acme, 20, 60)]
-  account(book_for(state_without_refunds, bookings + [bob], agreements), as_of)
-}
-
-test "a company owes nothing when both of its guests stay as promised" {
-  result = with_a_second_room([acme_booking("Cy", "2", 20, 60)])
-  expect total_tax(result) == 0 and result.back_taxes.is_empty()
-  expect result.filings.all(it => it.tax_due == 0)
-}
-
-test "a company's second guest is exempt for now, until his own stay reaches the threshold" {
-  as_of = each(38, 48, 49, april(30))
-  status: Status = if as_of < 49 { :exempt_for_now } else { :exempt_as_agreed(day(49)) }
-  expect with_a_second_room([acme_booking("Cy", "2", 20, 60)], as_of).nights[..16]
-    .all(it => it.status == status)
-}
-
-test "if a company's second guest leaves early, it owes his agreed nights' tax on that day" {
-  expect with_a_second_room([acme_booking("Cy", "2", 20, 41)]).back_taxes
-      .map(it => (it.payer, it.amount, it.due_on))
-    == [(acme, 80, day(41))]
-}
-
-test "a company owes back tax if another guest takes its second guest's place" {
-  result = with_a_second_room([acme_booking("Cy", "2", 20, 41), acme_booking("Dee", "2", 41, 60)])
-  expect result.back_taxes.map(it => (it.payer, it.amount, it.due_on)) == [(acme, 80, day(41))]
 }
 
 fn outcomes(result: Account) -> Map<(Text, Date), Status> {

@@ -1,7 +1,7 @@
 import ./nights as all_nights
 import ./book { RoomChange }
 import ./helpers/motels { Motel, last_offset }
-import ./helpers/samples { acme_booking, booking, day }
+import ./helpers/samples { account, acme_booking, book_for, booking, day, total_tax, town }
 
 fn Stay.describe(self) -> Text {
   start = day(0).day_number()
@@ -37,6 +37,11 @@ test "keeping the old room for a night while moving doesn't break a stay" {
 test "a night away breaks a stay" {
   expect stays_in([booking("Ann", "4", 1, 8), booking("Ann", "4", 9, 15)])
     == ["Ann 1-7", "Ann 9-14"]
+}
+
+test "a guest who comes back after a night away is taxed from the start" {
+  book = book_for(town, [booking("Ann", "4", 1, 21), booking("Ann", "4", 22, 27)])
+  expect total_tax(account(book)) == 60
 }
 
 test "the next guest in a room starts afresh, even if the same person pays" {

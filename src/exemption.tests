@@ -1,9 +1,12 @@
 import ../lodging_tax { Account }
+import ./authority { Authority }
 import ./book { Booking }
 import ./helpers/samples {
-  account, acme, acme_booking, agreement, ann, april, book_for, booking, day, rule_without_refunds,
-  state, state_rule, state_without_refunds, stay, total_refunds, total_tax, town, with_collected,
+  account, acme, acme_booking, agreement, ann, april, book_for, booking, day, february,
+  rule_without_refunds, state, state_rule, state_without_refunds, stay, total_refunds, total_tax,
+  town, with_collected,
 }
+import ./money { Usd }
 
 fn plain(held: Stay) -> Standing { Standing { stay: held, is_agreed: false } }
 fn agreed(held: Stay) -> Standing { Standing { stay: held, is_agreed: true } }
@@ -62,6 +65,14 @@ test "leaving early under an agreement makes its nights taxable again" {
   expect left.nights.sum(taxed => taxed.back_tax()) == 37.50
 }
 
+test "a company's agreement does nothing where the rule doesn't count company rooms" {
+  (counts_company_rooms, tax): (Bool, Usd) = each((false, 150), (true, 0))
+  rule = Exemption { ..rule_without_refunds, counts_company_rooms }
+  authority = Authority { ..state, exemption: rule }
+  book = book_for(authority, [acme_booking("Bob", "1", 4, 64)], [agreement(acme, 4, 64)])
+  expect total_tax(account(book)) == tax
+}
+
 // Earlier nights aren't refunded. Acme signs for Bob's nights 1 to 35, and for a second room on
 // nights 20 to 59. Its second stay ends when Bob leaves.
 fn with_a_second_room(bookings: List<Booking>, as_of: Int = april(30)) -> Account {
@@ -92,4 +103,12 @@ test "if a company's second guest leaves early, it owes his agreed nights' tax o
 test "a company owes back tax if another guest takes its second guest's place" {
   result = with_a_second_room([acme_booking("Cy", "2", 20, 41), acme_booking("Dee", "2", 41, 60)])
   expect result.back_taxes.map(it => (it.payer, it.amount, it.due_on)) == [(acme, 80, day(41))]
+}
+
+test "a company owes back tax on an empty second room, though it's kept as promised" {
+  empty = Booking { ..acme_booking("Cy", "2", 23, 63), guest: none }
+  agreements = [agreement(acme, 4, 39), agreement(acme, 23, 63)]
+  book = book_for(state_without_refunds, [acme_booking("Bob", "1", 4, 39), empty], agreements)
+  expect account(book).back_taxes.map(it => (it.payer, it.amount, it.due_on))
+    == [(acme, 80, day(february(8)))]
 }

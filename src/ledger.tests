@@ -1,6 +1,6 @@
 import ../lodging_tax { assess }
 import ./book { Book, Booking, Payment }
-import ./helpers/books { anns_book, dees_book, overcharged, repaid_in_two_parts }
+import ./helpers/books { anns_book, dees_book, dees_first_week, overcharged, repaid_in_two_parts }
 import ./helpers/samples {
   account, ann, april, back_tax, booking, city, day, dee, february, march, refund, state, verdict,
 }
@@ -91,4 +91,27 @@ test "back tax that's in tax_collected can't be paid again" {
   book.bookings[0].tax_collected = Map.of_pairs([("State", 40)])
   expect verdict(book)
     == "payments[0]: amount is more than the 20.00 that was still owed on 2027-03-03"
+}
+
+test "a refund can be paid on the day of night 30, but is refused if the guest leaves that day" {
+  today = february(2)
+  expect account(anns_book([]), today).refunds_owed == [balance(ann, 150, today)]
+
+  var book = anns_book([refund(ann, today, 150)])
+  expect verdict(book, today) == "ok"
+  book.bookings[0].check_out = day(today)
+  expect verdict(book, today)
+    == "payments[0]: amount is more than the 0.00 that was still owed on 2027-02-02"
+}
+
+test "back tax is owed until that day's renewal is entered, and then can't be paid" {
+  var book = dees_first_week()
+  expect account(book, as_of: 11).back_taxes_owed
+    == [Balance { since: day(11), payer: dee, amount: 35 }]
+
+  book.bookings.push(booking("Dee", "7", 11, 16))
+  expect account(book, as_of: 11).back_taxes_owed.is_empty()
+  book.payments.push(back_tax(dee, 11, 35))
+  expect verdict(book, as_of: 11)
+    == "payments[0]: amount is more than the 0.00 that was still owed on 2027-01-11"
 }

@@ -1,8 +1,10 @@
+import time { Date }
 import ./book { Book }
+import ./helpers/books { dees_first_week }
 import ./helpers/motels { Motel, Offset }
 import ./helpers/samples {
-  account, book_for, booking, day, state, state_without_refunds, total_refunds, town,
-  with_collected,
+  account, april, book_for, booking, day, february, state, state_without_refunds, total_refunds,
+  town, with_collected,
 }
 import ./money { Amount }
 
@@ -34,6 +36,34 @@ test "tax that was wrongly taken after the threshold goes back, but earlier nigh
   (collected, refunded): (Amount, Usd) = each((56, 16), (40, 0))
   entry = with_collected(booking("Ann", "4", 1, 15), town, collected)
   expect total_refunds(account(book_for(town, [entry]))) == refunded
+}
+
+fn back_tax_with_collected(first: Amount, second: Amount) -> List<(Usd, Date)> {
+  var book = dees_first_week()
+  book.bookings[0] = with_collected(book.bookings[0], state, first)
+  book.bookings.push(with_collected(booking("Dee", "7", 11, 16), state, second))
+  account(book).back_taxes.map(it => (it.amount, it.due_on))
+}
+
+test "the tax collected on one booking pays no back tax on another" {
+  expect back_tax_with_collected(0, 60) == [(35, day(16))]
+  expect back_tax_with_collected(35, 25).is_empty()
+}
+
+fn sixty_nights(collected: Amount) -> Book {
+  book_for(state, [with_collected(booking("Ann", "4", 4, 64), state, collected)])
+}
+
+test "prepaid tax falls due for refund night by night" {
+  (as_of, owed): (Int, Usd) = each((february(2), 150), (february(3), 155), (april(30), 300))
+  expect account(sixty_nights(300), as_of).refunds_owed.map(it => it.amount) == [owed]
+  expect account(sixty_nights(300)).refunds.size == 31
+}
+
+test "a tax_collected that isn't kept up cuts the refund, but not the credit" {
+  result = account(sixty_nights(35))
+  expect result.refunds_owed.map(it => it.amount) == [35]
+  expect result.filings.map(it => it.credited) == [0, 150, 0, 0]
 }
 
 test "refunds stay within what was collected, on any day" (motel: Motel, later: Offset) {

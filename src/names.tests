@@ -2,7 +2,7 @@ import ../lodging_tax { assess }
 import ./authority { Authority }
 import ./book { Book, Booking, Name, Party }
 import ./helpers/motels { Motel }
-import ./helpers/samples { account, book_for, booking, day, state, total_tax }
+import ./helpers/samples { account, book_for, booking, day, state, total_tax, verdict }
 
 fn unified(bookings: [Booking]) -> List<Booking> {
   var book = book_for(state, bookings)
@@ -166,6 +166,16 @@ test "punctuation tells rooms apart, and authorities" {
 
   expect assess(book, day(120)).accounts.map(it => it.authority) == ["St. Paul", "St Paul"]
   expect assess(book, day(120)).accounts[0].nights.map(it => it.night.room) == ["1-12", "11-2"]
+}
+
+fn two_nights_in(anns_room: Str, bobs_room: Str) -> Book {
+  book_for(state, [booking("Ann", anns_room, 4, 6), booking("Bob", bobs_room, 4, 6)])
+}
+
+test "a leading zero tells rooms apart, but case and spaces don't" {
+  expect total_tax(account(two_nights_in("4", "04"))) == 20
+  expect verdict(two_nights_in("4a", "4 A"))
+    == "bookings[1]: bookings[0] already has room 4a on 2027-01-04"
 }
 
 // Spaces of all widths, and marks that come along unseen when a name is pasted.

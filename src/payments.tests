@@ -26,6 +26,11 @@ test "payments of one day are taken in the book's order" {
     == "payments[1]: amount is more than the 10.00 that was still owed on 2027-03-05"
 }
 
+test "a payment that's entered twice counts twice" {
+  paid = refund(ann, february(2), 50)
+  expect account(anns_book([paid, paid])).refunds.map(it => it.paid) == [100]
+}
+
 test "payments change no night, nor Collected or Refunded" (motel: Motel, cashier: Cashier) {
   unpaid = motel.account(motel.book())
   paid = motel.account(cashier.pay(motel, motel.book()))

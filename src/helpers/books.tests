@@ -30,6 +30,11 @@ pub fn dees_book() -> Book {
   }
 }
 
+// Dee signs for 60 nights from January 4, but has only booked the first 7.
+pub fn dees_first_week() -> Book {
+  book_for(state, [booking("Dee", "7", 4, 11)], [agreement(dee, 4, 64)])
+}
+
 // All that was `collected` falls due to Ann on February 2.
 pub fn anns_cash_book(collected: Amount, smallest_coin: Coin?) -> Book {
   entry = with_collected(booking("Ann", "4", 4, none), state, collected)

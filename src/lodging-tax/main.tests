@@ -246,6 +246,30 @@ test "back tax has no cash figure" with scenarios {
   })
 }
 
+fn acmes_empty_room() -> Field {
+  booking = `{"paid_by": {"company": "Acme"}, "room": "4", "check_in": "2027-01-04", `
+    + `"rent": {"nightly": 80}}`
+  list_of("bookings", [booking])
+}
+
+test "a company's empty room has a dash for its guest, and counts toward its stay" with scenarios {
+  with_tool(() => {
+    write_book([just_the_state(), acmes_empty_room()])
+    expect report_on_book("nights").contains("\n2027-01-04  4     -      Acme     80.00  ")
+    expect run_command("stays book.json --as-of 2027-02-01").stdout
+      .ends_with("\nAcme    2027-01-04   2027-02-01      29  1 night to go\n")
+  })
+}
+
+test "an authority with no exemption lists no stays" with scenarios {
+  with_tool(() => {
+    state = `{"name": "State", "percent": 6.25, "filing": "monthly"}`
+    write_book([list_of("authorities", [state]), acmes_empty_room()])
+    expect report_on_book("stays")
+      .ends_with("State: stays that crossed the threshold or are still going\nNone.\n")
+  })
+}
+
 test "the example's filings" with scenarios {
   with_tool(() => {
     expected = """

@@ -92,7 +92,7 @@ pub fn assess(take book: Book, as_of: Date) -> Assessment fails Mistake {
     result.as_of == as_of
       and result.accounts.size == entered.authorities.size
       and every index, authority in entered.authorities {
-        result.accounts[index] == account_for(authority, facts, entered.smallest_coin else 0.01)
+        result.accounts[index] == account_for(authority, facts, entered.smallest_coin)
           and result.accounts[index].keeps_the_rules(authority, facts)
       }
   }
@@ -131,15 +131,15 @@ pub fn assess(take book: Book, as_of: Date) -> Assessment fails Mistake {
   // The till can count out each row's cash, and never hands over more than is owed.
   claim if succeeds {
     every account in result.accounts {
-      till.are_in_coins(account.refunds_owed, entered.smallest_coin else 0.01)
+      till.are_in_coins(account.refunds_owed, entered.smallest_coin)
     }
   }
 
-  // The smallest coin changes no other figure: each is as it would be with pennies.
+  // The smallest coin changes no other figure: each is as it would be without one.
   claim if succeeds {
     facts = facts_of(entered.bookings, entered.agreements, entered.payments, as_of)
     every index, authority in entered.authorities {
-      result.accounts[index].differs_only_in_cash(account_for(authority, facts, 0.01))
+      result.accounts[index].differs_only_in_cash(account_for(authority, facts, none))
     }
   }
 
@@ -148,11 +148,11 @@ pub fn assess(take book: Book, as_of: Date) -> Assessment fails Mistake {
 
   Book { authorities, bookings, agreements, payments, smallest_coin } = take book
   facts = Facts(bookings, agreements, payments, as_of)
-  accounts = authorities.map(authority => account_for(authority, facts, smallest_coin else 0.01))
+  accounts = authorities.map(authority => account_for(authority, facts, smallest_coin))
 
   // The coin is only used for Cash.
   prove every index, authority in authorities {
-    accounts[index].differs_only_in_cash(account_for(authority, facts, 0.01))
+    accounts[index].differs_only_in_cash(account_for(authority, facts, none))
   }
 
   refuse_overpayments(accounts, facts)
@@ -265,9 +265,9 @@ spec fn Account.keeps_the_rules(self, authority: Authority, facts: Facts) -> Boo
 }
 
 // This is given no other authority, which is what keeps their thresholds apart.
-fn account_for(authority: Authority, facts: Facts, coin: Coin) -> Account {
+fn account_for(authority: Authority, facts: Facts, smallest_coin: Coin?) -> Account {
   claim result.keeps_the_rules(authority, facts)
-  claim till.are_in_coins(result.refunds_owed, coin)
+  claim till.are_in_coins(result.refunds_owed, smallest_coin)
 
   taxed = levy.tax_nights(authority, facts)
   paid_out = facts.payments_of(authority.name, :refund)
@@ -279,7 +279,7 @@ fn account_for(authority: Authority, facts: Facts, coin: Coin) -> Account {
     authority: authority.name,
     stays: authority.exemption.map(rule => crossings.list(rule, facts.occupancy.stays, facts.as_of))
       else [],
-    refunds_owed: till.with_cash(ledger.balances(refunds), coin),
+    refunds_owed: till.with_cash(ledger.balances(refunds), smallest_coin),
     back_taxes_owed: ledger.balances(back_taxes),
     filings: filings.list(authority.filing, taxed, timing, paid_out, taken_in, facts.as_of),
     nights: taxed,

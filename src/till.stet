@@ -15,11 +15,15 @@ pub data RefundBalance {
 
 pub RefundBalance is Json
 
-pub fn with_cash(balances: [Balance], coin: Coin) -> List<RefundBalance> {
+const penny: Coin = 0.01
+
+// With no `smallest_coin`, the till pays to the cent.
+pub fn with_cash(balances: [Balance], smallest_coin: Coin?) -> List<RefundBalance> {
   proved require every balance in balances { balance.amount >= 0 }
 
-  claim without_cash(result) == balances and are_in_coins(result, coin)
+  claim without_cash(result) == balances and are_in_coins(result, smallest_coin)
 
+  coin = smallest_coin else penny
   balances.map(balance => {
     Balance { since, payer, amount } = balance
     RefundBalance { since, payer, amount, cash: money.in_coins(amount, coin) }
@@ -27,7 +31,8 @@ pub fn with_cash(balances: [Balance], coin: Coin) -> List<RefundBalance> {
 }
 
 // Whether each row's cash is whole coins, is never more than is owed, and leaves less than a coin.
-pub spec fn are_in_coins(rows: [RefundBalance], coin: Coin) -> Bool {
+pub spec fn are_in_coins(rows: [RefundBalance], smallest_coin: Coin?) -> Bool {
+  coin = smallest_coin else return every row in rows { 0 <= row.cash and row.cash == row.amount }
   every row in rows {
     row.cash.units % coin.units == 0 and 0 <= row.cash <= row.amount < row.cash + coin
   }

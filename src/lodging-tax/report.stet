@@ -1,7 +1,5 @@
 // Lays out an assessment as plain-text tables, one for each authority.
-import lodging_tax {
-  Account, Assessment, Balance, Filing, Outcome, Party, RefundBalance, Settlement, Status,
-}
+import lodging_tax { Account, Assessment, Filing, Outcome, Party, Settlement, Status, Usd }
 import printf
 import time { Date }
 import unicode { Align }
@@ -71,9 +69,16 @@ pub fn refunds(assessment: Assessment) -> Text {
 
 pub fn owed(assessment: Assessment, shows_cash: Bool) -> Text {
   for_each_authority(assessment, account => {
-    refund_balance_section("{account.authority}: refunds to pay", account.refunds_owed, shows_cash)
+    refunds = account.refunds_owed.map(row => {
+      var cells = balance_cells(row.since, row.payer, row.amount)
+      if shows_cash { cells.push("{row.cash}") }
+      cells
+    })
+
+    back_taxes = account.back_taxes_owed.map(row => balance_cells(row.since, row.payer, row.amount))
+    balance_section("{account.authority}: refunds to pay", refunds, shows_cash)
       + "\n"
-      + balance_section("{account.authority}: back tax to collect", account.back_taxes_owed)
+      + balance_section("{account.authority}: back tax to collect", back_taxes, shows_cash: false)
   })
 }
 
@@ -165,23 +170,14 @@ fn settlement_section(title: Str, settlements: [Settlement]) -> Text {
   )
 }
 
-fn balance_section(title: Str, balances: [Balance]) -> Text {
-  section(title, [left("Since"), left("Payer"), right("Amount")], balances.map(balance => [
-    "{balance.since}",
-    party_text(balance.payer),
-    "{balance.amount}",
-  ]))
-}
-
-fn refund_balance_section(title: Str, balances: [RefundBalance], shows_cash: Bool) -> Text {
+fn balance_section(title: Str, take rows: List<List<Text>>, shows_cash: Bool) -> Text {
   var columns: List<Column> = [left("Since"), left("Payer"), right("Amount")]
   if shows_cash { columns.push(right("Cash")) }
+  section(title, columns, rows)
+}
 
-  section(title, columns, balances.map(balance => {
-    var cells: List<Text> = ["{balance.since}", party_text(balance.payer), "{balance.amount}"]
-    if shows_cash { cells.push("{balance.cash}") }
-    cells
-  }))
+fn balance_cells(since: Date, payer: Party, amount: Usd) -> List<Text> {
+  ["{since}", party_text(payer), "{amount}"]
 }
 
 table party_text(party: Party) -> Text {

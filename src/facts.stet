@@ -1,6 +1,7 @@
 // What happened at the motel up to the night of `as_of`. It's the same for every authority.
 import time { Date }
-import ./book { Agreement, Booking, Payment, PaymentKind }
+import ./book { Agreement, Book, Booking, Payment, PaymentKind, respelled }
+import ./mistakes { Mistake }
 import ./nights { Night, are_all }
 import ./payments { NumberedPayment, counted }
 import ./stays { Occupancy }
@@ -34,6 +35,12 @@ pub fn Facts.new(
   all_nights = nights.list(bookings, as_of)
   occupancy = stays.find(bookings, agreements, all_nights)
   Facts { as_of, bookings, agreements, payments, nights: all_nights, occupancy }
+}
+
+// The facts that `assess` finds in a book as it was entered.
+pub spec fn facts_of(entered: Book, as_of: Date) -> Facts fails Mistake {
+  unified = respelled(entered.bookings, entered.agreements, entered.payments)
+  Facts(unified.0, unified.1, unified.2, as_of)
 }
 
 // Returns where the nights of the booking at `index` end.

@@ -167,7 +167,7 @@ names as they were matched. Reading the book, matching names and printing are on
   the credits still waiting, and so does To pay less the last Carried forward.
 - **Authorities.** An account depends on no other authority's rates or rule.
 
-Those claims are on `assess`, `covered_from`, `counted`, `CreditTiming.date_for` and `turn_of`, and
+Those claims are on `assess`, `covered_from`, `counted`, `CreditTiming.date_for` and `place_of`, and
 on the types `Facts` and `NightTax`. Most of their terms are in
 [src/promises.stet](src/promises.stet), [src/ledger.stet](src/ledger.stet),
 [src/credits.stet](src/credits.stet) and [src/filings.stet](src/filings.stet).

@@ -24,7 +24,7 @@ spec fn Account.taxes_each_booking(self, authority: Authority, facts: Facts) -> 
     own = promises.nights_of(@nights, index)
     promises.is_billed_right(own, booking, authority)
       and promises.is_within_cap(own, booking, authority)
-      and promises.is_shared_in_turn(own, booking, authority)
+      and promises.is_shared_oldest_first(own, booking, authority)
   }
 }
 

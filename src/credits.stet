@@ -8,22 +8,22 @@ import ./payments { NumberedPayment, paid_through }
 import ./running_totals { RunningTotals }
 
 // `paid_off` has the date on which each refundable night's refund was paid in full.
-pub type CreditTiming = when_due | when_paid(paid_off: Map<(Party, Turn), Date>)
+pub type CreditTiming = when_due | when_paid(paid_off: Map<(Party, Place), Date>)
 
 // A night's place in the order in which payments settle its payer's refunds: line by line, then
 // oldest first, and then in the book's order.
-pub data Turn { due_on: Date, night: Date, booking: Size }
+pub data Place { due_on: Date, night: Date, booking: Size }
 
-pub Turn is Ordered
+pub Place is Ordered
 
-fn turn_of(taxed: NightTax) -> Turn {
-  Turn { due_on: taxed.settled_on(), night: taxed.night.date, booking: taxed.night.booking }
+fn place_of(taxed: NightTax) -> Place {
+  Place { due_on: taxed.settled_on(), night: taxed.night.date, booking: taxed.night.booking }
 }
 
-// The code and the claims share `turn_of`, so this says what its order is.
+// The code and the claims share `place_of`, so this says what its order is.
 claim every pair: (NightTax, NightTax) {
   (one, other) = pair
-  (turn_of(one) <= turn_of(other))
+  (place_of(one) <= place_of(other))
     == if one.settled_on() != other.settled_on() {
       one.settled_on() < other.settled_on()
     } else if one.night.date != other.night.date {
@@ -47,14 +47,14 @@ pub spec fn CreditTiming.follows(
 }
 
 spec fn are_paid_off_on(
-  dates: Map<(Party, Turn), Date>,
+  dates: Map<(Party, Place), Date>,
   nights: [NightTax],
   paid_out: [NumberedPayment],
 ) -> Bool {
   opaque
   every taxed in nights {
     if taxed.status is :refundable(_) and taxed.refund > 0 {
-      is_paid_off_on(dates.get((taxed.night.payer, turn_of(taxed))), taxed, nights, paid_out)
+      is_paid_off_on(dates.get((taxed.night.payer, place_of(taxed))), taxed, nights, paid_out)
     }
   }
 }
@@ -71,12 +71,12 @@ spec fn is_paid_off_on(
   every date: Date {
     (paid_off is some(first) and first <= date)
       == (taxed.settled_on() <= date
-        and paid_through(paid_out, payer, date) >= refunds_through(nights, payer, turn_of(taxed)))
+        and paid_through(paid_out, payer, date) >= refunds_through(nights, payer, place_of(taxed)))
   }
 }
 
-spec fn refunds_through(nights: [NightTax], payer: Party, turn: Turn) -> Usd {
-  nights.sum(it => if it.night.payer == payer and turn_of(it) <= turn { it.refund } else { 0 })
+spec fn refunds_through(nights: [NightTax], payer: Party, place: Place) -> Usd {
+  nights.sum(it => if it.night.payer == payer and place_of(it) <= place { it.refund } else { 0 })
 }
 
 // The tax on the refundable nights that haven't been credited.
@@ -105,23 +105,24 @@ pub fn CreditTiming.date_for(self, taxed: NightTax) -> Date? {
   claim match taxed.status {
     :refundable(since) if self is :when_due or taxed.refund == 0 => result == since
     :refundable(_) =>
-      self is :when_paid(paid_off) and result == paid_off.get((taxed.night.payer, turn_of(taxed)))
+      self is :when_paid(paid_off) and result == paid_off.get((taxed.night.payer, place_of(taxed)))
     else => result is none
   }
 
   :refundable(since) = taxed.status else return none
   match self {
-    :when_paid(paid_off) if taxed.collected > 0 => paid_off.get((taxed.night.payer, turn_of(taxed)))
+    :when_paid(paid_off) if taxed.collected > 0 =>
+      paid_off.get((taxed.night.payer, place_of(taxed)))
     :when_paid(_) | :when_due => since
   }
 }
 
-fn paid_off_dates(nights: [NightTax], paid_out: [NumberedPayment]) -> Map<(Party, Turn), Date> {
+fn paid_off_dates(nights: [NightTax], paid_out: [NumberedPayment]) -> Map<(Party, Place), Date> {
   claim are_paid_off_on(result, nights, paid_out)
 
-  due = running_refunds(refunds_in_turn(nights))
+  due = running_refunds(refunds_by_place(nights))
   paid = running_paid(paid_out)
-  var dates = Map<(Party, Turn), Date>()
+  var dates = Map<(Party, Place), Date>()
   for index, taxed in nights {
     invariant every key, date in dates {
       paid.reaches(key.0, due.through(key.0, key.1)) is some(first)
@@ -130,61 +131,61 @@ fn paid_off_dates(nights: [NightTax], paid_out: [NumberedPayment]) -> Map<(Party
 
     invariant every done in nights[..index] {
       if done.status is :refundable(_) and done.refund > 0 {
-        is_paid_off_on(dates.get((done.night.payer, turn_of(done))), done, nights, paid_out)
+        is_paid_off_on(dates.get((done.night.payer, place_of(done))), done, nights, paid_out)
       }
     }
 
     if taxed.status is not :refundable(_) or taxed.refund == 0 { continue }
 
     payer = taxed.night.payer
-    turn = turn_of(taxed)
-    if paid.reaches(payer, due.through(payer, turn)) is some(date) {
+    place = place_of(taxed)
+    if paid.reaches(payer, due.through(payer, place)) is some(date) {
       // A payment that's too early is only refused once the accounts are made, so it can get here.
-      dates[(payer, turn)] = max(date, turn.due_on)
+      dates[(payer, place)] = max(date, place.due_on)
     }
   }
 
   dates
 }
 
-type Refund { payer: Party, turn: Turn, amount: Usd }
+type Refund { payer: Party, place: Place, amount: Usd }
 
-spec fn total_through(refunds: [Refund], payer: Party, turn: Turn) -> Usd {
-  refunds.sum(it => if it.payer == payer and it.turn <= turn { it.amount } else { 0 })
+spec fn total_through(refunds: [Refund], payer: Party, place: Place) -> Usd {
+  refunds.sum(it => if it.payer == payer and it.place <= place { it.amount } else { 0 })
 }
 
-fn refunds_in_turn(nights: [NightTax]) -> List<Refund> {
+fn refunds_by_place(nights: [NightTax]) -> List<Refund> {
   claim every payer: Party {
-    every turn: Turn {
-      total_through(result, payer, turn) == refunds_through(nights, payer, turn)
+    every place: Place {
+      total_through(result, payer, place) == refunds_through(nights, payer, place)
     }
   }
 
   var refunds = List<Refund>()
   for index, taxed in nights {
     invariant every payer: Party {
-      every turn: Turn {
-        total_through(refunds, payer, turn) == refunds_through(nights[..index], payer, turn)
+      every place: Place {
+        total_through(refunds, payer, place) == refunds_through(nights[..index], payer, place)
       }
     }
 
     if taxed.refund == 0 { continue }
-    refunds.push(Refund { payer: taxed.night.payer, turn: turn_of(taxed), amount: taxed.refund })
+    refunds.push(Refund { payer: taxed.night.payer, place: place_of(taxed), amount: taxed.refund })
   }
 
-  refunds.sort_by(refund => refund.turn)
+  refunds.sort_by(refund => refund.place)
   refunds
 }
 
-fn running_refunds(refunds: [Refund]) -> RunningTotals<Turn> {
+fn running_refunds(refunds: [Refund]) -> RunningTotals<Place> {
   claim every payer: Party {
-    every turn: Turn {
-      result.through(payer, turn) == total_through(refunds, payer, turn)
+    every place: Place {
+      result.through(payer, place) == total_through(refunds, payer, place)
     }
   }
 
-  var due = RunningTotals<Turn>()
-  for refund in refunds { due.add(refund.payer, refund.turn, refund.amount) }
+  var due = RunningTotals<Place>()
+  for refund in refunds { due.add(refund.payer, refund.place, refund.amount) }
   due
 }
 

@@ -112,8 +112,9 @@ test "paying back any number of nights earns just their credits" (drawn: Motel) 
   nights = motel.account(book).nights
   var earned = nights.filter(it => it.status is :refundable(_) and it.collected == 0)
 
-  in_turn = nights.filter(it => it.refund > 0).sorted_by(it => (it.settled_on(), it.night.date))
-  for taxed in in_turn {
+  oldest_first =
+    nights.filter(it => it.refund > 0).sorted_by(it => (it.settled_on(), it.night.date))
+  for taxed in oldest_first {
     book.payments.push(Payment {
       on: motel.date(last_offset),
       authority: "State",

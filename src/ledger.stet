@@ -4,7 +4,7 @@ import json { Json }
 import time { Date }
 import ./book { Party }
 import ./money { Usd }
-import ./payments { NumberedPayment, are_in_turn, paid_in_all, paid_through }
+import ./payments { NumberedPayment, are_by_date, paid_in_all, paid_through }
 import ./running_totals { RunningTotals }
 import ./settlements { Settlement, are_in_order }
 
@@ -170,7 +170,7 @@ pub fn balances(lines: [Settlement]) -> List<Balance> {
 pub data Overpayment { on: Date, position: Size, owed: Usd }
 
 pub fn first_overpayment(lines: [Settlement], payments: [NumberedPayment]) -> Overpayment? {
-  proved require are_in_order(lines) and are_in_turn(payments)
+  proved require are_in_order(lines) and are_by_date(payments)
 
   claim (result is none) == are_never_overpaid(lines, payments)
 

@@ -9,7 +9,7 @@ import ./facts { Facts }
 import ./money { Usd }
 import ./night_tax { NightTax }
 import ./nights { Night }
-import ./promises { is_billed_right, is_shared_in_turn, is_within_cap, nights_of }
+import ./promises { is_billed_right, is_shared_oldest_first, is_within_cap, nights_of }
 import ./stays
 
 // The result is in the order of `facts.nights`.
@@ -18,7 +18,7 @@ pub fn tax_nights(authority: Authority, facts: Facts) -> List<NightTax> {
   claim every index, booking in facts.bookings {
     is_billed_right(nights_of(result, index), booking, authority)
       and is_within_cap(nights_of(result, index), booking, authority)
-      and is_shared_in_turn(nights_of(result, index), booking, authority)
+      and is_shared_oldest_first(nights_of(result, index), booking, authority)
   }
 
   statuses = judge_nights(authority, facts)
@@ -31,7 +31,7 @@ pub fn tax_nights(authority: Authority, facts: Facts) -> List<NightTax> {
     invariant every done in 0..index {
       is_billed_right(nights_of(taxed, done), facts.bookings[done], authority)
         and is_within_cap(nights_of(taxed, done), facts.bookings[done], authority)
-        and is_shared_in_turn(nights_of(taxed, done), facts.bookings[done], authority)
+        and is_shared_oldest_first(nights_of(taxed, done), facts.bookings[done], authority)
     }
 
     end = facts.end_of(index)
@@ -108,7 +108,7 @@ fn tax_booking(
   claim every at, it in result { it.night == nights[at] and it.status == statuses[at] }
   claim is_billed_right(result, booking, authority)
   claim is_within_cap(result, booking, authority)
-  claim is_shared_in_turn(result, booking, authority) by {
+  claim is_shared_oldest_first(result, booking, authority) by {
     prove result.map(it => it.full_tax) == bills.full_taxes(authority, booking.rent, nights)
   }
 

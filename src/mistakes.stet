@@ -82,7 +82,7 @@ pub fn check(book: Book) {
   }
 
   payers = Set.of(book.bookings.filter_map(booking => booking.payer()))
-  for numbered in payments.in_turn(book.payments) {
+  for numbered in payments.by_date(book.payments) {
     if payment_problem(numbered.payment, book.authorities, payers) is some(problem) {
       fail Mistake { entry: :payment(numbered.position), problem }
     }

@@ -65,9 +65,7 @@ pub fn spread(collected: Usd, full_taxes: [Usd], is_over: Bool) -> List<Usd> {
   claim result.size == full_taxes.size and result.all(share => share >= 0)
   claim result.sum() <= collected
   claim if is_over and not full_taxes.is_empty() { result.sum() == collected }
-  claim every index, share in result {
-    share == share_in_turn(collected, full_taxes, is_over, index)
-  }
+  claim every index, share in result { share == share_of(collected, full_taxes, is_over, index) }
 
   // Tax that an early night needs never lands on a later one, where it might be refunded.
   claim every index, share in result {
@@ -95,7 +93,7 @@ pub fn spread(collected: Usd, full_taxes: [Usd], is_over: Bool) -> List<Usd> {
 }
 
 // A night gets what the earlier nights' full taxes leave, up to its own unless it's the very last.
-pub spec fn share_in_turn(collected: Usd, full_taxes: [Usd], is_over: Bool, index: Int) -> Usd {
+pub spec fn share_of(collected: Usd, full_taxes: [Usd], is_over: Bool, index: Int) -> Usd {
   full_tax = full_taxes.get(index) else return 0
   rest = max(collected - full_taxes[..index].sum(), 0)
   if is_over and index == full_taxes.size - 1 { rest } else { min(rest, full_tax) }

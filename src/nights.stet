@@ -52,7 +52,7 @@ pub spec fn Night.is_from(self, bookings: [Booking]) -> Bool {
 }
 
 // Whether they're in order of booking and then of date, with none repeated.
-pub spec fn are_in_turn(nights: [Night]) -> Bool {
+pub spec fn are_by_booking(nights: [Night]) -> Bool {
   every later in 0..nights.size {
     every earlier in 0..later {
       nights[earlier].booking < nights[later].booking
@@ -64,7 +64,7 @@ pub spec fn are_in_turn(nights: [Night]) -> Bool {
 
 // Whether `nights` has each of the bookings' nights so far once, and nothing else.
 pub spec fn are_all(nights: [Night], bookings: [Booking], as_of: Date) -> Bool {
-  are_in_turn(nights)
+  are_by_booking(nights)
     and every night in nights { night.is_booked(bookings, as_of) }
     and every index, booking in bookings {
       every day: Int {
@@ -84,7 +84,7 @@ pub fn list(bookings: [Booking], as_of: Date) -> List<Night> {
 
   var nights = List<Night>(), taken = Map<(Name, Date), Size>()
   for index, booking in bookings {
-    invariant are_in_turn(nights)
+    invariant are_by_booking(nights)
     invariant every night in nights { night.is_booked(bookings, as_of) and night.booking < index }
     invariant every done in 0..index {
       every day: Int {

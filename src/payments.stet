@@ -9,7 +9,7 @@ pub data NumberedPayment {
 }
 
 // Whether they're in order of date and then of position, with none repeated.
-pub spec fn are_in_turn(payments: [NumberedPayment]) -> Bool {
+pub spec fn are_by_date(payments: [NumberedPayment]) -> Bool {
   every later in 0..payments.size {
     every earlier in 0..later {
       payments[earlier].payment.on < payments[later].payment.on
@@ -32,8 +32,8 @@ pub spec fn paid_through(payments: [NumberedPayment], payer: Party, date: Date) 
 }
 
 // Returns the payments by date, and then in the book's order.
-pub fn in_turn(payments: [Payment]) -> List<NumberedPayment> {
-  claim are_in_turn(result)
+pub fn by_date(payments: [Payment]) -> List<NumberedPayment> {
+  claim are_by_date(result)
   claim every it in result { payments.get(it.position) == it.payment }
   claim every position in 0..payments.size {
     any it in result { it.position == position }
@@ -48,21 +48,21 @@ pub fn in_turn(payments: [Payment]) -> List<NumberedPayment> {
   numbered
 }
 
-// Returns one authority's payments of one kind up to `as_of`, in turn.
+// Returns one authority's payments of one kind up to `as_of`, in that same order.
 pub fn counted(
   payments: [Payment],
   authority: Str,
   kind: PaymentKind,
   as_of: Date,
 ) -> List<NumberedPayment> {
-  claim are_in_turn(result)
+  claim are_by_date(result)
   claim every it in result { payments.get(it.position) == it.payment }
   claim every position, payment in payments {
     (any it in result { it.position == position })
       == (payment.authority == authority and payment.kind == kind and payment.on <= as_of)
   }
 
-  in_turn(payments).filter(
+  by_date(payments).filter(
     it => it.payment.authority == authority and it.payment.kind == kind and it.payment.on <= as_of
   )
 }

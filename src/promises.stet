@@ -7,7 +7,7 @@ import ./book { Booking, Party }
 import ./exemption { Status }
 import ./facts { Facts }
 import ./money { Usd }
-import ./night_tax { NightTax, share_in_turn }
+import ./night_tax { NightTax, share_of }
 import ./nights { room_count }
 import ./stays { Stay }
 
@@ -43,7 +43,11 @@ pub spec fn is_within_cap(own: [NightTax], booking: Booking, authority: Authorit
 }
 
 // Whether each of a booking's nights has just its own part of what was collected.
-pub spec fn is_shared_in_turn(own: [NightTax], booking: Booking, authority: Authority) -> Bool {
+pub spec fn is_shared_oldest_first(
+  own: [NightTax],
+  booking: Booking,
+  authority: Authority,
+) -> Bool {
   opaque
   entered = booking.tax_collected
     else return every taxed in own { taxed.collected == charged(taxed) }
@@ -51,12 +55,8 @@ pub spec fn is_shared_in_turn(own: [NightTax], booking: Booking, authority: Auth
     and booking.check_out is some(check_out)
     and last.night.day() + 1 == check_out.day_number()
   every index, taxed in own {
-    taxed.collected == share_in_turn(
-      entered.get(authority.name) else 0,
-      own.map(it => it.full_tax),
-      is_over,
-      index,
-    )
+    taxed.collected
+      == share_of(entered.get(authority.name) else 0, own.map(it => it.full_tax), is_over, index)
   }
 }
 

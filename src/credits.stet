@@ -5,7 +5,7 @@ import ./book { Party }
 import ./money { Usd }
 import ./night_tax { NightTax }
 import ./payments { NumberedPayment, paid_through }
-import ./running_totals { RunningTotals }
+import ./running_totals { Posting }
 
 // `paid_off` has the date on which each refundable night's refund was paid in full.
 pub type CreditTiming = when_due | when_paid(paid_off: Map<(Party, Place), Date>)
@@ -120,8 +120,13 @@ pub fn CreditTiming.date_for(self, taxed: NightTax) -> Date? {
 fn paid_off_dates(nights: [NightTax], paid_out: [NumberedPayment]) -> Map<(Party, Place), Date> {
   claim are_paid_off_on(result, nights, paid_out)
 
-  due = running_refunds(refunds_by_place(nights))
-  paid = running_paid(paid_out)
+  due = running_totals.add_up(refunds_by_place(nights), refund => refund)
+  paid = running_totals.add_up(paid_out, it => Posting {
+    payer: it.payment.payer,
+    at: it.payment.on,
+    amount: it.payment.amount,
+  })
+
   var dates = Map<(Party, Place), Date>()
   for index, taxed in nights {
     invariant every key, date in dates {
@@ -148,55 +153,26 @@ fn paid_off_dates(nights: [NightTax], paid_out: [NumberedPayment]) -> Map<(Party
   dates
 }
 
-type Refund { payer: Party, place: Place, amount: Usd }
-
-spec fn total_through(refunds: [Refund], payer: Party, place: Place) -> Usd {
-  refunds.sum(it => if it.payer == payer and it.place <= place { it.amount } else { 0 })
-}
-
-fn refunds_by_place(nights: [NightTax]) -> List<Refund> {
+fn refunds_by_place(nights: [NightTax]) -> List<Posting<Place>> {
   claim every payer: Party {
     every place: Place {
-      total_through(result, payer, place) == refunds_through(nights, payer, place)
+      result.sum(it => it.amount_through(payer, place)) == refunds_through(nights, payer, place)
     }
   }
 
-  var refunds = List<Refund>()
+  var refunds = List<Posting<Place>>()
   for index, taxed in nights {
     invariant every payer: Party {
       every place: Place {
-        total_through(refunds, payer, place) == refunds_through(nights[..index], payer, place)
+        refunds.sum(it => it.amount_through(payer, place))
+          == refunds_through(nights[..index], payer, place)
       }
     }
 
     if taxed.refund == 0 { continue }
-    refunds.push(Refund { payer: taxed.night.payer, place: place_of(taxed), amount: taxed.refund })
+    refunds.push(Posting { payer: taxed.night.payer, at: place_of(taxed), amount: taxed.refund })
   }
 
-  refunds.sort_by(refund => refund.place)
+  refunds.sort_by(refund => refund.at)
   refunds
-}
-
-fn running_refunds(refunds: [Refund]) -> RunningTotals<Place> {
-  claim every payer: Party {
-    every place: Place {
-      result.through(payer, place) == total_through(refunds, payer, place)
-    }
-  }
-
-  var due = RunningTotals<Place>()
-  for refund in refunds { due.add(refund.payer, refund.place, refund.amount) }
-  due
-}
-
-fn running_paid(payments: [NumberedPayment]) -> RunningTotals<Date> {
-  claim every payer: Party {
-    every date: Date {
-      result.through(payer, date) == paid_through(payments, payer, date)
-    }
-  }
-
-  var paid = RunningTotals<Date>()
-  for it in payments { paid.add(it.payment.payer, it.payment.on, it.payment.amount) }
-  paid
 }

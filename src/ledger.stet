@@ -5,14 +5,14 @@ import time { Date }
 import ./book { Party }
 import ./money { Usd }
 import ./payments { NumberedPayment, are_by_date, paid_in_all, paid_through }
-import ./running_totals { RunningTotals }
+import ./running_totals { Posting }
 import ./settlements { Settlement, are_in_order }
 
 spec fn due_in_all(lines: [Settlement], payer: Party) -> Usd {
   lines.sum(line => if line.payer == payer { line.amount } else { 0 })
 }
 
-pub spec fn due_through(lines: [Settlement], payer: Party, date: Date) -> Usd {
+spec fn due_through(lines: [Settlement], payer: Party, date: Date) -> Usd {
   lines.sum(line => if line.payer == payer and line.due_on <= date { line.amount } else { 0 })
 }
 
@@ -174,7 +174,12 @@ pub fn first_overpayment(lines: [Settlement], payments: [NumberedPayment]) -> Ov
 
   claim (result is none) == are_never_overpaid(lines, payments)
 
-  due = running_due(lines)
+  due = running_totals.add_up(lines, line => Posting {
+    payer: line.payer,
+    at: line.due_on,
+    amount: line.amount,
+  })
+
   var paid_so_far = Map<Party, Usd>()
   for index, numbered in payments {
     invariant every payer: Party {
@@ -195,16 +200,4 @@ pub fn first_overpayment(lines: [Settlement], payments: [NumberedPayment]) -> Ov
   }
 
   none
-}
-
-fn running_due(lines: [Settlement]) -> RunningTotals<Date> {
-  claim every payer: Party {
-    every date: Date {
-      result.through(payer, date) == due_through(lines, payer, date)
-    }
-  }
-
-  var due = RunningTotals<Date>()
-  for line in lines { due.add(line.payer, line.due_on, line.amount) }
-  due
 }

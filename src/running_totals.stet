@@ -16,7 +16,35 @@ spec fn are_rising<Point: Ordered + Plain>(steps: [Step<Point>]) -> Bool {
   }
 }
 
-pub fn RunningTotals.new() -> RunningTotals<Point> {
+// An amount that counts from the point `at` on.
+pub data Posting<Point: Ordered + Plain> { payer: Party, at: Point, amount: Usd }
+
+pub spec fn Posting.amount_through(self, payer: Party, point: Point) -> Usd {
+  if @payer == payer and @at <= point { @amount } else { 0 }
+}
+
+// Each payer's items must be in order of their points.
+pub fn add_up<Item, Point: Ordered + Plain>(
+  items: [Item],
+  posting_of: pure fn(Item) -> Posting<Point>,
+) -> RunningTotals<Point> {
+  claim every payer: Party {
+    every point: Point {
+      result.through(payer, point)
+        == items.sum(item => posting_of(item).amount_through(payer, point))
+    }
+  }
+
+  var totals = RunningTotals<Point>()
+  for item in items {
+    Posting { payer, at, amount } = posting_of(item)
+    totals.add(payer, at, amount)
+  }
+
+  totals
+}
+
+fn RunningTotals.new() -> RunningTotals<Point> {
   claim every payer: Party {
     every point: Point { result.through(payer, point) == 0 }
   }
@@ -24,8 +52,7 @@ pub fn RunningTotals.new() -> RunningTotals<Point> {
   RunningTotals { steps: Map() }
 }
 
-// Amounts must be added in order.
-pub fn RunningTotals.add(edit self, payer: Party, at: Point, amount: Usd) {
+fn RunningTotals.add(edit self, payer: Party, at: Point, amount: Usd) {
   require amount >= 0
 
   claim every party: Party {

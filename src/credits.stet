@@ -8,7 +8,7 @@ import ./payments { NumberedPayment, paid_through }
 import ./running_totals { Posting }
 
 // `paid_off` has the date on which each refundable night's refund was paid in full.
-pub type CreditTiming = when_due | when_paid(paid_off: Map<(Party, Place), Date>)
+pub type CreditTiming = when_due | when_paid(paid_off: Map<RefundKey, Date>)
 
 // A night's place in the order in which payments settle its payer's refunds: line by line, then
 // oldest first, and then in the book's order.
@@ -33,6 +33,15 @@ claim every pair: (NightTax, NightTax) {
     }
 }
 
+// Says which night's refund is meant.
+pub data RefundKey { payer: Party, place: Place }
+
+fn key_of(taxed: NightTax) -> RefundKey {
+  claim result.payer == taxed.night.payer and result.place == place_of(taxed)
+
+  RefundKey { payer: taxed.night.payer, place: place_of(taxed) }
+}
+
 pub spec fn CreditTiming.follows(
   self,
   authority: Authority,
@@ -47,14 +56,14 @@ pub spec fn CreditTiming.follows(
 }
 
 spec fn are_paid_off_on(
-  dates: Map<(Party, Place), Date>,
+  dates: Map<RefundKey, Date>,
   nights: [NightTax],
   paid_out: [NumberedPayment],
 ) -> Bool {
   opaque
   every taxed in nights {
     if taxed.status is :refundable(_) and taxed.refund > 0 {
-      is_paid_off_on(dates.get((taxed.night.payer, place_of(taxed))), taxed, nights, paid_out)
+      is_paid_off_on(dates.get(key_of(taxed)), taxed, nights, paid_out)
     }
   }
 }
@@ -104,20 +113,18 @@ pub fn CreditTiming.date_for(self, taxed: NightTax) -> Date? {
   // The claims about filings call this too, so it has a claim of its own.
   claim match taxed.status {
     :refundable(since) if self is :when_due or taxed.refund == 0 => result == since
-    :refundable(_) =>
-      self is :when_paid(paid_off) and result == paid_off.get((taxed.night.payer, place_of(taxed)))
+    :refundable(_) => self is :when_paid(paid_off) and result == paid_off.get(key_of(taxed))
     else => result is none
   }
 
   :refundable(since) = taxed.status else return none
   match self {
-    :when_paid(paid_off) if taxed.collected > 0 =>
-      paid_off.get((taxed.night.payer, place_of(taxed)))
+    :when_paid(paid_off) if taxed.refund > 0 => paid_off.get(key_of(taxed))
     :when_paid(_) | :when_due => since
   }
 }
 
-fn paid_off_dates(nights: [NightTax], paid_out: [NumberedPayment]) -> Map<(Party, Place), Date> {
+fn paid_off_dates(nights: [NightTax], paid_out: [NumberedPayment]) -> Map<RefundKey, Date> {
   claim are_paid_off_on(result, nights, paid_out)
 
   due = running_totals.add_up(refunds_by_place(nights), refund => refund)
@@ -127,26 +134,25 @@ fn paid_off_dates(nights: [NightTax], paid_out: [NumberedPayment]) -> Map<(Party
     amount: it.payment.amount,
   })
 
-  var dates = Map<(Party, Place), Date>()
+  var dates = Map<RefundKey, Date>()
   for index, taxed in nights {
     invariant every key, date in dates {
-      paid.reaches(key.0, due.through(key.0, key.1)) is some(first)
-        and date == max(first, key.1.due_on)
+      paid.reaches(key.payer, due.through(key.payer, key.place)) is some(first)
+        and date == max(first, key.place.due_on)
     }
 
     invariant every done in nights[..index] {
       if done.status is :refundable(_) and done.refund > 0 {
-        is_paid_off_on(dates.get((done.night.payer, place_of(done))), done, nights, paid_out)
+        is_paid_off_on(dates.get(key_of(done)), done, nights, paid_out)
       }
     }
 
     if taxed.status is not :refundable(_) or taxed.refund == 0 { continue }
 
-    payer = taxed.night.payer
-    place = place_of(taxed)
-    if paid.reaches(payer, due.through(payer, place)) is some(date) {
+    key = key_of(taxed)
+    if paid.reaches(key.payer, due.through(key.payer, key.place)) is some(date) {
       // A payment that's too early is only refused once the accounts are made, so it can get here.
-      dates[(payer, place)] = max(date, place.due_on)
+      dates[key] = max(date, key.place.due_on)
     }
   }
 

@@ -134,6 +134,17 @@ fn paid_off_dates(nights: [NightTax], paid_out: [NumberedPayment]) -> Map<Refund
     amount: it.payment.amount,
   })
 
+  // Naming what the two totals are keeps the search short.
+  prove every key: RefundKey {
+    due.through(key.payer, key.place) == refunds_through(nights, key.payer, key.place)
+  }
+
+  prove every payer: Party {
+    every date: Date {
+      paid.through(payer, date) == paid_through(paid_out, payer, date)
+    }
+  }
+
   var dates = Map<RefundKey, Date>()
   for index, taxed in nights {
     invariant every key, date in dates {

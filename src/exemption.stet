@@ -4,13 +4,14 @@ import time { Date, DayNumber }
 import ./authority { Exemption }
 import ./stays { Stay }
 
+// A night may be part of both its guest's stay and a company's, and either can decide its status.
 pub type Status =
   | taxable
-  | refundable(since: Date)        // It was charged, and then the stay reached the threshold.
-  | exempt                         // The stay had already reached the threshold.
-  | exempt_for_now                 // An agreement covers it, and the stay may yet fall short.
-  | exempt_as_agreed(since: Date)  // An agreement covered it, and the stay reached the threshold.
-  | taxable_again(since: Date)     // An agreement covered it, and the stay fell short.
+  | refundable(since: Date)        // It was charged, and then one of them reached the threshold.
+  | exempt                         // One of them had already reached the threshold.
+  | exempt_for_now                 // An agreement covers it, and a stay that could free it goes on.
+  | exempt_as_agreed(since: Date)  // An agreement covered it, and such a stay was long enough.
+  | taxable_again(since: Date)     // An agreement covered it, and every such stay fell short.
 
 pub Status is Json
 
@@ -37,6 +38,43 @@ claim every status: Status {
 // One of the stays that a night is part of, and whether an agreement covers the night.
 pub data Standing { stay: Stay, is_agreed: Bool }
 
+// Returns what has become of the night of `day`, given its stays up to the night of `as_of`.
+pub fn judge(rule: Exemption, standings: [Standing], day: DayNumber, as_of: DayNumber) -> Status {
+  claim is_charged_as_due(result, rule, standings, day)
+  claim is_freed_by_long_stays(result, rule, standings, day)
+  claim is_settled_on_time(result, rule, standings, day, as_of)
+  claim respects_agreements(result, rule, standings)
+
+  counted = standings.filter(standing => counts(rule, standing.stay))
+  if counted.any(standing => day - standing.stay.first >= rule.after_nights) { return :exempt }
+
+  cover = cover_of(counted)
+  deciding = counted.filter(standing => can_free(rule, standing, cover))
+  if deciding.filter_map(standing => crossing(rule, standing.stay)).min() is some(crossed) {
+    since = Date.from_day_number(crossed)
+    return if cover is :uncovered { :refundable(since) } else { :exempt_as_agreed(since) }
+  }
+
+  if cover is :uncovered { return :taxable }
+
+  last = deciding.map(standing => standing.stay.last).max() else panic("an agreed stay decides")
+  if last >= as_of { :exempt_for_now } else { :taxable_again(Date.from_day_number(last + 1)) }
+}
+
+// Whose agreement covers a night. It's `by_company` if both the guest's and a company's do.
+type Cover = uncovered | by_guest | by_company
+
+fn cover_of(counted: [Standing]) -> Cover {
+  if counted.any(it => it.is_agreed and it.stay.holder is :company(_)) { return :by_company }
+  if counted.any(it => it.is_agreed) { :by_guest } else { :uncovered }
+}
+
+// Whether the stay frees the night by reaching the threshold after it. A company's stay can end
+// just because it gives up another room, so the guest's can keep the company's agreement too.
+fn can_free(rule: Exemption, standing: Standing, cover: Cover) -> Bool {
+  rule.refunds_earlier_nights or standing.is_agreed or cover is :by_company
+}
+
 pub fn counts(rule: Exemption, stay: Stay) -> Bool {
   claim result == (stay.holder is :person(_) or rule.counts_company_rooms)
 
@@ -55,103 +93,86 @@ pub fn crossing(rule: Exemption, stay: Stay) -> DayNumber? {
   stay.first + rule.after_nights - 1
 }
 
-// Returns what has become of the night of `day`, given its stays up to the night of `as_of`.
-pub fn judge(rule: Exemption, standings: [Standing], day: DayNumber, as_of: DayNumber) -> Status {
-  spec has_reached = any standing in standings {
+// The rest of this file has the terms of `judge`'s claims.
+
+// A night is exempt after a threshold. Any other is charged unless an agreement covers it.
+spec fn is_charged_as_due(
+  status: Status,
+  rule: Exemption,
+  standings: [Standing],
+  day: Int,
+) -> Bool {
+  is_past_threshold = any standing in standings {
+    counts(rule, standing.stay) and day - standing.stay.first + 1 > rule.after_nights
+  }
+
+  has_agreement = any standing in standings { counts(rule, standing.stay) and standing.is_agreed }
+  (status is :exempt) == is_past_threshold
+    and status.was_charged() == not (is_past_threshold or has_agreement)
+}
+
+// A long stay frees its earlier nights just where the rule refunds them, and the authority never
+// loses its tax on a short one.
+spec fn is_freed_by_long_stays(
+  status: Status,
+  rule: Exemption,
+  standings: [Standing],
+  day: Int,
+) -> Bool {
+  has_reached = any standing in standings {
     counts(rule, standing.stay)
       and standing.stay.last - standing.stay.first + 1 >= rule.after_nights
   }
 
-  spec is_past_threshold = any standing in standings {
-    counts(rule, standing.stay) and day - standing.stay.first + 1 > rule.after_nights
-  }
+  is_inside_stays = every standing in standings { standing.stay.first <= day <= standing.stay.last }
+  earns_refund = has_reached and rule.refunds_earlier_nights
+  (status is :refundable(_)) == (earns_refund and status.was_charged())
+    and (if earns_refund { status.is_exempt_for_good() })
+    and (if is_inside_stays and status.is_exempt_for_good() { has_reached })
+}
 
-  spec has_agreement = any standing in standings {
-    counts(rule, standing.stay) and standing.is_agreed
-  }
-
-  spec has_company_agreement = any standing in standings {
-    rule.counts_company_rooms and standing.stay.holder is :company(_) and standing.is_agreed
-  }
-
-  spec is_inside_stays = every standing in standings {
-    standing.stay.first <= day <= standing.stay.last
-  }
-
-  claim (result is :exempt) == is_past_threshold
-  claim result.was_charged() == not (is_past_threshold or has_agreement)
-  claim (result is :refundable(_))
-    == (rule.refunds_earlier_nights and has_reached and result.was_charged())
-
-  // The authority never loses its tax on a short stay.
-  claim if is_inside_stays and result.is_exempt_for_good() { has_reached }
-  claim if result is :exempt_for_now {
-    any standing in standings { counts(rule, standing.stay) and standing.stay.last >= as_of }
-  }
-
-  // A night is settled on the day that one of its stays reaches the threshold, or ends short.
-  claim if result is :refundable(since) | :exempt_as_agreed(since) {
-    any standing in standings {
+// A night is settled on the day that one of its stays reaches the threshold or ends short, and it
+// waits only while one goes on.
+spec fn is_settled_on_time(
+  status: Status,
+  rule: Exemption,
+  standings: [Standing],
+  day: Int,
+  as_of: Int,
+) -> Bool {
+  match status {
+    :taxable | :exempt => true
+    :exempt_for_now => any standing in standings {
+      counts(rule, standing.stay) and standing.stay.last >= as_of
+    }
+    :refundable(since) | :exempt_as_agreed(since) => any standing in standings {
       counts(rule, standing.stay)
         and day <= since.day_number() <= standing.stay.last
         and since.day_number() - standing.stay.first + 1 == rule.after_nights
     }
-  }
-
-  claim if result is :taxable_again(since) {
-    any standing in standings {
+    :taxable_again(since) => any standing in standings {
       counts(rule, standing.stay)
         and standing.stay.nights() < rule.after_nights
         and standing.stay.last < as_of
         and since.day_number() == standing.stay.last + 1
     }
   }
+}
 
-  claim if has_reached and rule.refunds_earlier_nights { result.is_exempt_for_good() }
-
-  // A guest who kept to an agreement is never asked for the tax afterwards.
-  claim every standing in standings {
-    if counts(rule, standing.stay)
-        and standing.is_agreed
-        and standing.stay.nights() >= rule.after_nights {
-      result.is_exempt_for_good()
-    }
+// An agreement is kept if its signer's stay is long enough, and a company's if either stay is. No
+// back tax falls due until each stay that could keep it has ended short.
+spec fn respects_agreements(status: Status, rule: Exemption, standings: [Standing]) -> Bool {
+  has_company_agreement = any standing in standings {
+    rule.counts_company_rooms and standing.stay.holder is :company(_) and standing.is_agreed
   }
 
-  // A company's agreement is kept by any of the night's stays, and broken only by all of them.
-  claim if is_inside_stays and has_company_agreement {
-    result.is_exempt_for_good() == has_reached
-      and (result is :taxable_again(_)) == every standing in standings {
-        standing.stay.nights() < rule.after_nights and standing.stay.last < as_of
-      }
-  }
-
-  // No back tax falls due until each stay that could keep the agreement has ended short.
-  claim if result is :taxable_again(since) {
-    every standing in standings {
-      if (counts(rule, standing.stay) and standing.is_agreed) or has_company_agreement {
-        standing.stay.nights() < rule.after_nights and standing.stay.last < since.day_number()
+  every standing in standings {
+    if (counts(rule, standing.stay) and standing.is_agreed) or has_company_agreement {
+      if standing.stay.nights() >= rule.after_nights {
+        status.is_exempt_for_good()
+      } else if status is :taxable_again(since) {
+        standing.stay.last < since.day_number()
       }
     }
   }
-
-  counted = standings.filter(standing => counts(rule, standing.stay))
-  if counted.any(standing => day - standing.stay.first >= rule.after_nights) { return :exempt }
-
-  // These are the stays that free this night by reaching the threshold after it. A company's stay
-  // can end just because it gives up another room, so the guest's can keep its agreement too.
-  company_agreed =
-    counted.any(standing => standing.is_agreed and standing.stay.holder is :company(_))
-  chances =
-    counted.filter(standing => standing.is_agreed or company_agreed or rule.refunds_earlier_nights)
-  was_agreed = counted.any(standing => standing.is_agreed)
-  if chances.filter_map(standing => crossing(rule, standing.stay)).min() is some(crossed) {
-    since = Date.from_day_number(crossed)
-    return if was_agreed { :exempt_as_agreed(since) } else { :refundable(since) }
-  }
-
-  if not was_agreed { return :taxable }
-
-  last = chances.map(standing => standing.stay.last).max() else panic("an agreed stay is a chance")
-  if last >= as_of { :exempt_for_now } else { :taxable_again(Date.from_day_number(last + 1)) }
 }

@@ -1,7 +1,7 @@
 // Guests and companies with several rooms at once, through the whole library.
 import time { Date }
 import ../lodging_tax { Account }
-import ./book { Agreement, Book, Booking, RoomChange }
+import ./book { Book, Booking, RoomChange }
 import ./exemption { Status }
 import ./helpers/motels { Motel, last_offset }
 import ./helpers/samples {
@@ -10,7 +10,6 @@ import ./helpers/samples {
 }
 import ./money { Amount, Usd }
 import ./night_tax { NightTax }
-import ./nights { Night }
 
 fn in_either_order(bookings: List<Booking>) -> List<Booking> {
   if each(true, false) { bookings } else { bookings.reversed() }

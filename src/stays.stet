@@ -8,8 +8,9 @@ part proofs/stays
 
 import time { Date, DayNumber }
 import ./book { Agreement, Booking, Party }
+import ./calendars { Calendar, are_nights_on, days_of, is_calendar_of, is_night_on, rooms_held }
 import ./nights { Night, room_count }
-import ./runs
+import ./rooms
 
 pub data Stay { holder: Party, rank: Size, first: DayNumber, last: DayNumber } where first <= last
 
@@ -75,16 +76,13 @@ spec fn Occupancy.has_no_wrong_link(self, holder: Party, nights: [Night]) -> Boo
   }
 }
 
-// One holder's nights on each day, as positions in the list of all nights.
-type Calendar = Map<Int, List<Size>>
-
 pub fn find(bookings: [Booking], agreements: [Agreement], nights: [Night]) -> Occupancy {
   proved require every night in nights { night.is_from(bookings) }
 
   claim result.describes(nights)
 
   var occupancy = Occupancy { stays: [], stays_of_night: List.filled(nights.size, []) }
-  by_holder = calendars(bookings, nights)
+  by_holder = calendars.list(bookings, nights, rooms.cheapest_first(nights))
   signed = agreements.group_by(agreement => agreement.signed_by)
   for holder, calendar in by_holder {
     invariant every stay in occupancy.stays { stay.is_whole(nights) }
@@ -119,7 +117,7 @@ fn Occupancy.add_holder(
 
   var open_stays = List<Size>()  // by rank
   days = days_of(calendar)
-  precedence = runs.precedence(days, calendar, nights, own_agreements)
+  precedence = rooms.precedence(days, calendar, nights, own_agreements)
   for at, day in days {
     // The links so far are right, and are those of the holder's nights on the earlier days.
     invariant @has_no_wrong_link(holder, nights) and @differs_only_for(holder, old self)
@@ -201,92 +199,8 @@ fn Occupancy.link(edit self, night: Size, position: Size) {
   @stays_of_night[night].push(position)
 }
 
-// Each calendar lists a day's cheapest room first, and rooms at one rent in the book's order.
-fn calendars(bookings: [Booking], nights: [Night]) -> Map<Party, Calendar> {
-  proved require every night in nights { night.is_from(bookings) }
-
-  claim every holder, calendar in result { is_calendar_of(calendar, holder, nights) }
-  claim every night in nights {
-    every holder: Party {
-      if night.is_held_by(holder) { result.has(holder) }
-    }
-  }
-
-  order = by_date_and_rent(nights)
-  var by_holder = Map<Party, Calendar>()
-  for at, index in order {
-    invariant every party: Party {
-      every day: Int {
-        listed(by_holder, party, day) == nights_on(order[..at], party, day, nights)
-      }
-    }
-
-    night = nights[index]
-    holders = bookings[night.booking].holders()
-    spec before = by_holder
-    prove every party: Party { holders.has(party) == night.is_held_by(party) }
-    prove holders.all_distinct(party => party)
-    for done, holder in holders {
-      invariant every party: Party {
-        every day: Int {
-          listed(by_holder, party, day)
-            == if day == night.day() and holders[..done].has(party) {
-              listed(before, party, day) + [index]
-            } else {
-              listed(before, party, day)
-            }
-        }
-      }
-
-      by_holder.get_or_insert(holder, Map()).get_or_insert(night.date.day_number(), []).push(index)
-    }
-  }
-
-  prove every holder, calendar in by_holder { is_calendar_of(calendar, holder, nights) } by {
-    finds_every_night(order, holder, nights)
-    prove every day: Int {
-      rooms_held(calendar, day) == listed(by_holder, holder, day).size
-    }
-
-    prove every day, tonight in calendar { tonight == listed(by_holder, holder, day) }
-    prove every night in nights {
-      if night.is_held_by(holder) { listed(by_holder, holder, night.day()).size > 0 }
-    }
-  }
-
-  prove every holder: Party {
-    every night in nights {
-      if night.is_held_by(holder) { listed(by_holder, holder, night.day()).size > 0 }
-    }
-  } by {
-    finds_every_night(order, holder, nights)
-  }
-
-  by_holder
-}
-
-fn by_date_and_rent(nights: [Night]) -> List<Size> {
-  claim is_ordering(result, nights.size)
-
-  var order = List.filled_by(nights.size, index => Size(index))
-  prove order.map(index => Int(index)) == range_list(0, nights.size)
-  order.sort_by(index => (nights[index].date, nights[index].rent, nights[index].booking))
-  order
-}
-
-fn days_of(calendar: Calendar) -> List<Int> {
-  claim every day: Int { result.has(day) == calendar.has(day) }
-  claim every later in 0..result.size {
-    every earlier in 0..later { result[earlier] < result[later] }
-  }
-
-  calendar.keys().sorted()
-}
-
-fn rooms_held(calendar: Calendar, day: Int) -> Size { calendar.get(day)?.size else 0 }
-
 spec fn is_held(calendar: Calendar, rank: Int, day: Int) -> Bool {
-  calendar.get(day) is some(rooms) and rooms.size > rank
+  calendar.get(day) is some(held) and held.size > rank
 }
 
 fn stay_around(take holder: Party, calendar: Calendar, rank: Size, day: DayNumber) -> Stay {

@@ -3,7 +3,19 @@
 // It takes one day at a time and never looks ahead, so later nights can't change what was filed.
 // Rooms are only compared for being the same, so their numbers have no weight.
 import ./book { Agreement }
+import ./calendars { Calendar, is_ordering }
 import ./nights { Night }
+
+// Returns the positions of all the nights by date, and on one date in the order in which rooms go
+// to stays: cheapest first, and in the book's order at one rent.
+pub fn cheapest_first(nights: [Night]) -> List<Size> {
+  claim is_ordering(result, nights.size)
+
+  var order = List.filled_by(nights.size, index => Size(index))
+  prove order.map(index => Int(index)) == range_list(0, nights.size)
+  order.sort_by(index => (nights[index].date, nights[index].rent, nights[index].booking))
+  order
+}
 
 // One stay's nights from the day `first` on, as positions in the list of all nights.
 type Run { first: Int, nights: List<Size> }
@@ -14,7 +26,7 @@ fn Run.last(self) -> Int { @first + @nights.size - 1 }
 // `calendar` has their nights on each of `days`, in the order in which rooms go to stays.
 pub fn precedence(
   days: [Int],
-  calendar: Map<Int, List<Size>>,
+  calendar: Calendar,
   nights: [Night],
   own_agreements: [Agreement],
 ) -> Map<Size, Size> {

@@ -18,6 +18,17 @@ pub fn days_of(calendar: Calendar) -> List<Int> {
 
 pub fn rooms_held(calendar: Calendar, day: Int) -> Size { calendar.get(day)?.size else 0 }
 
+pub spec fn is_held(calendar: Calendar, rank: Int, day: Int) -> Bool {
+  calendar.get(day) is some(held) and held.size > rank
+}
+
+// Returns the first of the days in a row, up to `day`, on which there are more than `rank` rooms.
+pub fn held_since(calendar: Calendar, rank: Size, day: Int) -> Int {
+  var first = day
+  while rooms_held(calendar, first - 1) > rank { first -= 1 }
+  first
+}
+
 // Whether the calendar has each of the holder's nights once, under its own day, and nothing else.
 pub spec fn is_calendar_of(calendar: Calendar, holder: Party, nights: [Night]) -> Bool {
   every day: Int { rooms_held(calendar, day) == room_count(nights, holder, day) }

@@ -1,9 +1,9 @@
 // Decides which of a holder's several rooms is in which of their stays.
 //
-// It takes one day at a time and never looks ahead, so later nights can't change what was filed.
-// Rooms are only compared for being the same, so their numbers have no weight.
+// Each day's choice depends only on that day and those before, so later nights can't change what
+// was filed. Rooms are only compared for being the same, so their numbers have no weight.
 import ./book { Agreement }
-import ./calendars { Calendar, is_ordering }
+import ./calendars { Calendar, held_since, is_ordering, rooms_held }
 import ./nights { Night }
 
 // Returns the positions of all the nights by date, and on one date in the order in which rooms go
@@ -17,77 +17,107 @@ pub fn cheapest_first(nights: [Night]) -> List<Size> {
   order
 }
 
-// One stay's nights from the day `first` on, as positions in the list of all nights.
-type Run { first: Int, nights: List<Size> }
-
-fn Run.last(self) -> Int { @first + @nights.size - 1 }
-
-// Gives each of a holder's nights a number, by which one day's nights sort in order of rank.
-// `calendar` has their nights on each of `days`, in the order in which rooms go to stays.
-pub fn precedence(
+// Returns the calendar with each day's nights in order of `Stay.rank`, so that the first is in the
+// stay of rank 0. It's given them cheapest first, and its `days` in order.
+pub fn by_rank(
   days: [Int],
   calendar: Calendar,
   nights: [Night],
   own_agreements: [Agreement],
-) -> Map<Size, Size> {
-  // `open` has the positions of the runs that go on, in the order in which they began.
-  var runs = List<Run>(), open = List<Size>()
-  for day in days {
+) -> Calendar {
+  claim every day in days { have_same_nights_on(day, result, calendar) }
+
+  var ranked = Calendar()
+  for at, day in days {
+    invariant every done in days[..at] { have_same_nights_on(done, ranked, calendar) }
+
     tonight = calendar[day]
-    open.retain(run => runs[run].last() == day - 1)
-    if open.size > tonight.size {
-      open = survivors(runs, open, tonight, nights, own_agreements)
+    if tonight.size < rooms_held(ranked, day - 1) {
+      choose_what_ends(edit ranked, day, tonight, nights, own_agreements)
     }
 
-    for rank, night in rank_nights(nights, latest_nights(runs, open), tonight) {
-      if rank == open.size {
-        open.push(runs.size)
-        runs.push(Run { first: day, nights: [] })
-      }
+    last_night = ranked.get(day - 1) else []
+    ranked[day] = follow_on(nights, last_night.first_items(tonight.size), tonight)
+  }
 
-      runs[open[rank]].nights.push(night)
+  ranked
+}
+
+pub spec fn have_same_nights_on(day: Int, one: Calendar, other: Calendar) -> Bool {
+  one.get(day) is some(these) and other.get(day) is some(those) and is_permutation(these, those)
+}
+
+// Puts one holder's nights on one day in order of rank. `continuing` has the previous night of each
+// stay that goes on, which keeps its booking if it can, or else its guest, or else its room. The
+// other nights fill the remaining ranks in the order given.
+fn follow_on(nights: [Night], continuing: [Size], tonight: [Size]) -> List<Size> {
+  require continuing.size <= tonight.size
+
+  claim is_permutation(result, tonight)
+
+  var waiting = copy tonight
+  var ranked = take_sequels(nights, continuing, edit waiting)
+  ranked.grow_to(tonight.size, none)
+
+  var filled = List<Size>()
+  for rank, night in ranked {
+    invariant waiting.size == ranked[rank..].count_of(none)
+    invariant every index: Size {
+      filled.count_of(index) + ranked[rank..].count_of(some(index)) + waiting.count_of(index)
+        == tonight.count_of(index)
     }
+
+    filled.push(night else waiting.remove(0))
   }
 
-  // Of stays that began together, the one that lasts longer has the lower rank.
-  runs.sort_by(run => (run.first, -run.last()))
-  var numbers = Map<Size, Size>()
-  for number, run in runs {
-    for night in run.nights { numbers[night] = number }
-  }
-
-  numbers
+  filled
 }
 
-fn latest_nights(runs: [Run], open: [Size]) -> List<Size> {
-  open.map(run => runs[run].nights.last() else panic("a run begins with a night"))
-}
-
-// Returns one of the `open` runs for each of tonight's rooms, when there are too few for them all.
-fn survivors(
-  runs: [Run],
-  open: [Size],
+// With fewer rooms on `day` than the night before, the newest stays end. If some of them began
+// together with stays that go on, nothing has told those apart so far. So their nights are dealt
+// again, and the stays that end get the rooms that have least in common with tonight's.
+fn choose_what_ends(
+  edit ranked: Calendar,
+  day: Int,
   tonight: [Size],
   nights: [Night],
   agreements: [Agreement],
-) -> List<Size> {
-  // The newest stays end, so the only choice is among those that began with the last to be kept.
-  newest = runs[open[tonight.size - 1]]
-  older = open.count(run => runs[run].first < newest.first)
-  candidates = open.filter(run => runs[run].first <= newest.first)
-  if candidates.size == tonight.size { return candidates }
+) {
+  claim every other, _ in old ranked { have_same_nights_on(other, ranked, old ranked) }
+
+  // The oldest stay that ends began on the day `first`, as did all those from rank `older` to it.
+  first = held_since(ranked, tonight.size, day - 1)
+  older = rooms_held(ranked, first - 1)
+  if older == tonight.size { return }
 
   // An agreement goes by rank, so it may already have freed the first of them.
-  if agreements.any(it => it.is_in_effect_during(newest.first, newest.last())) {
-    return open[..tonight.size]
-  }
+  if agreements.any(it => it.is_in_effect_during(first, day - 1)) { return }
 
-  latest = latest_nights(runs, candidates)
+  // Stays that began later end whatever their rooms are.
+  var candidates = rooms_held(ranked, first)
+  for earlier in first..day { candidates = min(candidates, rooms_held(ranked, earlier)) }
+
+  ending = weakest_ranks(nights, ranked[day - 1][..candidates], older, tonight)
+  for earlier in first..day { move_back(edit ranked[earlier], ending, candidates) }
+}
+
+// Returns the ranks in `latest` that tonight has no room for, in order. None is below `older`.
+fn weakest_ranks(nights: [Night], latest: [Size], older: Size, tonight: [Size]) -> List<Int> {
   var waiting = copy tonight
   sequels = take_sequels(nights, latest, edit waiting)
-  var ranks = List.filled_by(candidates.size, rank => rank)
+  var ranks = List.filled_by(latest.size, rank => Int(rank))
   ranks[older..].sort_by(rank => -weight_of(nights, latest[rank], sequels[rank]))
-  ranks[..tonight.size].sorted().map(rank => candidates[rank])
+  ranks[tonight.size..].sorted()
+}
+
+// Moves the nights at `ranks` behind the others among the first `count`.
+fn move_back(edit held: List<Size>, ranks: [Int], count: Int) {
+  claim is_permutation(held, old held)
+
+  for rank in reverse ranks {
+    night = held.remove(rank)
+    held.insert(count - 1, night)
+  }
 }
 
 // The ways in which a night can follow on from the night before, from the strongest. `weight` says
@@ -133,30 +163,4 @@ fn take_sequels(nights: [Night], latest: [Size], edit waiting: List<Size>) -> Li
   }
 
   sequels
-}
-
-// Puts one holder's nights on one day in order of rank. `continuing` has the previous night of each
-// stay that goes on, which keeps its booking if it can, or else its guest, or else its room. The
-// other nights fill the remaining ranks in the order given.
-fn rank_nights(nights: [Night], continuing: [Size], tonight: [Size]) -> List<Size> {
-  require continuing.size <= tonight.size
-
-  claim is_permutation(result, tonight)
-
-  var waiting = copy tonight
-  var ranked = take_sequels(nights, continuing, edit waiting)
-  ranked.grow_to(tonight.size, none)
-
-  var filled = List<Size>()
-  for rank, night in ranked {
-    invariant waiting.size == ranked[rank..].count_of(none)
-    invariant every index: Size {
-      filled.count_of(index) + ranked[rank..].count_of(some(index)) + waiting.count_of(index)
-        == tonight.count_of(index)
-    }
-
-    filled.push(night else waiting.remove(0))
-  }
-
-  filled
 }

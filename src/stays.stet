@@ -3,12 +3,15 @@
 // A stay belongs to a holder, who is a guest or a company that pays, so a night in a company's room
 // is usually part of two stays. A holder with several rooms has several stays at once: that of
 // rank 0 lasts while they have at least one room, that of rank 1 while they have at least two, and
-// so on. So a stay's length depends on how many rooms are held, and never on which.
+// so on. So a stay's length depends on how many rooms are held, and never on which. Which room
+// is in which stay is left to rooms.stet, and every claim here holds whatever it chooses.
 part proofs/stays
 
 import time { Date, DayNumber }
 import ./book { Agreement, Booking, Party }
-import ./calendars { Calendar, are_nights_on, days_of, is_calendar_of, is_night_on, rooms_held }
+import ./calendars {
+  Calendar, are_nights_on, days_of, held_since, is_calendar_of, is_held, is_night_on, rooms_held,
+}
 import ./nights { Night, room_count }
 import ./rooms
 
@@ -117,7 +120,7 @@ fn Occupancy.add_holder(
 
   var open_stays = List<Size>()  // by rank
   days = days_of(calendar)
-  precedence = rooms.precedence(days, calendar, nights, own_agreements)
+  by_rank = rooms.by_rank(days, calendar, nights, own_agreements)
   for at, day in days {
     // The links so far are right, and are those of the holder's nights on the earlier days.
     invariant @has_no_wrong_link(holder, nights) and @differs_only_for(holder, old self)
@@ -148,7 +151,7 @@ fn Occupancy.add_holder(
       open_stays.push(@add_stay(stay))
     }
 
-    ranked = tonight.sorted_by(night => precedence[night])
+    ranked = by_rank[day]
     prove are_nights_on(ranked, holder, day, nights)
     for rank, night in ranked {
       invariant every done in 0..rank { @stay_of(ranked[done], holder) == @stays[open_stays[done]] }
@@ -199,10 +202,6 @@ fn Occupancy.link(edit self, night: Size, position: Size) {
   @stays_of_night[night].push(position)
 }
 
-spec fn is_held(calendar: Calendar, rank: Int, day: Int) -> Bool {
-  calendar.get(day) is some(held) and held.size > rank
-}
-
 fn stay_around(take holder: Party, calendar: Calendar, rank: Size, day: DayNumber) -> Stay {
   require rooms_held(calendar, day) > rank
 
@@ -213,8 +212,7 @@ fn stay_around(take holder: Party, calendar: Calendar, rank: Size, day: DayNumbe
   claim not is_held(calendar, rank, result.first - 1)
   claim not is_held(calendar, rank, result.last + 1)
 
-  var first = day, last = day
-  while rooms_held(calendar, first - 1) > rank { first -= 1 }
+  var last = day
   while rooms_held(calendar, last + 1) > rank { last += 1 }
-  Stay { holder, rank, first, last }
+  Stay { holder, rank, first: held_since(calendar, rank, day), last }
 }

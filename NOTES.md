@@ -26,8 +26,9 @@ None.
 These add to what [SPEC.md](SPEC.md) and [README.md](README.md) say.
 
 ### Stays
-- **Thresholds.** With a threshold of 30, night 31 is the first that isn't charged. A threshold
-  can't be in months, or change on a date as a rate can.
+- **Thresholds.** With a threshold of 30, night 31 is the first that isn't charged. Where earlier
+  nights are refunded, all 30 fall due on the date of night 30. A threshold can't be in months, or
+  change on a date as a rate can.
 - **Names.** Guests, companies and rooms are matched without case, spaces or characters that don't
   show, so "Li Nan" is "Lin An". People and companies also lose the punctuation, symbols and accents
   that README.md lists. Those take in the apostrophes ʻ and ʼ, the strokes of ø, ł, đ, ħ and ŧ,
@@ -53,15 +54,14 @@ These add to what [SPEC.md](SPEC.md) and [README.md](README.md) say.
   later. One that's signed by a relative who pays doesn't cover the guest. None is ever compulsory.
 - **Which stay gets it.** It goes to the longest held of the rooms that the holder's own stays and
   agreements haven't freed. A room uses one at a time, so agreements add up while they overlap, and
-  of those that begin together the shortest is used first. After its threshold night, a stay can
-  take one only as a renewal: it has used an agreement whose check-out is on or after the day that
-  the new one takes effect, and no other room has taken the new one by that check-out. An agreement
-  that isn't taken waits for another of its holder's stays.
+  of those that begin together the shortest is used first. One that isn't taken waits for another of
+  its holder's stays, or for an earlier agreement to run out. But after its threshold night, a stay
+  can take one only as a renewal: it must have used an agreement whose check-out is on or after the
+  day that the new one takes effect.
 - **Kept or broken.** A covered night is decided by the signer's stay. The night's other stay joins
   in if the signer is a company, or if the rule counts that stay and refunds earlier nights. The
   night is exempt for good once any of those reaches the threshold. If they all end short, it's
-  taxable again on the day of the last check-out. A company's agreement covers nothing where the
-  rule doesn't count company rooms.
+  taxable again on the day of the last check-out.
 
 ### Money
 - **Bills.** A weekly bill is each seven nights from the booking's check-in, and the odd cents of a

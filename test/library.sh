@@ -13,12 +13,5 @@ stet add "$library" motel/lodging_tax
 
 cp "$library/examples/motel.json" src/
 sed -n '/^```stet/,/^```$/p' "$library/README.md" | grep -v '^```' > src/main.stet
-cat >> src/main.stet <<'STET'
-
-const motel: Str = embed "motel.json"
-
-fn main() { print_refunds(motel, Date { year: 2027, month: 2, day: 28 }) }
-STET
-
 stet run src/main.stet > refunds.out
 printf '%s\n' 'Joan Lee 21.88' 'Ann Lee 71.89' 'Acme Paving 112.50' | diff - refunds.out

@@ -1,5 +1,5 @@
-// A plain model of all the rules in NOTES.md, which calls none of the library's. The library looks
-// back over whole stays. The model is a clerk who works one night at a time, and never looks ahead.
+// A plain model of all the rules, which calls none of the library's. The library looks back over
+// whole stays. The model is a clerk who works one night at a time, and never looks ahead.
 import time { Date }
 import ../../lodging_tax { assess }
 import ../authority { Authority, Exemption }

@@ -53,7 +53,7 @@ pub spec fn is_ordering(order: [Size], size: Int) -> Bool {
   is_permutation(order.map(index => Int(index)), range_list(0, size))
 }
 
-// Returns each holder's calendar, with each day's nights in the given `order`.
+// Returns each holder's calendar. The holders and each day's nights follow the given `order`.
 pub fn list(bookings: [Booking], nights: [Night], order: [Size]) -> Map<Party, Calendar> {
   proved require every night in nights { night.is_from(bookings) }
   proved require is_ordering(order, nights.size)

@@ -18,7 +18,7 @@ pub fn cheapest_first(nights: [Night]) -> List<Size> {
 }
 
 // Returns the calendar with each day's nights in order of `Stay.rank`, so that the first is in the
-// stay of rank 0. It's given them cheapest first, and its `days` in order.
+// stay of rank 0. `calendar` must list them cheapest first, and `days` must be its days in order.
 pub fn by_rank(
   days: [Int],
   calendar: Calendar,
@@ -74,8 +74,8 @@ fn follow_on(nights: [Night], continuing: [Size], tonight: [Size]) -> List<Size>
 }
 
 // With fewer rooms on `day` than the night before, the newest stays end. If some of them began
-// together with stays that go on, nothing has told those apart so far. So their nights are dealt
-// again, and the stays that end get the rooms that have least in common with tonight's.
+// together with stays that go on, nothing has told those apart so far. So they trade their nights
+// in `ranked`, and the stays that end get the rooms that have least in common with tonight's.
 fn choose_what_ends(
   edit ranked: Calendar,
   day: Int,

@@ -135,5 +135,11 @@ pub fn assess(take book: Book, as_of: Date) -> Assessment fails Mistake {
 
   Book { authorities, bookings, agreements, payments, smallest_coin } = take book
   facts = Facts(bookings, agreements, payments, as_of)
+
+  // Respelling left these amounts alone. Saying so steadies the proof of the cap on refunds.
+  prove facts.bookings.size == entered.bookings.size and every index, booking in entered.bookings {
+    identical(facts.bookings[index].tax_collected, booking.tax_collected)
+  }
+
   Assessment { as_of, accounts: accounts.list(authorities, facts, smallest_coin) }
 }
